@@ -1,0 +1,3 @@
+# voter
+
+Picks one value from redundant readings, under a table that changes the voting method as sources go stale, disagree or are taken out of service.
