@@ -1,0 +1,31 @@
+expect combine(:median, [9, 1, 2]) == 2
+expect combine(:median, [9, 1, 2, 6]) == 4
+expect combine(:average, [9, 1, 2]) == 4
+expect combine(:lowest, [9, 1, 2]) == 1
+expect combine(:highest, [2, 9, 1]) == 9
+expect combine(:no_answer, [9, 1, 2]) is none
+
+test "a half rounds upward, on both sides of zero" {
+  method = each(Method.median, Method.average)
+  expect combine(method, [1, 2]) == 2
+  expect combine(method, [-1, -2]) == -1
+}
+
+test "no values give no answer" { expect combine_groups(each(Method.all), []) is none }
+
+test "the largest and smallest numbers don't overflow" {
+  method = each(Method.median, Method.average)
+  top = Int.max_value()
+  bottom = Int.min_value()
+  expect combine(method, [top, top, top]) == top
+  expect combine(method, [bottom, bottom]) == bottom
+  expect combine(method, [bottom, top]) == 0
+}
+
+test "a large group weighs no more than a lone source" {
+  groups: List<List<Int>> = [[90, 100, 101, 109], [10], [13]]
+  expect combine_groups(:median, groups) == 13
+  expect combine_groups(:average, groups) == 41
+  expect combine_groups(:lowest, groups) == 10
+  expect combine_groups(:highest, groups) == 109
+}
