@@ -1,0 +1,68 @@
+// Compares readings with each other, to find those that a majority contradicts.
+
+pub type Tolerance = Int where it >= 0
+
+// A source's statement that the truth is within `tolerance` of `value`. Sources that share a cause
+// of failure have the same `group`.
+pub data Ballot { source: Text, group: Int, value: Int, tolerance: Tolerance }
+
+// The ends are wider than an Int, so that no value or tolerance is too large.
+fn Ballot.low(self) -> i128 { i128(@value) - @tolerance }
+fn Ballot.high(self) -> i128 { i128(@value) + @tolerance }
+fn Ballot.allows(self, truth: i128) -> Bool { @low() <= truth <= @high() }
+
+// Two ballots agree if both could be right.
+pub fn Ballot.agrees_with(self, other: Ballot) -> Bool {
+  claim result == ((@value - other.value).abs() <= @tolerance + other.tolerance)
+
+  @low() <= other.high() and other.low() <= @high()
+}
+
+pub fn all_agree(ballots: [Ballot]) -> Bool { ballots.all(a => ballots.all(b => a.agrees_with(b))) }
+
+// Returns one list for each independent group.
+pub fn grouped(ballots: [Ballot]) -> List<List<Ballot>> {
+  claim every group in result { not group.is_empty() }
+  claim every group in result {
+    every ballot in group { ballots.has(ballot) }
+  }
+
+  claim every ballot in ballots {
+    any group in result { group.has(ballot) }
+  }
+
+  // Two ballots are in the same list exactly when they share a cause.
+  claim every i, first in result {
+    every j, second in result {
+      every a in first {
+        every b in second { (i == j) == (a.group == b.group) }
+      }
+    }
+  }
+
+  ballots.group_by(ballot => ballot.group).values()
+}
+
+// Returns the ballots that are part of some majority, which is none of them if there's no majority.
+pub fn find_consensus(ballots: [Ballot]) -> List<Ballot> {
+  claim every member in result { ballots.has(member) }
+
+  groups = grouped(ballots)
+
+  // Ranges that overlap all contain the highest of their low ends, so only those need trying.
+  truths = ballots.map(ballot => ballot.low()).filter(truth => has_majority(groups, truth))
+  ballots.filter(ballot => truths.any(truth => ballot.allows(truth)))
+}
+
+// A majority is more than half of the groups. One group alone is never one, since nothing
+// independent confirms it.
+fn has_majority(groups: [List<Ballot>], truth: i128) -> Bool {
+  backers = groups.count(group => group.any(ballot => ballot.allows(truth)))
+  backers >= 2 and backers > groups.size / 2
+}
+
+// Agreeing with one member is enough to stay, so that a faulty source at the edge of a majority
+// can't push out a good one on the far side.
+pub fn Ballot.is_outvoted_by(self, consensus: [Ballot]) -> Bool {
+  not consensus.is_empty() and not consensus.any(member => @agrees_with(member))
+}
