@@ -1,5 +1,7 @@
 // Compares readings with each other, to find those that a majority contradicts.
 
+part ballot_laws
+
 pub type Tolerance = Int where it >= 0
 
 // A source's statement that the truth is within `tolerance` of `value`. Sources that share a cause
@@ -46,6 +48,11 @@ pub fn grouped(ballots: [Ballot]) -> List<List<Ballot>> {
 // Returns the ballots that are part of some majority, which is none of them if there's no majority.
 pub fn find_consensus(ballots: [Ballot]) -> List<Ballot> {
   claim every member in result { ballots.has(member) }
+  claim every ballot in ballots {
+    result.has(ballot) == any anchor in ballots {
+      has_majority(grouped(ballots), anchor.low()) and ballot.allows(anchor.low())
+    }
+  }
 
   groups = grouped(ballots)
 
@@ -57,9 +64,17 @@ pub fn find_consensus(ballots: [Ballot]) -> List<Ballot> {
 // A majority is more than half of the groups. One group alone is never one, since nothing
 // independent confirms it.
 fn has_majority(groups: [List<Ballot>], truth: i128) -> Bool {
-  backers = groups.count(group => group.any(ballot => ballot.allows(truth)))
+  claim if result {
+    any i in 0..groups.size {
+      any j in 0..i { backs(groups[i], truth) and backs(groups[j], truth) }
+    }
+  }
+
+  backers = groups.count(group => backs(group, truth))
   backers >= 2 and backers > groups.size / 2
 }
+
+fn backs(group: [Ballot], truth: i128) -> Bool { group.any(ballot => ballot.allows(truth)) }
 
 // Agreeing with one member is enough to stay, so that a faulty source at the edge of a majority
 // can't push out a good one on the far side.

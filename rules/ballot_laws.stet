@@ -1,0 +1,127 @@
+// Who can be outvoted, and who can't. This file is only here for its proofs.
+
+part of ballots
+
+// It takes two independent sources that agree with each other to outvote anyone.
+pub proof fn outvoting_takes_two(ballots: [Ballot], ballot: Ballot) {
+  claim if ballot.is_outvoted_by(find_consensus(ballots)) {
+    any a in ballots {
+      any b in ballots {
+        a.group != b.group
+          and a.agrees_with(b)
+          and not ballot.agrees_with(a)
+          and not ballot.agrees_with(b)
+      }
+    }
+  }
+
+  consensus = find_consensus(ballots)
+  groups = grouped(ballots)
+  if not ballot.is_outvoted_by(consensus) { return }
+  prove ballots.has(consensus[0])
+  anchor = ballots.first_where(each => has_majority(groups, each.low())) else {
+    prove false
+    return
+  }
+
+  truth = anchor.low()
+  prove every each in ballots {
+    if each.allows(truth) { consensus.has(each) }
+  }
+
+  prove any a in ballots {
+    any b in ballots { a.group != b.group and a.allows(truth) and b.allows(truth) }
+  }
+}
+
+// So when only two sources remain, neither is singled out.
+pub proof fn two_sources_blame_nobody(ballots: [Ballot], ballot: Ballot) {
+  require ballots.size <= 2 and ballots.has(ballot)
+  claim not ballot.is_outvoted_by(find_consensus(ballots))
+
+  outvoting_takes_two(ballots, ballot)
+}
+
+// Nor is anyone when two groups remain, however large, unless a group is split within itself.
+pub proof fn two_groups_blame_nobody(ballots: [Ballot], ballot: Ballot, other_group: Int) {
+  require every each in ballots { each.group == ballot.group or each.group == other_group }
+  require every each in ballots { each.group != ballot.group or each.agrees_with(ballot) }
+  claim not ballot.is_outvoted_by(find_consensus(ballots))
+
+  outvoting_takes_two(ballots, ballot)
+}
+
+// Whatever the faulty sources say, one that's right stays in while half of the groups are right.
+pub proof fn the_right_are_not_outvoted(ballots: [Ballot], truth: Int, ballot: Ballot) {
+  spec groups = grouped(ballots)
+
+  require is_right(ballot, truth)
+  require 2 * groups.count(group => group.all(each => is_right(each, truth))) >= groups.size
+
+  claim not ballot.is_outvoted_by(find_consensus(ballots))
+
+  consensus = find_consensus(ballots)
+  if consensus.is_empty() { return }
+  prove ballots.has(consensus[0])
+  anchor = ballots.first_where(each => has_majority(groups, each.low())) else {
+    prove false
+    return
+  }
+
+  counts_overlap(
+    groups,
+    group => group.all(each => is_right(each, truth)),
+    group => backs(group, anchor.low()),
+  )
+  prove any each in ballots { is_right(each, truth) and each.allows(anchor.low()) }
+  prove any each in consensus { is_right(each, truth) }
+}
+
+// Of three independent sources, one that disagrees with two that agree is always caught.
+pub proof fn the_odd_one_out_is_outvoted(ballots: [Ballot], a: Ballot, b: Ballot, odd: Ballot) {
+  require every each in ballots { each == a or each == b or each == odd }
+  require ballots.has(a) and ballots.has(b) and ballots.has(odd)
+  require a.group != b.group and a.group != odd.group and b.group != odd.group
+  require a.agrees_with(b) and not odd.agrees_with(a) and not odd.agrees_with(b)
+  claim odd.is_outvoted_by(find_consensus(ballots))
+
+  groups = grouped(ballots)
+  anchor = if a.low() < b.low() { b } else { a }
+  i = groups.find_where(group => group.has(a)) else {
+    prove false
+    return
+  }
+
+  j = groups.find_where(group => group.has(b)) else {
+    prove false
+    return
+  }
+
+  k = groups.find_where(group => group.has(odd)) else {
+    prove false
+    return
+  }
+
+  prove every at in 0..groups.size { at == i or at == j or at == k } by {
+    prove ballots.has(groups[at][0])
+  }
+
+  prove groups.size == 3 by {
+    if groups.size > 3 {
+      prove groups[0].size > 0 and groups[1].size > 0 and groups[2].size > 0 and groups[3].size > 0
+    }
+  }
+
+  prove backs(groups[i], anchor.low()) and backs(groups[j], anchor.low())
+  prove has_majority(groups, anchor.low())
+  prove find_consensus(ballots).has(a)
+  prove every each in ballots {
+    not (odd.allows(each.low()) and has_majority(groups, each.low()))
+  }
+
+  prove not find_consensus(ballots).has(odd)
+}
+
+spec fn is_right(ballot: Ballot, truth: Int) -> Bool {
+  (ballot.value - truth).abs() <= ballot.tolerance
+}
