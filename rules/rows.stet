@@ -1,0 +1,79 @@
+// The user's table, which chooses a method from what's left of the sources.
+
+import ./methods { Method }
+
+// What's left once the excluded sources have been set aside. `is_agreed` says that every two of
+// the healthy sources agree, so it's true when there are fewer than two.
+pub data Situation { healthy: Size, independent: Size, is_agreed: Bool }
+
+pub type Agreement = agreeing | disagreeing | either
+
+// A row fits if at least this many sources are left, and they agree or disagree as it says.
+pub data Row {
+  min_independent: Size = 0,
+  min_healthy: Size = 0,
+  agreement: Agreement = :either,
+  method: Method,
+}
+
+pub fn Row.fits(self, situation: Situation) -> Bool {
+  has_enough = situation.independent >= @min_independent and situation.healthy >= @min_healthy
+  has_enough and match @agreement {
+    :agreeing => situation.is_agreed
+    :disagreeing => not situation.is_agreed
+    :either => true
+  }
+}
+
+// Whether this row fits wherever `later` does.
+fn Row.hides(self, later: Row) -> Bool {
+  @min_independent <= later.min_independent
+    and @min_healthy <= max(later.min_healthy, later.min_independent)
+    and (@agreement == :either or @agreement == later.agreement)
+}
+
+// Rows are numbered from 0.
+pub type TableError = no_last_resort | answers_from_nothing(Size) | hidden(HiddenRow)
+pub data HiddenRow { row: Size, behind: Size }
+
+TableError is Shown {
+  fn text(self) -> Text {
+    match self {
+      :no_last_resort => "the table has to end with a no_answer row that has no conditions"
+      :answers_from_nothing(row) => "row {row} gives a value, so it has to ask for a source"
+      :hidden(hidden) => "row {hidden.row} is never used, since row {hidden.behind} fits first"
+    }
+  }
+}
+
+const last_resort = Row { method: :no_answer }
+const nothing_left = Situation { healthy: 0, independent: 0, is_agreed: true }
+
+pub type Table { pub readonly rows: List<Row> }
+  claim @rows.last() == last_resort
+  claim every row in @rows { row.method == :no_answer or not row.fits(nothing_left) }
+
+pub fn Table.new(rows: [Row]) -> Table fails TableError {
+  claim if succeeds { result.rows == rows }
+
+  if rows.last() != last_resort { fail :no_last_resort }
+  for at, row in rows {
+    if row.method != :no_answer and row.fits(nothing_left) { fail :answers_from_nothing(at) }
+
+    // Rows in the wrong order would silently vote by a weaker method than their author meant.
+    if rows[..at].find_where(earlier => earlier.hides(row)) is some(behind) {
+      fail :hidden(HiddenRow { row: at, behind })
+    }
+  }
+
+  Table { rows: copy rows }
+}
+
+// Returns the position of the first row that fits.
+pub fn Table.choose(self, situation: Situation) -> Size {
+  claim never panics
+  claim result < @rows.size and @rows[result].fits(situation)
+  claim every row in @rows[..result] { not row.fits(situation) }
+
+  @rows.find_where(row => row.fits(situation)) else panic("the last row always fits")
+}

@@ -1,0 +1,42 @@
+test "the first row that fits is chosen" {
+  rows = Table([
+    Row { min_independent: 3, method: :median },
+    Row { min_independent: 2, agreement: :agreeing, method: :average },
+    Row { min_healthy: 2, agreement: :disagreeing, method: :highest },
+    last_resort,
+  ])
+
+  expect rows.choose(Situation { healthy: 4, independent: 4, is_agreed: true }) == 0
+  expect rows.choose(Situation { healthy: 3, independent: 3, is_agreed: false }) == 0
+  expect rows.choose(Situation { healthy: 3, independent: 2, is_agreed: true }) == 1
+  expect rows.choose(Situation { healthy: 2, independent: 1, is_agreed: false }) == 2
+  expect rows.choose(Situation { healthy: 2, independent: 1, is_agreed: true }) == 3
+  expect rows.choose(nothing_left) == 3
+}
+
+test "a table has to say what happens when nothing is left" {
+  expect Table([]) fails :no_last_resort
+  expect Table([Row { min_healthy: 1, method: :median }]) fails :no_last_resort
+  expect Table([Row { method: :median }]) fails :no_last_resort
+  expect Table([
+    Row { agreement: :agreeing, method: :median },
+    last_resort,
+  ]) fails :answers_from_nothing(0)
+}
+
+test "rows in the wrong order are refused" {
+  weak = Row { min_healthy: 2, method: :average }
+  strong = Row { min_independent: 3, method: :median }
+  expect Table([weak, strong, last_resort]) fails :hidden(HiddenRow { row: 1, behind: 0 })
+  expect Table([strong, weak, last_resort]).rows.size == 3
+}
+
+test "a row is only called hidden if it could never be chosen" (
+  earlier: Row,
+  later: Row,
+  situation: Situation,
+) {
+  if situation.independent <= situation.healthy and earlier.hides(later) and later.fits(situation) {
+    expect earlier.fits(situation)
+  }
+}
