@@ -1,0 +1,44 @@
+// Sorts sources into groups that fail independently of each other.
+
+// Returns a group number for each name. Each cause lists the sources that it can break together.
+// Causes that overlap make one group, which can understate independence but never overstates it.
+pub fn assign_groups(names: [Text], causes: [List<Text>]) -> List<Int> {
+  claim result.size == names.size
+  claim every cause in causes { is_one_group(cause, names, result) }
+
+  var groups = List.filled_by(names.size, at => Int(at))
+  for done, cause in causes {
+    invariant groups.size == names.size
+    invariant every earlier in causes[..done] { is_one_group(earlier, names, groups) }
+
+    groups = joined(groups, names, cause)
+  }
+
+  groups
+}
+
+// Merges every group that has a source of this cause.
+fn joined(groups: [Int], names: [Text], cause: [Text]) -> List<Int> {
+  require groups.size == names.size
+  claim result.size == groups.size and is_one_group(cause, names, result)
+  claim every i in 0..groups.size {
+    every j in 0..groups.size { groups[i] != groups[j] or result[i] == result[j] }
+  }
+
+  var touched = List<Int>()
+  for at, name in names {
+    invariant every i in 0..at { not cause.has(names[i]) or touched.has(groups[i]) }
+
+    if cause.has(name) { touched.push(groups[at]) }
+  }
+
+  groups.map(group => if touched.has(group) { touched[0] } else { group })
+}
+
+pub spec fn is_one_group(cause: [Text], names: [Text], groups: [Int]) -> Bool {
+  every i, a in names {
+    every j, b in names {
+      if cause.has(a) and cause.has(b) { groups.get(i) == groups.get(j) }
+    }
+  }
+}
