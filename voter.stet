@@ -1,10 +1,96 @@
 // Picks one value from redundant readings, under a table that changes the voting method as sources
 // go stale, disagree or are taken out of service.
+//
+// A Voter reads no clock and does no input or output. Report readings to it as they arrive, and
+// pass the time to `vote` whenever a value is needed.
 
 pub module
 
+import ./rules/ballots { find_consensus }
+import ./rules/causes { assign_groups }
+import ./rules/channels { Channel }
+import ./rules/decisions { decide }
 import ./rules/methods
+import ./rules/rows { Table }
 
 must only panic explicitly
 
+pub type Source = channels.Source
+pub type Tolerance = ballots.Tolerance
+pub type TimeLimit = channels.TimeLimit
+pub type Row = rows.Row
+pub type Agreement = rows.Agreement
 pub type Method = methods.Method
+pub type TableError = rows.TableError
+pub type HiddenRow = rows.HiddenRow
+
+pub type Decision = decisions.Decision
+pub type Grade = decisions.Grade
+pub type Situation = rows.Situation
+pub type Verdict = channels.Verdict
+pub type Status = channels.Status
+pub type Reading = channels.Reading
+
+pub data Config {
+  sources: List<Source>,
+  // Each list names sources that one fault could break together.
+  common_causes: List<List<Text>> = [],
+  // The first row that fits is used. The last has to be `Row { method: :no_answer }`.
+  rows: List<Row>,
+}
+
+pub data DuplicateSource { name: Text }
+pub data UnknownSource { name: Text }
+
+DuplicateSource is Shown {
+  fn text(self) -> Text { "two sources are named {@name}" }
+}
+
+UnknownSource is Shown {
+  fn text(self) -> Text { "no source is named {@name}" }
+}
+
+pub type Voter { channels: List<Channel>, table: Table }
+
+pub fn Voter.new(config: Config) -> Voter fails DuplicateSource | UnknownSource | TableError {
+  names = config.sources.map(source => source.name)
+  for at, name in names {
+    if names[..at].has(name) { fail DuplicateSource { name } }
+  }
+
+  // A misspelled name would leave its source counted as independent.
+  for cause in config.common_causes {
+    if cause.first_where(name => not names.has(name)) is some(name) { fail UnknownSource { name } }
+  }
+
+  groups = assign_groups(names, config.common_causes)
+  Voter {
+    channels: List.filled_by(names.size, at => Channel(config.sources[at], groups[at])),
+    table: Table(config.rows),
+  }
+}
+
+// Records a reading that was taken at `at`. It's ignored if the source has reported a later one.
+pub fn Voter.report(edit self, source: Str, value: Int, at: Moment) fails UnknownSource {
+  @channels[@position(source)].report(Reading { value, at })
+}
+
+pub fn Voter.take_out_of_service(edit self, source: Str) fails UnknownSource {
+  @channels[@position(source)].take_out_of_service()
+}
+
+pub fn Voter.return_to_service(edit self, source: Str) fails UnknownSource {
+  @channels[@position(source)].return_to_service()
+}
+
+// Votes on the latest reading of each source.
+pub fn Voter.vote(edit self, now: Moment) -> Decision {
+  consensus = find_consensus(@channels.filter_map(channel => channel.candidate(now)))
+  verdicts = @channels.map(channel => channel.judge(now, consensus))
+  for edit channel in @channels { channel.settle(now) }
+  decide(@table, verdicts)
+}
+
+fn Voter.position(self, name: Str) -> Size {
+  @channels.find_where(channel => channel.source.name == name) else fail UnknownSource { name }
+}

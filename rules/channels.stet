@@ -28,7 +28,7 @@ pub type Status =
 // What one vote made of one source. Sources that share a cause of failure have the same `group`.
 pub data Verdict { source: Source, group: Int, reading: Reading?, status: Status }
 
-pub fn Verdict.accepted_ballot(self) -> Ballot? {
+internal fn Verdict.accepted_ballot(self) -> Ballot? {
   if @status is :accepted { @source.ballot(@group, try @reading) } else { none }
 }
 

@@ -1,0 +1,107 @@
+// Turns the verdicts of a vote into its value, its grade and the row that was used.
+
+import ./ballots { Ballot, all_agree, grouped }
+import ./channels { Verdict }
+import ./methods { Method, combine_groups }
+import ./rows { Situation, Table }
+
+pub type Grade = full | degraded | unconfirmed | disputed | unavailable
+
+pub data Decision {
+  value: Int?,
+  grade: Grade,
+  // The position in the table, from 0, of the row that chose the method.
+  row: Size,
+  method: Method,
+  situation: Situation,
+  // One for each source, in the order that they were given.
+  verdicts: List<Verdict>,
+}
+
+pub fn decide(rows: Table, take verdicts: List<Verdict>) -> Decision {
+  claim result.verdicts == old verdicts
+  claim follows(result, rows)
+  claim is_in_accepted_range(result)
+  claim counts_each_group_once(result)
+  claim is_graded_honestly(result)
+
+  accepted = accepted_ballots(verdicts)
+  groups = grouped(accepted)
+  prove if groups.size >= 2 {
+    groups[0][0].group != groups[1][0].group
+      and accepted.has(groups[0][0])
+      and accepted.has(groups[1][0])
+  }
+
+  situation = Situation {
+    healthy: accepted.size,
+    independent: groups.size,
+    is_agreed: all_agree(accepted),
+  }
+
+  row = rows.choose(situation)
+  method = rows.rows[row].method
+  value = combine_groups(method, groups.map(group => group.map(ballot => ballot.value)))
+  grade = grade_of(
+    value is not none,
+    situation.is_agreed,
+    situation.independent,
+    accepted.size == verdicts.size,
+  )
+  Decision { value, grade, row, method, situation, verdicts }
+}
+
+pub fn accepted_ballots(verdicts: [Verdict]) -> List<Ballot> {
+  verdicts.filter_map(verdict => verdict.accepted_ballot())
+}
+
+table grade_of(has_value: Bool, is_agreed: Bool, independent: Size, is_everyone: Bool) -> Grade {
+  false | _     | _     | _     => :unavailable
+  _     | false | _     | _     => :disputed
+  _     | _     | 0..=1 | _     => :unconfirmed
+  _     | _     | _     | false => :degraded
+  _     | _     | _     | true  => :full
+}
+
+// The first row that fits is used, and there's a value unless that row says otherwise.
+pub spec fn follows(decision: Decision, rows: Table) -> Bool {
+  decision.row < rows.rows.size
+    and rows.rows[decision.row].fits(decision.situation)
+    and (every earlier in rows.rows[..decision.row] { not earlier.fits(decision.situation) })
+    and decision.method == rows.rows[decision.row].method
+    and (decision.value is none) == (decision.method == :no_answer)
+}
+
+pub spec fn is_in_accepted_range(decision: Decision) -> Bool {
+  if decision.value is some(value) {
+    (any low in decision.verdicts {
+      low.status is :accepted and low.reading is some(reading) and reading.value <= value
+    })
+      and any high in decision.verdicts {
+        high.status is :accepted and high.reading is some(reading) and value <= reading.value
+      }
+  } else {
+    true
+  }
+}
+
+pub spec fn counts_each_group_once(decision: Decision) -> Bool {
+  accepted = accepted_ballots(decision.verdicts)
+  decision.situation.healthy == accepted.size
+    and decision.situation.independent == grouped(accepted).size
+}
+
+// The two best grades mean that independent sources confirm each other, and that none dissents.
+pub spec fn is_graded_honestly(decision: Decision) -> Bool {
+  accepted = accepted_ballots(decision.verdicts)
+  is_confirmed = decision.value is not none
+    and (any a in accepted {
+      any b in accepted { a.group != b.group }
+    })
+    and every a in accepted {
+      every b in accepted { a.agrees_with(b) }
+    }
+
+  (decision.grade is :full | :degraded) == is_confirmed
+    and (decision.grade is :unavailable) == (decision.value is none)
+}

@@ -1,0 +1,75 @@
+import ../voter { Config, DuplicateSource, TableError, UnknownSource, Voter }
+import ./helpers { round, second, statuses, triplex }
+
+test "the method changes as sources drop out" {
+  var voter = Voter(triplex())
+  three = round(edit voter, 0, 100, 101, 108)
+  expect three.value == 101 and three.grade == :full and three.row == 0 and three.method == :median
+
+  two = round(edit voter, 3, 100, 104, none)
+  expect two.value == 102 and two.grade == :degraded and two.row == 1
+  expect statuses(two) == [:accepted, :accepted, :stale(3s)]
+
+  voter.take_out_of_service("b")
+  one = round(edit voter, 4, 100, 104, none)
+  expect one.value == 100 and one.grade == :unconfirmed and one.row == 3
+
+  nothing = voter.vote(second(7))
+  expect nothing.value is none and nothing.grade == :unavailable and nothing.row == 4
+  expect statuses(nothing) == [:stale(3s), :out_of_service, :stale(7s)]
+}
+
+test "there's no value before the first reading" {
+  var voter = Voter(triplex())
+  decision = voter.vote(second(0))
+  expect decision.value is none and statuses(decision) == [:no_reading, :no_reading, :no_reading]
+  expect round(edit voter, 1, 100, 100, 100).grade == :full
+}
+
+test "an outvoted reading doesn't affect the value" {
+  var voter = Voter(triplex())
+  decision = round(edit voter, 0, 100, 104, each(115, 89, Int.max_value(), Int.min_value()))
+  expect decision.value == 102 and decision.grade == :degraded and decision.row == 1
+  expect statuses(decision) == [:accepted, :accepted, :outvoted(["a", "b"])]
+}
+
+test "when two remain and disagree, neither is blamed" {
+  var voter = Voter(triplex())
+  decision = round(edit voter, 0, 100, 500, none)
+  expect decision.value == 500 and decision.grade == :disputed and decision.row == 2
+  expect statuses(decision) == [:accepted, :accepted, :no_reading]
+}
+
+test "three that all disagree give a disputed median" {
+  var voter = Voter(triplex())
+  decision = round(edit voter, 0, 100, 900, 500)
+  expect decision.value == 500 and decision.grade == :disputed and decision.row == 0
+}
+
+test "two sources with a common cause can't outvote a third, or confirm each other" {
+  var voter = Voter(Config { ..triplex(), common_causes: [["a", "b"]] })
+  split = round(edit voter, 0, 100, 100, 500)
+  expect split.situation.healthy == 3 and split.situation.independent == 2
+  expect split.grade == :disputed and statuses(split) == [:accepted, :accepted, :accepted]
+
+  expect round(edit voter, 1, 100, 100, 108).value == 104
+  expect round(edit voter, 4, 100, 100, none).grade == :unconfirmed
+}
+
+test "a mistake in the configuration is refused" {
+  config = triplex()
+  expect Voter(Config {
+    ..config,
+    sources: config.sources + config.sources,
+  }) fails DuplicateSource { name: "a" }
+
+  expect Voter(Config { ..config, common_causes: [["a", "B"]] }) fails UnknownSource { name: "B" }
+  expect Voter(Config { ..config, rows: [] }) fails TableError.no_last_resort
+}
+
+test "an unknown source is refused" {
+  var voter = Voter(triplex())
+  expect voter.report("d", 1, second(0)) fails UnknownSource { name: "d" }
+  expect voter.take_out_of_service("d") fails UnknownSource { name: "d" }
+  expect voter.return_to_service("d") fails UnknownSource { name: "d" }
+}
