@@ -30,6 +30,8 @@ pub type Situation = rows.Situation
 pub type Verdict = channels.Verdict
 pub type Status = channels.Status
 pub type Reading = channels.Reading
+pub type Probation = channels.Probation
+pub type Setback = channels.Setback
 
 pub data Config {
   sources: List<Source>,
@@ -79,15 +81,18 @@ pub fn Voter.take_out_of_service(edit self, source: Str) fails UnknownSource {
   @channels[@position(source)].take_out_of_service()
 }
 
+// The source is used again once it has served its probation.
 pub fn Voter.return_to_service(edit self, source: Str) fails UnknownSource {
   @channels[@position(source)].return_to_service()
 }
 
-// Votes on the latest reading of each source.
+// Votes on the latest reading of each source, and moves each probation along.
 pub fn Voter.vote(edit self, now: Moment) -> Decision {
-  consensus = find_consensus(@channels.filter_map(channel => channel.candidate(now)))
-  verdicts = @channels.map(channel => channel.judge(now, consensus))
-  for edit channel in @channels { channel.settle(now) }
+  candidates = @channels.filter_map(channel => channel.candidate(now))
+  consensus = find_consensus(candidates)
+  accepted = candidates.filter(ballot => not ballot.is_outvoted_by(consensus))
+  verdicts = @channels.map(channel => channel.judge(now, consensus, accepted))
+  for at, verdict in verdicts { @channels[at].settle(now, verdict) }
   decide(@table, verdicts)
 }
 

@@ -12,6 +12,9 @@ pub data Source {
   max_age: TimeLimit,
   // How far the source's clock may run ahead of the time of a vote.
   max_lead: TimeLimit = 0s,
+
+  // How many good readings in a row it takes to get back in after dropping out.
+  probation_readings: Size = 3,
 }
 
 pub data Reading { value: Int, at: Moment }
@@ -24,9 +27,21 @@ pub type Status =
   | stale(Duration)         // The reading is this old.
   | future_dated(Duration)  // It's dated this long after the vote.
   | outvoted(List<Text>)    // These sources are the majority that contradicts it.
+  | on_probation
+
+// Why a source dropped out, and how many good readings in a row it has given since.
+pub data Probation { cause: Setback, passed: Size = 0 }
+pub type Setback = outvoted | stale | future_dated | out_of_service
 
 // What one vote made of one source. Sources that share a cause of failure have the same `group`.
-pub data Verdict { source: Source, group: Int, reading: Reading?, status: Status }
+pub data Verdict {
+  source: Source,
+  group: Int,
+  reading: Reading?,
+  status: Status,
+  // Where the source stands once this vote has been counted.
+  probation: Probation?,
+}
 
 internal fn Verdict.accepted_ballot(self) -> Ballot? {
   if @status is :accepted { @source.ballot(@group, try @reading) } else { none }
@@ -41,6 +56,9 @@ pub type Channel {
   pub readonly group: Int,
   pub readonly is_in_service: Bool = true,
   pub readonly latest: Reading? = none,
+  // No vote has seen `latest` yet. A reading counts toward probation only once.
+  pub readonly is_new: Bool = false,
+  pub readonly probation: Probation? = none,
 }
 
 pub fn Channel.new(source: Source, group: Int) -> Channel { Channel { source, group } }
@@ -49,11 +67,21 @@ pub fn Channel.new(source: Source, group: Int) -> Channel { Channel { source, gr
 // correction.
 pub fn Channel.report(edit self, reading: Reading) {
   if @latest is some(held) and reading.at < held.at { return }
+  if not (@latest is some(held) and reading.at == held.at) { @is_new = true }
   @latest = reading
 }
 
-pub fn Channel.take_out_of_service(edit self) { @is_in_service = false }
-pub fn Channel.return_to_service(edit self) { @is_in_service = true }
+// This replaces any earlier probation, so a repaired source needs no witness to get back in.
+pub fn Channel.take_out_of_service(edit self) {
+  @is_in_service = false
+  @probation = Probation { cause: :out_of_service }
+}
+
+// What the source reported while it was out doesn't count toward its probation.
+pub fn Channel.return_to_service(edit self) {
+  if not @is_in_service { @is_new = false }
+  @is_in_service = true
+}
 
 type Screening = fresh(Ballot) | unusable(Status)
 
@@ -74,21 +102,25 @@ fn Channel.is_future_dated(self, now: Moment) -> Bool {
 pub fn Channel.candidate(self, now: Moment) -> Ballot? {
   claim (result is not none) == @may_vote(now)
 
-  if @screen(now) is :fresh(ballot) { ballot } else { none }
+  if @readings_owed() == 0 and @screen(now) is :fresh(ballot) { ballot } else { none }
 }
 
 pub spec fn Channel.may_vote(self, now: Moment) -> Bool {
   @is_in_service
+    and @readings_owed() == 0
     and @latest is some(reading)
     and -@source.max_lead.micros() <= now.micros() - reading.at.micros() <= @source.max_age.micros()
 }
 
-pub fn Channel.judge(self, now: Moment, consensus: [Ballot]) -> Verdict {
+// `accepted` is the candidates that the consensus doesn't outvote.
+pub fn Channel.judge(self, now: Moment, consensus: [Ballot], accepted: [Ballot]) -> Verdict {
   claim result.source == @source and result.group == @group and result.reading == @latest
   claim (result.status is :accepted)
     == (@candidate(now) is some(ballot) and not ballot.is_outvoted_by(consensus))
 
-  Verdict { source: @source, group: @group, reading: @latest, status: @status(now, consensus) }
+  status = @status(now, consensus)
+  probation = @probation_after(status, accepted)
+  Verdict { source: @source, group: @group, reading: @latest, status, probation }
 }
 
 fn Channel.status(self, now: Moment, consensus: [Ballot]) -> Status {
@@ -96,12 +128,51 @@ fn Channel.status(self, now: Moment, consensus: [Ballot]) -> Status {
     :unusable(status) => status
     :fresh(ballot) if ballot.is_outvoted_by(consensus) =>
       :outvoted(consensus.map(member => member.source))
+    :fresh(_) if @readings_owed() > 0 => :on_probation
     :fresh(_) => :accepted
   }
 }
 
+// How many more good readings it takes before a vote may use this source.
+pub fn Channel.readings_owed(self) -> Size {
+  probation = @probation else return 0
+  max(@source.probation_readings - probation.passed, 0)
+}
+
+fn Channel.probation_after(self, status: Status, accepted: [Ballot]) -> Probation? {
+  proved require status is not :on_probation or @readings_owed() > 0
+
+  match status {
+    :accepted => none
+    :out_of_service | :no_reading => @probation
+    :stale(_) => @restarted(:stale)
+    :future_dated(_) => @restarted(:future_dated)
+    :outvoted(_) => @restarted(:outvoted)
+    :on_probation if @is_suspect() and not @has_witness(accepted) => @restarted(:outvoted)
+    :on_probation =>
+      @probation.map(so_far => Probation { ..so_far, passed: so_far.passed + Int(@is_new) })
+  }
+}
+
+// A suspect stays one, or it could clear its name just by going quiet.
+fn Channel.restarted(self, cause: Setback) -> Probation {
+  Probation { cause: if @is_suspect() { :outvoted } else { cause } }
+}
+
+// A source that was outvoted has to be confirmed, where any other only has to avoid being outvoted.
+// Otherwise one that's known to be wrong would get back in as soon as the others went quiet.
+pub fn Channel.is_suspect(self) -> Bool { @readings_owed() > 0 and @probation?.cause == :outvoted }
+
+fn Channel.has_witness(self, accepted: [Ballot]) -> Bool {
+  reading = @latest else return false
+  ballot = @source.ballot(@group, reading)
+  accepted.any(other => other.group != @group and other.agrees_with(ballot))
+}
+
 // Ends a vote. A reading from the future is dropped, or it would block every real one until its
 // time came, and then be taken as fresh.
-pub fn Channel.settle(edit self, now: Moment) {
+pub fn Channel.settle(edit self, now: Moment, verdict: Verdict) {
+  @probation = verdict.probation
+  @is_new = false
   if @is_future_dated(now) { @latest = none }
 }

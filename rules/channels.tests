@@ -25,7 +25,7 @@ test "a late arrival doesn't replace a newer reading, but a correction does" {
 test "a reading from the far future doesn't block the real ones" {
   var channel = channel_with(7, 100_000h)
   if each(false, true) { channel.take_out_of_service() }
-  channel.settle(at(100s))
+  channel.settle(at(100s), channel.judge(at(100s), [], []))
   expect channel.latest is none
   channel.report(Reading { value: 8, at: at(101s) })
   expect channel.latest?.value == 8

@@ -1,0 +1,123 @@
+import ../voter { Config, Decision, Probation, Setback, Source, Voter }
+import ./helpers { round, second, statuses, triplex }
+
+// Whether c is waiting, with this many readings passed.
+fn c_waits(decision: Decision, cause: Setback, passed: Size) -> Bool {
+  c = decision.verdicts[2]
+  c.status == :on_probation and c.probation == Probation { cause, passed }
+}
+
+fn with_c_outvoted(config: Config = triplex()) -> Voter {
+  var voter = Voter(config)
+  _ = round(edit voter, 0, 100, 100, 500)
+  voter
+}
+
+test "an outvoted source is used again after three good readings" {
+  var voter = with_c_outvoted()
+  for time in 1..=3 {
+    decision = round(edit voter, time, 100, 104, 104)
+    expect c_waits(decision, :outvoted, time) and decision.value == 102
+  }
+
+  back = round(edit voter, 4, 100, 104, 104)
+  expect back.value == 104 and back.grade == :full and back.verdicts[2].probation is none
+}
+
+test "a bad reading starts the count again" {
+  var voter = with_c_outvoted()
+  for time in 1..=2 { _ = round(edit voter, time, 100, 100, 100) }
+  expect statuses(round(edit voter, 3, 100, 100, 500))[2] == :outvoted(["a", "b"])
+  expect c_waits(round(edit voter, 4, 100, 100, 100), :outvoted, 1)
+}
+
+test "a reading counts once, however often it's reported or voted on" {
+  var voter = with_c_outvoted()
+  for _ in 0..5 {
+    expect c_waits(round(edit voter, 1, 100, 100, 100), :outvoted, 1)
+  }
+
+  expect c_waits(voter.vote(second(2)), :outvoted, 1)
+}
+
+test "an outvoted source can't get back in by outlasting the others" {
+  var voter = with_c_outvoted()
+  for time in 3..10 {
+    expect c_waits(round(edit voter, time, 100, none, 500), :outvoted, 0)
+  }
+
+  // Nor by going stale itself.
+  _ = voter.vote(second(20))
+  for time in 21..30 {
+    expect round(edit voter, time, none, none, 500).value is none
+  }
+
+  // Someone has to vouch for it by taking it out of service, and then returning it.
+  voter.take_out_of_service("c")
+  voter.return_to_service("c")
+  for time in 30..33 {
+    expect round(edit voter, time, none, none, 500).value is none
+  }
+
+  expect round(edit voter, 33, none, none, 500).value == 500
+}
+
+test "an outvoted source can be confirmed by one independent source, but not by its twin" {
+  var voter = with_c_outvoted(Config { ..triplex(), common_causes: [["a", "c"]] })
+  expect c_waits(round(edit voter, 1, 100, 100, 100), :outvoted, 1)
+  voter.take_out_of_service(each("a", "b"))
+  decision = round(edit voter, 2, 100, 100, 100)
+  expect c_waits(decision, :outvoted, if statuses(decision)[1] == :accepted { 2 } else { 0 })
+}
+
+test "every source recovers from a total outage" {
+  var voter = Voter(triplex())
+  _ = round(edit voter, 0, 100, 100, 100)
+  _ = voter.vote(second(10))
+  for n in 1..=3 {
+    expect c_waits(round(edit voter, 10 + n, 100, 100, 100), :stale, n)
+  }
+
+  expect round(edit voter, 14, 100, 100, 100).grade == :full
+}
+
+test "the last source standing can't lock out two that agree" {
+  var voter = Voter(triplex())
+  _ = round(edit voter, 0, 100, 100, 100)
+  _ = round(edit voter, 3, 500, none, none)
+  for time in 4..=6 {
+    expect round(edit voter, time, 500, 100, 100).grade == :unconfirmed
+  }
+
+  expect statuses(round(edit voter, 7, 500, 100, 100))[0] == :outvoted(["b", "c"])
+}
+
+test "a source that returns to service starts from nothing" {
+  var voter = Voter(triplex())
+  voter.take_out_of_service("c")
+  for time in 0..5 { _ = round(edit voter, time, 100, 100, 100) }
+  voter.report("c", 100, second(5))
+  voter.return_to_service("c")
+  expect c_waits(voter.vote(second(5)), :out_of_service, 0)
+  expect c_waits(round(edit voter, 6, 100, 100, 100), :out_of_service, 1)
+}
+
+test "returning a source that's in service changes nothing" {
+  var voter = with_c_outvoted()
+  voter.report("c", 100, second(1))
+  voter.return_to_service("c")
+  expect c_waits(voter.vote(second(1)), :outvoted, 1)
+}
+
+test "a source with a wild timestamp serves a probation too" {
+  var voter = Voter(triplex())
+  voter.report("c", 100, second(1_000_000))
+  expect statuses(round(edit voter, 0, 100, 100, 100))[2] == :future_dated(1_000_000s)
+  expect c_waits(round(edit voter, 1, 100, 100, 100), :future_dated, 1)
+}
+
+test "probation can be turned off" {
+  sources = triplex().sources.map(source => Source { ..source, probation_readings: 0 })
+  var voter = with_c_outvoted(Config { ..triplex(), sources })
+  expect round(edit voter, 1, 100, 100, 100).grade == :full
+}
