@@ -53,8 +53,34 @@ UnknownSource is Shown {
 }
 
 pub type Voter { channels: List<Channel>, table: Table }
+  // Nothing changes the table, the sources or their groups once they're set.
+  claim every pub method {
+    @table.rows == old @table.rows
+      and @channels.size == old @channels.size
+      and every at, channel in @channels {
+        channel.source == (old @channels)[at].source and channel.group == (old @channels)[at].group
+      }
+  }
 
 pub fn Voter.new(config: Config) -> Voter fails DuplicateSource | UnknownSource | TableError {
+  claim if succeeds {
+    result.table.rows == config.rows and result.channels.size == config.sources.size
+  }
+
+  claim if succeeds {
+    every at, channel in result.channels { channel.source == config.sources[at] }
+  }
+
+  claim if succeeds {
+    every cause in config.common_causes {
+      every a in result.channels {
+        every b in result.channels {
+          if cause.has(a.source.name) and cause.has(b.source.name) { a.group == b.group }
+        }
+      }
+    }
+  }
+
   names = config.sources.map(source => source.name)
   for at, name in names {
     if names[..at].has(name) { fail DuplicateSource { name } }
@@ -88,11 +114,32 @@ pub fn Voter.return_to_service(edit self, source: Str) fails UnknownSource {
 
 // Votes on the latest reading of each source, and moves each probation along.
 pub fn Voter.vote(edit self, now: Moment) -> Decision {
+  claim result.verdicts.size == @channels.size and @channels.size == old @channels.size
+  claim every at, verdict in result.verdicts {
+    channels.is_true_of(verdict, (old @channels)[at], now)
+      and channels.keeps_probation(verdict, (old @channels)[at])
+  }
+
+  claim every at, channel in @channels {
+    channel.probation == result.verdicts[at].probation and not channel.is_new
+  }
+
+  claim result == (old self).decision(now)
+  claim decisions.follows(result, @table)
+  claim decisions.is_in_accepted_range(result)
+  claim decisions.counts_each_group_once(result)
+  claim decisions.is_graded_honestly(result)
+
+  decision = @decision(now)
+  for at, verdict in decision.verdicts { @channels[at].settle(now, verdict) }
+  decision
+}
+
+fn Voter.decision(self, now: Moment) -> Decision {
   candidates = @channels.filter_map(channel => channel.candidate(now))
   consensus = find_consensus(candidates)
   accepted = candidates.filter(ballot => not ballot.is_outvoted_by(consensus))
   verdicts = @channels.map(channel => channel.judge(now, consensus, accepted))
-  for at, verdict in verdicts { @channels[at].settle(now, verdict) }
   decide(@table, verdicts)
 }
 

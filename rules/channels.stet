@@ -66,6 +66,9 @@ pub fn Channel.new(source: Source, group: Int) -> Channel { Channel { source, gr
 // Keeps the reading with the latest timestamp. Of two with the same one, the second is taken as a
 // correction.
 pub fn Channel.report(edit self, reading: Reading) {
+  claim @probation == old @probation
+  claim @is_new == (old @is_new or not (old @latest is some(held) and reading.at <= held.at))
+
   if @latest is some(held) and reading.at < held.at { return }
   if not (@latest is some(held) and reading.at == held.at) { @is_new = true }
   @latest = reading
@@ -73,12 +76,16 @@ pub fn Channel.report(edit self, reading: Reading) {
 
 // This replaces any earlier probation, so a repaired source needs no witness to get back in.
 pub fn Channel.take_out_of_service(edit self) {
+  claim not @is_in_service and @readings_owed() == @source.probation_readings
+
   @is_in_service = false
   @probation = Probation { cause: :out_of_service }
 }
 
 // What the source reported while it was out doesn't count toward its probation.
 pub fn Channel.return_to_service(edit self) {
+  claim @is_in_service and @probation == old @probation
+
   if not @is_in_service { @is_new = false }
   @is_in_service = true
 }
@@ -114,9 +121,11 @@ pub spec fn Channel.may_vote(self, now: Moment) -> Bool {
 
 // `accepted` is the candidates that the consensus doesn't outvote.
 pub fn Channel.judge(self, now: Moment, consensus: [Ballot], accepted: [Ballot]) -> Verdict {
-  claim result.source == @source and result.group == @group and result.reading == @latest
   claim (result.status is :accepted)
     == (@candidate(now) is some(ballot) and not ballot.is_outvoted_by(consensus))
+
+  claim is_true_of(result, self, now)
+  claim keeps_probation(result, self)
 
   status = @status(now, consensus)
   probation = @probation_after(status, accepted)
@@ -172,7 +181,41 @@ fn Channel.has_witness(self, accepted: [Ballot]) -> Bool {
 // Ends a vote. A reading from the future is dropped, or it would block every real one until its
 // time came, and then be taken as fresh.
 pub fn Channel.settle(edit self, now: Moment, verdict: Verdict) {
+  claim @source == old @source and @group == old @group
+  claim @probation == verdict.probation and not @is_new
+
   @probation = verdict.probation
   @is_new = false
   if @is_future_dated(now) { @latest = none }
+}
+
+// A verdict is about the source's own latest reading, and the reason that it gives is a real one.
+pub spec fn is_true_of(verdict: Verdict, channel: Channel, now: Moment) -> Bool {
+  verdict.source == channel.source
+    and verdict.group == channel.group
+    and verdict.reading == channel.latest
+    and match verdict.status {
+      :accepted => channel.may_vote(now)
+      :out_of_service => not channel.is_in_service
+      :no_reading => channel.latest is none
+      :stale(age) =>
+        channel.latest is some(reading) and age == now - reading.at and age > channel.source.max_age
+      :future_dated(lead) => channel.latest is some(reading)
+        and lead == reading.at - now
+        and lead > channel.source.max_lead
+      :outvoted(majority) => majority.size > 0
+      :on_probation => channel.readings_owed() > 0
+    }
+}
+
+// A setback starts the count again, and the only way to add to it is one new reading at a time.
+pub spec fn keeps_probation(verdict: Verdict, before: Channel) -> Bool {
+  match verdict.status {
+    :accepted => before.readings_owed() == 0
+    :out_of_service | :no_reading => verdict.probation == before.probation
+    :stale(_) | :future_dated(_) | :outvoted(_) => verdict.probation?.passed == 0
+    :on_probation => verdict.probation is some(after)
+      and before.probation is some(earlier)
+      and after.passed <= earlier.passed + Int(before.is_new)
+  }
 }
