@@ -6,7 +6,7 @@
 
 pub module
 
-import ./rules/ballots { find_consensus }
+import ./rules/ballots { Ballot, find_consensus }
 import ./rules/causes { assign_groups }
 import ./rules/channels { Channel }
 import ./rules/decisions { decide }
@@ -14,6 +14,8 @@ import ./rules/methods
 import ./rules/rows { Table }
 
 must only panic explicitly
+
+part voter_laws
 
 pub type Source = channels.Source
 pub type Tolerance = ballots.Tolerance
@@ -136,11 +138,15 @@ pub fn Voter.vote(edit self, now: Moment) -> Decision {
 }
 
 fn Voter.decision(self, now: Moment) -> Decision {
-  candidates = @channels.filter_map(channel => channel.candidate(now))
+  candidates = @candidates(now)
   consensus = find_consensus(candidates)
   accepted = candidates.filter(ballot => not ballot.is_outvoted_by(consensus))
   verdicts = @channels.map(channel => channel.judge(now, consensus, accepted))
   decide(@table, verdicts)
+}
+
+fn Voter.candidates(self, now: Moment) -> List<Ballot> {
+  @channels.filter_map(channel => channel.candidate(now))
 }
 
 fn Voter.position(self, name: Str) -> Size {

@@ -43,8 +43,9 @@ pub data Verdict {
   probation: Probation?,
 }
 
-internal fn Verdict.accepted_ballot(self) -> Ballot? {
-  if @status is :accepted { @source.ballot(@group, try @reading) } else { none }
+pub fn accepted_ballot(verdict: Verdict) -> Ballot? {
+  if verdict.status is not :accepted { return none }
+  verdict.source.ballot(verdict.group, try verdict.reading)
 }
 
 fn Source.ballot(self, group: Int, reading: Reading) -> Ballot {

@@ -1,7 +1,7 @@
 // Turns the verdicts of a vote into its value, its grade and the row that was used.
 
 import ./ballots { Ballot, all_agree, grouped }
-import ./channels { Verdict }
+import ./channels { Verdict, accepted_ballot }
 import ./methods { Method, combine_groups }
 import ./rows { Situation, Table }
 
@@ -52,7 +52,7 @@ pub fn decide(rows: Table, take verdicts: List<Verdict>) -> Decision {
 }
 
 pub fn accepted_ballots(verdicts: [Verdict]) -> List<Ballot> {
-  verdicts.filter_map(verdict => verdict.accepted_ballot())
+  verdicts.filter_map(accepted_ballot)
 }
 
 table grade_of(has_value: Bool, is_agreed: Bool, independent: Size, is_everyone: Bool) -> Grade {

@@ -1,0 +1,69 @@
+// Rules about whole votes. `vote` is proved to return `decision`, so they hold of it too. This file
+// is only here for its proofs.
+
+part of voter
+
+// The value depends on the accepted readings alone.
+pub proof fn only_the_accepted_matter(first: Voter, second: Voter, now: Moment) {
+  spec a = first.decision(now)
+  spec b = second.decision(now)
+
+  require first.table.rows == second.table.rows and a.verdicts.size == b.verdicts.size
+  require every at, verdict in a.verdicts {
+    verdict == b.verdicts[at]
+      or (verdict.status is not :accepted and b.verdicts[at].status is not :accepted)
+  }
+
+  claim a.value == b.value and a.row == b.row
+
+  same_results(a.verdicts, b.verdicts, verdict => channels.accepted_ballot(verdict))
+}
+
+// A source that's stale, future-dated, out of service or on probation has no say in who's accepted
+// either. Replace it with any other such source, and the value is the same.
+pub proof fn sidelined_sources_have_no_say(first: Voter, second: Voter, now: Moment) {
+  require first.table.rows == second.table.rows and first.channels.size == second.channels.size
+  require every at, channel in first.channels {
+    identical(channel, second.channels[at])
+      or not (channel.may_vote(now) or second.channels[at].may_vote(now))
+  }
+
+  claim first.decision(now).value == second.decision(now).value
+
+  same_results(first.channels, second.channels, channel => channel.candidate(now))
+  prove first.candidates(now) == second.candidates(now)
+  same_results(
+    first.decision(now).verdicts,
+    second.decision(now).verdicts,
+    verdict => channels.accepted_ballot(verdict),
+  )
+}
+
+// A source that may vote is left out exactly when it's outvoted, which rules/ballot_laws.stet
+// limits.
+pub proof fn only_a_majority_excludes(voter: Voter, now: Moment) {
+  claim every at, channel in voter.channels {
+    if channel.candidate(now) is some(ballot) {
+      (voter.decision(now).verdicts[at].status is :accepted)
+        == not ballot.is_outvoted_by(find_consensus(voter.candidates(now)))
+    }
+  }
+}
+
+// When only two remain, both are accepted, whatever they say.
+pub proof fn the_last_two_are_accepted(voter: Voter, now: Moment, at: Size) {
+  require voter.candidates(now).size <= 2
+  require at < voter.channels.size and voter.channels[at].may_vote(now)
+  claim voter.decision(now).verdicts[at].status is :accepted
+
+  if voter.channels[at].candidate(now) is some(ballot) {
+    ballots.two_sources_blame_nobody(voter.candidates(now), ballot)
+  }
+}
+
+proof fn same_results<T: Exact>(a: [T], b: [T], f: fn(T) -> Ballot?) {
+  require a.size == b.size and every at in 0..a.size { f(a[at]) == f(b[at]) }
+  claim a.filter_map(f) == b.filter_map(f)
+
+  if a.size > 0 { same_results(a[..a.size - 1], b[..b.size - 1], f) }
+}
