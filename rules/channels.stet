@@ -2,6 +2,8 @@
 
 import ./ballots { Ballot, Tolerance }
 
+part explanations
+
 pub type TimeLimit = Duration where it >= 0s
 
 pub data Source {

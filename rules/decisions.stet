@@ -5,7 +5,13 @@ import ./channels { Verdict, accepted_ballot }
 import ./methods { Method, combine_groups }
 import ./rows { Situation, Table }
 
-pub type Grade = full | degraded | unconfirmed | disputed | unavailable
+// From best to worst.
+pub type Grade =
+  | full         // Independent sources agree, and none was left out.
+  | degraded     // Independent sources agree, but some source was left out.
+  | unconfirmed  // Only one group is left.
+  | disputed     // The accepted readings disagree, and no majority says which are wrong.
+  | unavailable  // The table gave no answer.
 
 pub data Decision {
   value: Int?,
@@ -16,6 +22,20 @@ pub data Decision {
   situation: Situation,
   // One for each source, in the order that they were given.
   verdicts: List<Verdict>,
+}
+
+// A line for the outcome, and then one for each source that was left out.
+pub Decision is Shown {
+  fn text(self) -> Text {
+    outcome = if @value is some(value) { "{value} by {@method.name}" } else { "no answer" }
+    counts = "{@situation.healthy} healthy, {@situation.independent} independent"
+    var text = "{outcome}, {@grade.name} (row {@row}: {counts})"
+    for verdict in @verdicts {
+      if verdict.status is not :accepted { text.add("\n  {verdict}") }
+    }
+
+    text
+  }
 }
 
 pub fn decide(rows: Table, take verdicts: List<Verdict>) -> Decision {
