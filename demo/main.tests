@@ -1,0 +1,16 @@
+import system { FakeLog, FakeStdout }
+
+test "the demo goes through every row of its table" {
+  var stdout = FakeStdout.new()
+  code = with Console = edit stdout, Log = FakeLog.new() { main() }
+  expect code == 0
+  expect stdout.out.utf8_lossy().lines().filter(line => line.contains("(row ")) == [
+    "801 by median, full (row 0: 4 healthy, 3 independent)",
+    "850 by average, degraded (row 1: 2 healthy, 2 independent)",
+    "850 by average, degraded (row 1: 2 healthy, 2 independent)",
+    "851 by average, degraded (row 1: 2 healthy, 2 independent)",
+    "852 by average, degraded (row 1: 3 healthy, 2 independent)",
+    "900 by highest, disputed (row 2: 3 healthy, 2 independent)",
+    "no answer, unavailable (row 3: 2 healthy, 1 independent)",
+  ]
+}
