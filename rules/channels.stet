@@ -46,11 +46,16 @@ pub data Verdict {
 }
 
 pub fn accepted_ballot(verdict: Verdict) -> Ballot? {
+  claim (result is not none) == (verdict.status is :accepted and verdict.reading is not none)
+  claim if result is some(ballot) { ballot.group == verdict.group }
+
   if verdict.status is not :accepted { return none }
   verdict.source.ballot(verdict.group, try verdict.reading)
 }
 
 fn Source.ballot(self, group: Int, reading: Reading) -> Ballot {
+  claim result.group == group and result.value == reading.value and result.tolerance == @tolerance
+
   Ballot { source: @name, group, value: reading.value, tolerance: @tolerance }
 }
 
@@ -79,7 +84,7 @@ pub fn Channel.report(edit self, reading: Reading) {
 
 // This replaces any earlier probation, so a repaired source needs no witness to get back in.
 pub fn Channel.take_out_of_service(edit self) {
-  claim not @is_in_service and @readings_owed() == @source.probation_readings
+  claim not @is_in_service and @probation?.passed == 0 and @is_new == old @is_new
 
   @is_in_service = false
   @probation = Probation { cause: :out_of_service }
@@ -88,6 +93,7 @@ pub fn Channel.take_out_of_service(edit self) {
 // What the source reported while it was out doesn't count toward its probation.
 pub fn Channel.return_to_service(edit self) {
   claim @is_in_service and @probation == old @probation
+  claim @is_new == (old @is_new and old @is_in_service)
 
   if not @is_in_service { @is_new = false }
   @is_in_service = true
@@ -111,6 +117,7 @@ fn Channel.is_future_dated(self, now: Moment) -> Bool {
 // Returns the source's ballot, if it may take part in finding a majority.
 pub fn Channel.candidate(self, now: Moment) -> Ballot? {
   claim (result is not none) == @may_vote(now)
+  claim if result is some(ballot) { ballot.group == @group and ballot.value == @latest?.value }
 
   if @readings_owed() == 0 and @screen(now) is :fresh(ballot) { ballot } else { none }
 }
@@ -147,6 +154,8 @@ fn Channel.status(self, now: Moment, consensus: [Ballot]) -> Status {
 
 // How many more good readings it takes before a vote may use this source.
 pub fn Channel.readings_owed(self) -> Size {
+  claim (result > 0) == (@probation is some(so_far) and so_far.passed < @source.probation_readings)
+
   probation = @probation else return 0
   max(@source.probation_readings - probation.passed, 0)
 }
