@@ -14,3 +14,15 @@
 5. A source that's right is never outvoted while at least half of the independent groups are right.
 6. A source that dropped out isn't used again until it has served its whole probation.
 7. The first row of the table that fits decides, and every source that's left out has a reason.
+
+## Other rules
+- A vote sees only each source's latest reading. One that's replaced before a vote is never judged, and a gap that no vote falls in isn't noticed.
+- A second reading with the same timestamp replaces the first, and doesn't count again toward probation.
+- A reading that's exactly `max_age` old, or exactly `max_lead` ahead, is fresh.
+- A future-dated reading hides the source's other readings until the next vote, which reports it and drops it. The same happens to a held reading if the caller's clock jumps back past it.
+- A new Voter trusts every source, so a first reading needs no probation.
+- One outvoted reading is enough to start a probation.
+- A source that was outvoted still needs confirming if it then goes stale or is future-dated before its probation ends.
+- What a source reports while it's out of service doesn't count toward its probation. Returning a source that's in service does nothing.
+- If several reasons apply, the first of these is given: out of service, no reading, stale, future-dated, outvoted, on probation.
+- An average, or the median of an even number of values, is rounded to the nearest whole number, and a half upward. That's done within each group, and again across the groups.
