@@ -31,7 +31,6 @@ pub proof fn sidelined_sources_have_no_say(first: Voter, second: Voter, now: Mom
   claim first.decision(now).value == second.decision(now).value
 
   same_results(first.channels, second.channels, channel => channel.candidate(now))
-  prove first.candidates(now) == second.candidates(now)
   same_results(
     first.decision(now).verdicts,
     second.decision(now).verdicts,

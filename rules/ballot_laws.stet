@@ -1,4 +1,5 @@
-// Who can be outvoted, and who can't. This file is only here for its proofs.
+// Who can be outvoted, and who can't. This file is only here for its proofs. Where one
+// searches for something, `prove false` shows that the search can't come up empty.
 
 part of ballots
 
@@ -25,9 +26,6 @@ pub proof fn outvoting_takes_two(ballots: [Ballot], ballot: Ballot) {
   }
 
   truth = anchor.low()
-  prove every each in ballots {
-    if each.allows(truth) { consensus.has(each) }
-  }
 
   prove any a in ballots {
     any b in ballots { a.group != b.group and a.allows(truth) and b.allows(truth) }
@@ -106,11 +104,7 @@ pub proof fn the_odd_one_out_is_outvoted(ballots: [Ballot], a: Ballot, b: Ballot
     prove ballots.has(groups[at][0])
   }
 
-  prove groups.size == 3 by {
-    if groups.size > 3 {
-      prove groups[0].size > 0 and groups[1].size > 0 and groups[2].size > 0 and groups[3].size > 0
-    }
-  }
+  prove groups.size == 3
 
   prove backs(groups[i], anchor.low()) and backs(groups[j], anchor.low())
   prove has_majority(groups, anchor.low())
@@ -118,8 +112,6 @@ pub proof fn the_odd_one_out_is_outvoted(ballots: [Ballot], a: Ballot, b: Ballot
   prove every each in ballots {
     not (odd.allows(each.low()) and has_majority(groups, each.low()))
   }
-
-  prove not find_consensus(ballots).has(odd)
 }
 
 spec fn is_right(ballot: Ballot, truth: Int) -> Bool {

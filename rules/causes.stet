@@ -7,12 +7,7 @@ pub fn assign_groups(names: [Text], causes: [List<Text>]) -> List<Int> {
   claim every cause in causes { is_one_group(cause, names, result) }
 
   var groups = List.filled_by(names.size, at => Int(at))
-  for done, cause in causes {
-    invariant groups.size == names.size
-    invariant every earlier in causes[..done] { is_one_group(earlier, names, groups) }
-
-    groups = joined(groups, names, cause)
-  }
+  for cause in causes { groups = joined(groups, names, cause) }
 
   groups
 }

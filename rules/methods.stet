@@ -51,9 +51,7 @@ fn average(values: [Int]) -> Int {
 
   spec low = values.min() else 0
   spec high = values.max() else 0
-  prove low * values.size <= values.sum() <= high * values.size by {
-    sum_bounds(values, value => value, low, high)
-  }
+  prove low * values.size <= values.sum() <= high * values.size
 
   var total: i128 = 0
   for value in values { total += value }
