@@ -55,6 +55,8 @@ UnknownSource is Shown {
 }
 
 pub type Voter { channels: List<Channel>, table: Table }
+  claim @channels.all_distinct(channel => channel.source.name)
+
   // Nothing changes the table, the sources or their groups once they're set.
   claim every pub method {
     @table.rows == old @table.rows
@@ -85,6 +87,8 @@ pub fn Voter.new(config: Config) -> Voter fails DuplicateSource | UnknownSource 
 
   names = config.sources.map(source => source.name)
   for at, name in names {
+    invariant names[..at].all_distinct(each => each)
+
     if names[..at].has(name) { fail DuplicateSource { name } }
   }
 
@@ -102,15 +106,37 @@ pub fn Voter.new(config: Config) -> Voter fails DuplicateSource | UnknownSource 
 
 // Records a reading that was taken at `at`. It's ignored if the source has reported a later one.
 pub fn Voter.report(edit self, source: Str, value: Int, at: Moment) fails UnknownSource {
+  claim fails == not @has_source(source)
+  claim @channels.size == old @channels.size and every i, channel in @channels {
+    before = (old @channels)[i]
+    if before.source.name == source {
+      channel == before.after_report(Reading { value, at })
+    } else {
+      channel == before
+    }
+  }
+
   @channels[@position(source)].report(Reading { value, at })
 }
 
 pub fn Voter.take_out_of_service(edit self, source: Str) fails UnknownSource {
+  claim fails == not @has_source(source)
+  claim @channels.size == old @channels.size and every i, channel in @channels {
+    before = (old @channels)[i]
+    if before.source.name == source { channel == before.after_removal() } else { channel == before }
+  }
+
   @channels[@position(source)].take_out_of_service()
 }
 
 // The source is used again once it has served its probation.
 pub fn Voter.return_to_service(edit self, source: Str) fails UnknownSource {
+  claim fails == not @has_source(source)
+  claim @channels.size == old @channels.size and every i, channel in @channels {
+    before = (old @channels)[i]
+    if before.source.name == source { channel == before.after_return() } else { channel == before }
+  }
+
   @channels[@position(source)].return_to_service()
 }
 
@@ -151,4 +177,8 @@ fn Voter.candidates(self, now: Moment) -> List<Ballot> {
 
 fn Voter.position(self, name: Str) -> Size {
   @channels.find_where(channel => channel.source.name == name) else fail UnknownSource { name }
+}
+
+spec fn Voter.has_source(self, name: Str) -> Bool {
+  any channel in @channels { channel.source.name == name }
 }

@@ -74,6 +74,7 @@ pub fn Channel.new(source: Source, group: Int) -> Channel { Channel { source, gr
 // Keeps the reading with the latest timestamp. Of two with the same one, the second is taken as a
 // correction.
 pub fn Channel.report(edit self, reading: Reading) {
+  claim self == (old self).after_report(reading)
   claim @probation == old @probation
   claim @is_new == (old @is_new or not (old @latest is some(held) and reading.at <= held.at))
 
@@ -84,6 +85,7 @@ pub fn Channel.report(edit self, reading: Reading) {
 
 // This replaces any earlier probation, so a repaired source needs no witness to get back in.
 pub fn Channel.take_out_of_service(edit self) {
+  claim self == (old self).after_removal()
   claim not @is_in_service and @probation?.passed == 0 and @is_new == old @is_new
 
   @is_in_service = false
@@ -92,6 +94,7 @@ pub fn Channel.take_out_of_service(edit self) {
 
 // What the source reported while it was out doesn't count toward its probation.
 pub fn Channel.return_to_service(edit self) {
+  claim self == (old self).after_return()
   claim @is_in_service and @probation == old @probation
   claim @is_new == (old @is_new and old @is_in_service)
 
@@ -199,6 +202,23 @@ pub fn Channel.settle(edit self, now: Moment, verdict: Verdict) {
   @probation = verdict.probation
   @is_new = false
   if @is_future_dated(now) { @latest = none }
+}
+
+// What a report, and each change of service, makes of the source that it names.
+pub spec fn Channel.after_report(self, reading: Reading) -> Channel {
+  match @latest {
+    some(held) if reading.at < held.at => self
+    some(held) if reading.at == held.at => Channel { ..self, latest: reading }
+    else => Channel { ..self, latest: reading, is_new: true }
+  }
+}
+
+pub spec fn Channel.after_removal(self) -> Channel {
+  Channel { ..self, is_in_service: false, probation: Probation { cause: :out_of_service } }
+}
+
+pub spec fn Channel.after_return(self) -> Channel {
+  if @is_in_service { self } else { Channel { ..self, is_in_service: true, is_new: false } }
 }
 
 // A verdict is about the source's own latest reading, and the reason that it gives is a real one.

@@ -1,4 +1,4 @@
-import ../voter { Config, DuplicateSource, TableError, UnknownSource, Voter }
+import ../voter { Config, DuplicateSource, Source, TableError, UnknownSource, Voter }
 import ./helpers { round, second, statuses, triplex }
 
 test "the method changes as sources drop out" {
@@ -69,7 +69,27 @@ test "a mistake in the configuration is refused" {
 
 test "an unknown source is refused" {
   var voter = Voter(triplex())
-  expect voter.report("d", 1, second(0)) fails UnknownSource { name: "d" }
-  expect voter.take_out_of_service("d") fails UnknownSource { name: "d" }
-  expect voter.return_to_service("d") fails UnknownSource { name: "d" }
+  name: Text = each("d", "A", "a ", "ab", "")
+  expect voter.report(name, 1, second(0)) fails UnknownSource { name }
+  expect voter.take_out_of_service(name) fails UnknownSource { name }
+  expect voter.return_to_service(name) fails UnknownSource { name }
+  expect statuses(voter.vote(second(0))) == [:no_reading, :no_reading, :no_reading]
+}
+
+test "a call reaches only the source that has exactly its name" {
+  names: List<Text> = ["ab", "a ", "a", "A", ""]
+  sources = names.map(name => Source { name, tolerance: 5, max_age: 2s, probation_readings: 0 })
+  var voter = Voter(Config { ..triplex(), sources })
+  target = each(0..5)
+
+  voter.report(names[target], 100, second(0))
+  for at, status in statuses(voter.vote(second(0))) {
+    expect status == if at == target { :accepted } else { :no_reading }
+  }
+
+  for name in names { voter.take_out_of_service(name) }
+  voter.return_to_service(names[target])
+  for at, status in statuses(voter.vote(second(0))) {
+    expect status == if at == target { :accepted } else { :out_of_service }
+  }
 }
