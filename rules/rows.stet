@@ -17,6 +17,12 @@ pub data Row {
 }
 
 pub fn Row.fits(self, situation: Situation) -> Bool {
+  claim result
+    == not (situation.independent < @min_independent
+      or situation.healthy < @min_healthy
+      or (@agreement == :agreeing and not situation.is_agreed)
+      or (@agreement == :disagreeing and situation.is_agreed))
+
   has_enough = situation.independent >= @min_independent and situation.healthy >= @min_healthy
   has_enough and match @agreement {
     :agreeing => situation.is_agreed

@@ -14,6 +14,16 @@ test "the first row that fits is chosen" {
   expect rows.choose(nothing_left) == 3
 }
 
+test "a row with several conditions needs every one" {
+  row = Row { min_independent: 2, min_healthy: 4, agreement: :agreeing, method: :median }
+  enough = Situation { healthy: 4, independent: 2, is_agreed: true }
+  expect row.fits(enough)
+  expect not row.fits(Situation { ..enough, healthy: 3 })
+  expect not row.fits(Situation { ..enough, healthy: 3, independent: 3 })
+  expect not row.fits(Situation { ..enough, independent: 1 })
+  expect not row.fits(Situation { ..enough, is_agreed: false })
+}
+
 test "a table has to say what happens when nothing is left" {
   expect Table([]) fails :no_last_resort
   expect Table([Row { min_healthy: 1, method: :median }]) fails :no_last_resort
