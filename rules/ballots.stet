@@ -24,6 +24,7 @@ pub fn all_agree(ballots: [Ballot]) -> Bool { ballots.all(a => ballots.all(b => 
 
 // Returns one list for each independent group.
 pub fn grouped(ballots: [Ballot]) -> List<List<Ballot>> {
+  claim result.size <= ballots.size
   claim every group in result { not group.is_empty() }
   claim every group in result {
     every ballot in group { ballots.has(ballot) }
@@ -42,7 +43,9 @@ pub fn grouped(ballots: [Ballot]) -> List<List<Ballot>> {
     }
   }
 
-  ballots.group_by(ballot => ballot.group).values()
+  groups = ballots.group_by(ballot => ballot.group).values()
+  proof pigeonhole(groups.map(group => group[0]), ballot => ballot, ballots)
+  groups
 }
 
 // Returns the ballots that are part of some majority, which is none of them if there's no majority.

@@ -40,7 +40,7 @@ pub Decision is Shown {
 
 pub fn decide(rows: Table, take verdicts: List<Verdict>) -> Decision {
   claim result.verdicts == old verdicts
-  claim follows(result, rows)
+  claim follows(result, rows) and result.situation.is_possible()
   claim is_in_accepted_range(result)
   claim counts_each_group_once(result)
   claim is_graded_honestly(result)

@@ -33,9 +33,27 @@ pub fn Row.fits(self, situation: Situation) -> Bool {
 
 // Whether this row fits wherever `later` does.
 fn Row.hides(self, later: Row) -> Bool {
-  @min_independent <= later.min_independent
-    and @min_healthy <= max(later.min_healthy, later.min_independent)
-    and (@agreement == :either or @agreement == later.agreement)
+  claim result == is_hidden(later, self)
+
+  spec least = later.least_situation()
+  spec dispute = Situation {
+    healthy: max(least.healthy, 2),
+    independent: max(least.independent, 1),
+    is_agreed: false,
+  }
+
+  prove least.is_possible() and later.fits(least)
+  prove dispute.is_possible() and (later.agreement == :agreeing or later.fits(dispute))
+
+  @fits(later.least_situation()) and (@agreement == :either or @agreement == later.agreement)
+}
+
+// The fewest sources and groups that this row can be chosen for, which may be more than it asks
+// for.
+fn Row.least_situation(self) -> Situation {
+  is_agreed = @agreement != :disagreeing
+  healthy = max(max(@min_healthy, @min_independent), if is_agreed { 0 } else { 2 })
+  Situation { healthy, independent: max(@min_independent, min(healthy, 1)), is_agreed }
 }
 
 // Rows are numbered from 0.
@@ -60,6 +78,7 @@ pub type Table { pub readonly rows: List<Row> }
   claim every row in @rows { row.method == :no_answer or not row.fits(nothing_left) }
 
 pub fn Table.new(rows: [Row]) -> Table fails TableError {
+  claim succeeds == is_sound(rows)
   claim if succeeds { result.rows == rows }
 
   if rows.last() != last_resort { fail :no_last_resort }
@@ -82,4 +101,22 @@ pub fn Table.choose(self, situation: Situation) -> Size {
   claim every row in @rows[..result] { not row.fits(situation) }
 
   @rows.find_where(row => row.fits(situation)) else panic("the last row always fits")
+}
+
+// Each group has a source, each source has a group, and it takes two to disagree.
+pub spec fn Situation.is_possible(self) -> Bool {
+  @independent <= @healthy and (@healthy == 0 or @independent > 0) and (@is_agreed or @healthy >= 2)
+}
+
+spec fn is_hidden(row: Row, behind: Row) -> Bool {
+  every situation: Situation {
+    if situation.is_possible() and row.fits(situation) { behind.fits(situation) }
+  }
+}
+
+pub spec fn is_sound(rows: [Row]) -> Bool {
+  rows.last() == last_resort and every at, row in rows {
+    (row.method == :no_answer or not row.fits(nothing_left))
+      and every before in 0..at { not is_hidden(row, rows[before]) }
+  }
 }

@@ -41,12 +41,28 @@ test "rows in the wrong order are refused" {
   expect Table([strong, weak, last_resort]).rows.size == 3
 }
 
+test "a row can be hidden by what its conditions imply" {
+  // Any healthy source is in some group.
+  one_group = Row { min_independent: 1, method: :average }
+  three = Row { min_healthy: 3, method: :median }
+  expect Table([one_group, three, last_resort]) fails :hidden(HiddenRow { row: 1, behind: 0 })
+
+  // It takes two to disagree.
+  two = Row { min_healthy: 2, method: :average }
+  dispute = Row { agreement: :disagreeing, method: :highest }
+  expect Table([two, dispute, last_resort]) fails :hidden(HiddenRow { row: 1, behind: 0 })
+  expect Table([three, dispute, last_resort]).rows.size == 3
+}
+
 test "a row is only called hidden if it could never be chosen" (
   earlier: Row,
   later: Row,
   situation: Situation,
 ) {
-  if situation.independent <= situation.healthy and earlier.hides(later) and later.fits(situation) {
+  can_happen = min(situation.healthy, 1) <= situation.independent <= situation.healthy
+    and (situation.is_agreed or situation.healthy >= 2)
+
+  if can_happen and earlier.hides(later) and later.fits(situation) {
     expect earlier.fits(situation)
   }
 }
