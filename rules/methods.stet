@@ -17,12 +17,25 @@ pub fn combine_groups(method: Method, groups: [List<Int>]) -> Int? {
       }
   }
 
+  claim result == combine(method, groups.filter_map(group => combine(method, group)))
+
+  // Grouping never hides the reading that a cautious method is there to notice.
+  claim if result is some(value) {
+    every group in groups {
+      every each in group {
+        (method != :lowest or value <= each) and (method != :highest or value >= each)
+      }
+    }
+  }
+
   combine(method, groups.filter_map(group => combine(method, group)))
 }
 
 fn combine(method: Method, values: [Int]) -> Int? {
   claim (result is none) == (method == :no_answer or values.is_empty())
-  claim if result is some(value) { is_in_range(value, values) }
+  claim if result is some(value) {
+    is_in_range(value, values) and is_given_by(method, value, values)
+  }
 
   if values.is_empty() { return none }
   match method {
@@ -38,8 +51,15 @@ fn combine(method: Method, values: [Int]) -> Int? {
 fn median(values: [Int]) -> Int {
   require values.size > 0
   claim is_in_range(result, values)
+  claim is_median(result, values)
+
+  // However wild a minority of the values is, it can't pull the result past the others.
+  claim 2 * values.count(value => value <= result) >= values.size
+  claim 2 * values.count(value => value >= result) >= values.size
 
   sorted = values.sorted()
+  proof ranks_of_sorted(sorted, (sorted.size - 1) / 2)
+  proof ranks_of_sorted(sorted, sorted.size / 2)
   average([sorted[(sorted.size - 1) / 2], sorted[sorted.size / 2]])
 }
 
@@ -47,7 +67,7 @@ fn median(values: [Int]) -> Int {
 fn average(values: [Int]) -> Int {
   require values.size > 0
   claim is_in_range(result, values)
-  claim -values.size < 2 * (result * values.size - values.sum()) <= values.size
+  claim is_average(result, values)
 
   spec low = values.min() else 0
   spec high = values.max() else 0
@@ -60,4 +80,41 @@ fn average(values: [Int]) -> Int {
 
 spec fn is_in_range(value: Int, values: [Int]) -> Bool {
   (any low in values { low <= value }) and any high in values { value <= high }
+}
+
+spec fn is_given_by(method: Method, value: Int, values: [Int]) -> Bool {
+  match method {
+    :median => is_median(value, values)
+    :average => is_average(value, values)
+    :lowest => values.has(value) and every other in values { value <= other }
+    :highest => values.has(value) and every other in values { value >= other }
+    :no_answer => false
+  }
+}
+
+spec fn is_average(value: Int, values: [Int]) -> Bool {
+  -values.size < 2 * (value * values.size - values.sum()) <= values.size
+}
+
+spec fn is_median(value: Int, values: [Int]) -> Bool {
+  any low in values {
+    any high in values {
+      has_rank(low, (values.size - 1) / 2, values)
+        and has_rank(high, values.size / 2, values)
+        and 0 <= 2 * value - (low + high) <= 1
+    }
+  }
+}
+
+// Whether `value` would be at position `rank` if the values were in order.
+spec fn has_rank(value: Int, rank: Int, values: [Int]) -> Bool {
+  values.count(other => other < value) <= rank < values.count(other => other <= value)
+}
+
+proof fn ranks_of_sorted(sorted: [Int], at: Int) {
+  require sorted.sorted((a, b) => a < b) and 0 <= at < sorted.size
+  claim has_rank(sorted[at], at, sorted)
+
+  prove sorted[at..].count(other => other < sorted[at]) == 0
+  prove sorted[..at + 1].count(other => other <= sorted[at]) == at + 1
 }
