@@ -157,6 +157,7 @@ pub fn Voter.vote(edit self, now: Moment) -> Decision {
   claim decisions.is_in_accepted_range(result)
   claim decisions.counts_each_group_once(result)
   claim decisions.is_graded_honestly(result)
+  claim decisions.has_the_right_grade(result)
 
   decision = @decision(now)
   for at, verdict in decision.verdicts { @channels[at].settle(now, verdict) }

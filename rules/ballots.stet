@@ -27,6 +27,10 @@ pub fn grouped(ballots: [Ballot]) -> List<List<Ballot>> {
   claim result.size <= ballots.size
   claim every group in result { not group.is_empty() }
   claim every group in result {
+    group == ballots.filter(ballot => ballot.group == group[0].group)
+  }
+
+  claim every group in result {
     every ballot in group { ballots.has(ballot) }
   }
 

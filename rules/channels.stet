@@ -47,7 +47,9 @@ pub data Verdict {
 
 pub fn accepted_ballot(verdict: Verdict) -> Ballot? {
   claim (result is not none) == (verdict.status is :accepted and verdict.reading is not none)
-  claim if result is some(ballot) { ballot.group == verdict.group }
+  claim if result is some(ballot) {
+    speaks_for(ballot, verdict.source, verdict.group, verdict.reading)
+  }
 
   if verdict.status is not :accepted { return none }
   verdict.source.ballot(verdict.group, try verdict.reading)
@@ -120,7 +122,7 @@ fn Channel.is_future_dated(self, now: Moment) -> Bool {
 // Returns the source's ballot, if it may take part in finding a majority.
 pub fn Channel.candidate(self, now: Moment) -> Ballot? {
   claim (result is not none) == @may_vote(now)
-  claim if result is some(ballot) { ballot.group == @group and ballot.value == @latest?.value }
+  claim if result is some(ballot) { speaks_for(ballot, @source, @group, @latest) }
 
   if @readings_owed() == 0 and @screen(now) is :fresh(ballot) { ballot } else { none }
 }
@@ -202,6 +204,13 @@ pub fn Channel.settle(edit self, now: Moment, verdict: Verdict) {
   @probation = verdict.probation
   @is_new = false
   if @is_future_dated(now) { @latest = none }
+}
+
+spec fn speaks_for(ballot: Ballot, source: Source, group: Int, reading: Reading?) -> Bool {
+  ballot.source == source.name
+    and ballot.tolerance == source.tolerance
+    and ballot.group == group
+    and ballot.value == reading?.value
 }
 
 // What a report, and each change of service, makes of the source that it names.

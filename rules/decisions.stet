@@ -44,6 +44,9 @@ pub fn decide(rows: Table, take verdicts: List<Verdict>) -> Decision {
   claim is_in_accepted_range(result)
   claim counts_each_group_once(result)
   claim is_graded_honestly(result)
+  claim has_the_right_grade(result)
+  claim result.value
+    == combine_groups(result.method, values_of(grouped(accepted_ballots(result.verdicts))))
 
   accepted = accepted_ballots(verdicts)
   groups = grouped(accepted)
@@ -61,7 +64,13 @@ pub fn decide(rows: Table, take verdicts: List<Verdict>) -> Decision {
 
   row = rows.choose(situation)
   method = rows.rows[row].method
-  value = combine_groups(method, groups.map(group => group.map(ballot => ballot.value)))
+  value = combine_groups(method, values_of(groups))
+  prove every values in values_of(groups) {
+    every each in values {
+      any ballot in accepted { ballot.value == each }
+    }
+  }
+
   grade = grade_of(
     value is not none,
     situation.is_agreed,
@@ -72,7 +81,19 @@ pub fn decide(rows: Table, take verdicts: List<Verdict>) -> Decision {
 }
 
 pub fn accepted_ballots(verdicts: [Verdict]) -> List<Ballot> {
+  claim result.size == verdicts.count(verdict => accepted_ballot(verdict) is not none)
+  claim every verdict in verdicts {
+    if accepted_ballot(verdict) is some(ballot) { result.has(ballot) }
+  }
+
   verdicts.filter_map(accepted_ballot)
+}
+
+fn values_of(groups: [List<Ballot>]) -> List<List<Int>> {
+  claim result.size == groups.size
+  claim every at, values in result { values == groups[at].map(ballot => ballot.value) }
+
+  groups.map(group => group.map(ballot => ballot.value))
 }
 
 table grade_of(has_value: Bool, is_agreed: Bool, independent: Size, is_everyone: Bool) -> Grade {
@@ -109,6 +130,22 @@ pub spec fn counts_each_group_once(decision: Decision) -> Bool {
   accepted = accepted_ballots(decision.verdicts)
   decision.situation.healthy == accepted.size
     and decision.situation.independent == grouped(accepted).size
+}
+
+pub spec fn has_the_right_grade(decision: Decision) -> Bool {
+  accepted = accepted_ballots(decision.verdicts)
+  is_agreed = every a in accepted {
+    every b in accepted { a.agrees_with(b) }
+  }
+
+  is_everyone = accepted.size == decision.verdicts.size
+  decision.situation.is_agreed == is_agreed and match decision.grade {
+    :full => is_everyone
+    :degraded => not is_everyone
+    :unconfirmed => is_agreed and decision.situation.independent == 1
+    :disputed => not is_agreed
+    :unavailable => decision.value is none
+  }
 }
 
 // The two best grades mean that independent sources confirm each other, and that none dissents.
