@@ -173,6 +173,11 @@ fn Voter.decision(self, now: Moment) -> Decision {
 }
 
 fn Voter.candidates(self, now: Moment) -> List<Ballot> {
+  claim result.size == @channels.count(channel => channel.may_vote(now))
+  claim every channel in @channels {
+    if channel.candidate(now) is some(ballot) { result.has(ballot) }
+  }
+
   @channels.filter_map(channel => channel.candidate(now))
 }
 

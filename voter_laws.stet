@@ -49,6 +49,21 @@ pub proof fn only_a_majority_excludes(voter: Voter, now: Moment) {
   }
 }
 
+// A fresh source is outvoted exactly when there's a majority and it agrees with none of its
+// members, and then its verdict names just those.
+pub proof fn each_verdict_gives_the_first_reason(voter: Voter, now: Moment) {
+  claim every at, channel in voter.channels {
+    channels.gives_the_first_reason(
+      voter.decision(now).verdicts[at],
+      channel,
+      now,
+      ballots.in_a_majority(voter.candidates(now)),
+    )
+  }
+
+  ballots.the_consensus_is_every_majority(voter.candidates(now))
+}
+
 // When only two remain, both are accepted, whatever they say.
 pub proof fn the_last_two_are_accepted(voter: Voter, now: Moment, at: Size) {
   require voter.candidates(now).size <= 2

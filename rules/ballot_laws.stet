@@ -3,6 +3,56 @@
 
 part of ballots
 
+// Trying only the low ends misses no majority, wherever the truth is.
+pub proof fn the_consensus_is_every_majority(ballots: [Ballot]) {
+  claim find_consensus(ballots) == in_a_majority(ballots)
+
+  prove every ballot in ballots {
+    find_consensus(ballots).has(ballot) == is_in_a_majority(ballot, ballots)
+  } by {
+    prove every truth: i128 {
+      if is_right(ballot, truth) and is_majority(grouped(ballots), truth) {
+        find_consensus(ballots).has(ballot)
+      }
+    } by {
+      some_low_end_will_do(ballots, ballot, truth)
+    }
+  }
+
+  filter_same(
+    ballots,
+    ballot => find_consensus(ballots).has(ballot),
+    ballot => is_in_a_majority(ballot, ballots),
+  )
+}
+
+proof fn some_low_end_will_do(ballots: [Ballot], ballot: Ballot, truth: i128) {
+  require ballots.has(ballot) and is_right(ballot, truth) and is_majority(grouped(ballots), truth)
+  claim find_consensus(ballots).has(ballot)
+
+  anchor = highest_low_end(ballots, truth)
+  prove every group in grouped(ballots) {
+    if is_backed(group, truth) { is_backed(group, anchor.low()) }
+  }
+
+  prove has_majority(grouped(ballots), anchor.low())
+}
+
+// Returns a ballot whose low end is allowed by every ballot that allows the truth.
+spec fn highest_low_end(ballots: [Ballot], truth: i128) -> Ballot {
+  require any ballot in ballots { is_right(ballot, truth) }
+  claim ballots.has(result) and is_right(result, truth)
+  claim every ballot in ballots {
+    if is_right(ballot, truth) { ballot.low() <= result.low() }
+  }
+
+  last = ballots[ballots.size - 1]
+  rest = ballots[..ballots.size - 1]
+  if not rest.any(ballot => is_right(ballot, truth)) { return last }
+  best = highest_low_end(rest, truth)
+  if is_right(last, truth) and last.low() > best.low() { last } else { best }
+}
+
 // It takes two independent sources that agree with each other to outvote anyone.
 pub proof fn outvoting_takes_two(ballots: [Ballot], ballot: Ballot) {
   claim if ballot.is_outvoted_by(find_consensus(ballots)) {
@@ -112,8 +162,4 @@ pub proof fn the_odd_one_out_is_outvoted(ballots: [Ballot], a: Ballot, b: Ballot
   prove every each in ballots {
     not (odd.allows(each.low()) and has_majority(groups, each.low()))
   }
-}
-
-spec fn is_right(ballot: Ballot, truth: Int) -> Bool {
-  (ballot.value - truth).abs() <= ballot.tolerance
 }

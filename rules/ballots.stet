@@ -55,6 +55,7 @@ pub fn grouped(ballots: [Ballot]) -> List<List<Ballot>> {
 // Returns the ballots that are part of some majority, which is none of them if there's no majority.
 pub fn find_consensus(ballots: [Ballot]) -> List<Ballot> {
   claim every member in result { ballots.has(member) }
+  claim result == ballots.filter(ballot => result.has(ballot))
   claim every ballot in ballots {
     result.has(ballot) == any anchor in ballots {
       has_majority(grouped(ballots), anchor.low()) and ballot.allows(anchor.low())
@@ -71,6 +72,7 @@ pub fn find_consensus(ballots: [Ballot]) -> List<Ballot> {
 // A majority is more than half of the groups. One group alone is never one, since nothing
 // independent confirms it.
 fn has_majority(groups: [List<Ballot>], truth: i128) -> Bool {
+  claim result == is_majority(groups, truth)
   claim if result {
     any i in 0..groups.size {
       any j in 0..i { backs(groups[i], truth) and backs(groups[j], truth) }
@@ -87,4 +89,28 @@ fn backs(group: [Ballot], truth: i128) -> Bool { group.any(ballot => ballot.allo
 // can't push out a good one on the far side.
 pub fn Ballot.is_outvoted_by(self, consensus: [Ballot]) -> Bool {
   not consensus.is_empty() and not consensus.any(member => @agrees_with(member))
+}
+
+// The ballots that some majority includes, for any value that the truth could have.
+pub spec fn in_a_majority(ballots: [Ballot]) -> List<Ballot> {
+  ballots.filter(ballot => is_in_a_majority(ballot, ballots))
+}
+
+spec fn is_in_a_majority(ballot: Ballot, ballots: [Ballot]) -> Bool {
+  any truth: i128 {
+    is_right(ballot, truth) and is_majority(grouped(ballots), truth)
+  }
+}
+
+spec fn is_majority(groups: [List<Ballot>], truth: Int) -> Bool {
+  backers = groups.count(group => is_backed(group, truth))
+  backers > 1 and 2 * backers > groups.size
+}
+
+spec fn is_backed(group: [Ballot], truth: Int) -> Bool {
+  any ballot in group { is_right(ballot, truth) }
+}
+
+pub spec fn is_right(ballot: Ballot, truth: Int) -> Bool {
+  (ballot.value - truth).abs() <= ballot.tolerance
 }

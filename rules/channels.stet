@@ -127,9 +127,10 @@ pub fn Channel.candidate(self, now: Moment) -> Ballot? {
   if @readings_owed() == 0 and @screen(now) is :fresh(ballot) { ballot } else { none }
 }
 
-pub spec fn Channel.may_vote(self, now: Moment) -> Bool {
+pub spec fn Channel.may_vote(self, now: Moment) -> Bool { @is_fresh(now) and @readings_owed() == 0 }
+
+pub spec fn Channel.is_fresh(self, now: Moment) -> Bool {
   @is_in_service
-    and @readings_owed() == 0
     and @latest is some(reading)
     and -@source.max_lead.micros() <= now.micros() - reading.at.micros() <= @source.max_age.micros()
 }
@@ -140,6 +141,7 @@ pub fn Channel.judge(self, now: Moment, consensus: [Ballot], accepted: [Ballot])
     == (@candidate(now) is some(ballot) and not ballot.is_outvoted_by(consensus))
 
   claim is_true_of(result, self, now)
+  claim gives_the_first_reason(result, self, now, consensus)
   claim keeps_probation(result, self)
 
   status = @status(now, consensus)
@@ -247,6 +249,28 @@ pub spec fn is_true_of(verdict: Verdict, channel: Channel, now: Moment) -> Bool 
       :outvoted(majority) => majority.size > 0
       :on_probation => channel.readings_owed() > 0
     }
+}
+
+// No earlier reason applies, and a source that's outvoted is told the whole majority and no others.
+pub spec fn gives_the_first_reason(
+  verdict: Verdict,
+  channel: Channel,
+  now: Moment,
+  majority: [Ballot],
+) -> Bool {
+  is_contradicted = majority.size > 0 and every member in majority { not channel.is_near(member) }
+  match verdict.status {
+    :out_of_service => true
+    :no_reading | :stale(_) | :future_dated(_) => channel.is_in_service
+    :outvoted(names) =>
+      channel.is_fresh(now) and is_contradicted and names == majority.map(member => member.source)
+    :on_probation | :accepted => channel.is_fresh(now) and not is_contradicted
+  }
+}
+
+pub spec fn Channel.is_near(self, other: Ballot) -> Bool {
+  @latest is some(reading)
+    and (reading.value - other.value).abs() <= @source.tolerance + other.tolerance
 }
 
 // A setback starts the count again, and the only way to add to it is one new reading at a time.

@@ -33,6 +33,19 @@ test "an outvoted reading doesn't affect the value" {
   expect statuses(decision) == [:accepted, :accepted, :outvoted(["a", "b"])]
 }
 
+test "an outvoted source is told its whole majority, and nobody else" {
+  names: List<Text> = ["a", "b", "c", "d", "e", "f", "g"]
+  sources = names.map(name => Source { name, tolerance: 5, max_age: 2s })
+  var voter = Voter(Config { ..triplex(), sources })
+  for at, value in [100, 500, 100, 117, 100, 108, 100] { voter.report(names[at], value, second(0)) }
+
+  // d is accepted because it agrees with f, but it's in no majority itself.
+  decision = voter.vote(second(0))
+  expect decision.situation.healthy == 6 and statuses(decision)[3] == :accepted
+  expect statuses(decision)[1] == :outvoted(["a", "c", "e", "f", "g"])
+  expect "{decision.verdicts[1]}" == "b: read 500, outvoted by a, c, e, f, g"
+}
+
 test "when two remain and disagree, neither is blamed" {
   var voter = Voter(triplex())
   decision = round(edit voter, 0, 100, 500, none)
