@@ -152,6 +152,14 @@ pub fn Voter.vote(edit self, now: Moment) -> Decision {
     channel.probation == result.verdicts[at].probation and not channel.is_new
   }
 
+  claim every at, channel in old @channels {
+    channels.moves_probation(result.verdicts[at], channel, channel.is_confirmed_by(result.verdicts))
+  }
+
+  claim every at, channel in @channels {
+    channel == (old @channels)[at].after_vote(now, result.verdicts[at])
+  }
+
   claim result == (old self).decision(now)
   claim decisions.follows(result, @table)
   claim decisions.is_in_accepted_range(result)
@@ -165,10 +173,32 @@ pub fn Voter.vote(edit self, now: Moment) -> Decision {
 }
 
 fn Voter.decision(self, now: Moment) -> Decision {
+  claim result.verdicts.size == @channels.size and every at, channel in @channels {
+    channels.moves_probation(result.verdicts[at], channel, channel.is_confirmed_by(result.verdicts))
+  }
+
   candidates = @candidates(now)
   consensus = find_consensus(candidates)
   accepted = candidates.filter(ballot => not ballot.is_outvoted_by(consensus))
   verdicts = @channels.map(channel => channel.judge(now, consensus, accepted))
+  prove every at, channel in @channels {
+    if channel.candidate(now) is some(ballot) and not ballot.is_outvoted_by(consensus) {
+      channels.accepted_ballot(verdicts[at]) == ballot
+    }
+  }
+
+  prove every ballot in accepted {
+    any channel in @channels { channel.candidate(now) == ballot }
+  }
+
+  prove every ballot in accepted {
+    any verdict in verdicts { channels.accepted_ballot(verdict) == ballot }
+  }
+
+  prove every verdict in verdicts {
+    if channels.accepted_ballot(verdict) is some(ballot) { accepted.has(ballot) }
+  }
+
   decide(@table, verdicts)
 }
 

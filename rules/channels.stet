@@ -143,6 +143,9 @@ pub fn Channel.judge(self, now: Moment, consensus: [Ballot], accepted: [Ballot])
   claim is_true_of(result, self, now)
   claim gives_the_first_reason(result, self, now, consensus)
   claim keeps_probation(result, self)
+  claim moves_probation(result, self, any other in accepted {
+    other.group != @group and @is_near(other)
+  })
 
   status = @status(now, consensus)
   probation = @probation_after(status, accepted)
@@ -202,6 +205,7 @@ fn Channel.has_witness(self, accepted: [Ballot]) -> Bool {
 pub fn Channel.settle(edit self, now: Moment, verdict: Verdict) {
   claim @source == old @source and @group == old @group
   claim @probation == verdict.probation and not @is_new
+  claim self == (old self).after_vote(now, verdict)
 
   @probation = verdict.probation
   @is_new = false
@@ -230,6 +234,17 @@ pub spec fn Channel.after_removal(self) -> Channel {
 
 pub spec fn Channel.after_return(self) -> Channel {
   if @is_in_service { self } else { Channel { ..self, is_in_service: true, is_new: false } }
+}
+
+pub spec fn Channel.after_vote(self, now: Moment, verdict: Verdict) -> Channel {
+  is_dropped =
+    @latest is some(reading) and reading.at.micros() > now.micros() + @source.max_lead.micros()
+  Channel {
+    ..self,
+    latest: if is_dropped { none } else { @latest },
+    is_new: false,
+    probation: verdict.probation,
+  }
 }
 
 // A verdict is about the source's own latest reading, and the reason that it gives is a real one.
@@ -282,5 +297,35 @@ pub spec fn keeps_probation(verdict: Verdict, before: Channel) -> Bool {
     :on_probation => verdict.probation is some(after)
       and before.probation is some(earlier)
       and after.passed <= earlier.passed + Int(before.is_new)
+  }
+}
+
+// Exactly where a vote leaves a probation. `is_confirmed` says that an accepted source from another
+// group agrees with this one.
+pub spec fn moves_probation(verdict: Verdict, before: Channel, is_confirmed: Bool) -> Bool {
+  needs_confirming = before.probation is some(earlier)
+    and earlier.cause == :outvoted
+    and earlier.passed < before.source.probation_readings
+
+  match verdict.status {
+    :accepted => verdict.probation is none
+    :out_of_service | :no_reading => verdict.probation == before.probation
+    :outvoted(_) => verdict.probation == Probation { cause: :outvoted }
+    :stale(_) | :future_dated(_) if needs_confirming => verdict.probation
+      == Probation { cause: :outvoted }
+    :stale(_) => verdict.probation == Probation { cause: :stale }
+    :future_dated(_) => verdict.probation == Probation { cause: :future_dated }
+    :on_probation if needs_confirming and not is_confirmed => verdict.probation
+      == Probation { cause: :outvoted }
+    :on_probation => verdict.probation is some(after)
+      and before.probation is some(earlier)
+      and after.cause == earlier.cause
+      and after.passed == earlier.passed + Int(before.is_new)
+  }
+}
+
+pub spec fn Channel.is_confirmed_by(self, verdicts: [Verdict]) -> Bool {
+  any verdict in verdicts {
+    accepted_ballot(verdict) is some(other) and other.group != @group and @is_near(other)
   }
 }

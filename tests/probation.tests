@@ -24,6 +24,27 @@ test "an outvoted source is used again after three good readings" {
   expect back.value == 104 and back.grade == :full and back.verdicts[2].probation is none
 }
 
+test "a probation of any length ends after exactly that many readings" {
+  length = each(1, 2, 4, 5, 300)
+  sources = triplex().sources.map(source => Source { ..source, probation_readings: length })
+  var voter = Voter(Config { ..triplex(), sources })
+  cause = each(Setback.all)
+  match cause {
+    :outvoted => voter.report("c", 500, second(0))
+    :stale => voter.report("c", 100, second(-3))
+    :future_dated => voter.report("c", 100, second(1))
+    :out_of_service => voter.take_out_of_service("c")
+  }
+
+  _ = round(edit voter, 0, 100, 100, none)
+  voter.return_to_service("c")
+  for time in 1..=length {
+    expect c_waits(round(edit voter, time, 100, 100, 100), cause, time)
+  }
+
+  expect round(edit voter, length + 1, 100, 100, 100).grade == :full
+}
+
 test "a bad reading starts the count again" {
   var voter = with_c_outvoted()
   for time in 1..=2 { _ = round(edit voter, time, 100, 100, 100) }
