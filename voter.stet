@@ -66,6 +66,13 @@ pub type Voter { channels: List<Channel>, table: Table }
       }
   }
 
+  // No other call puts a source back in service.
+  claim every pub method except [return_to_service] {
+    @channels.size == old @channels.size and every at, channel in @channels {
+      (old @channels)[at].is_in_service or not channel.is_in_service
+    }
+  }
+
 pub fn Voter.new(config: Config) -> Voter fails DuplicateSource | UnknownSource | TableError {
   claim if succeeds {
     result.table.rows == config.rows and result.channels.size == config.sources.size
@@ -218,3 +225,6 @@ fn Voter.position(self, name: Str) -> Size {
 spec fn Voter.has_source(self, name: Str) -> Bool {
   any channel in @channels { channel.source.name == name }
 }
+
+// For the rules in proved.stet.
+internal spec fn Voter.channel(self, at: Size) -> Channel? { @channels.get(at) }

@@ -252,6 +252,7 @@ pub spec fn is_true_of(verdict: Verdict, channel: Channel, now: Moment) -> Bool 
   verdict.source == channel.source
     and verdict.group == channel.group
     and verdict.reading == channel.latest
+    and (channel.is_in_service or verdict.status is :out_of_service)
     and match verdict.status {
       :accepted => channel.may_vote(now)
       :out_of_service => not channel.is_in_service
@@ -262,7 +263,7 @@ pub spec fn is_true_of(verdict: Verdict, channel: Channel, now: Moment) -> Bool 
         and lead == reading.at - now
         and lead > channel.source.max_lead
       :outvoted(majority) => majority.size > 0
-      :on_probation => channel.readings_owed() > 0
+      :on_probation => channel.is_fresh(now) and channel.readings_owed() > 0
     }
 }
 

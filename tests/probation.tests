@@ -123,6 +123,26 @@ test "a source that returns to service starts from nothing" {
   expect c_waits(round(edit voter, 6, 100, 100, 100), :out_of_service, 1)
 }
 
+test "a source stays out of service through any reports and votes" {
+  var voter = Voter(triplex())
+  voter.take_out_of_service("c")
+  lead = each(-9, 0, 9)
+  for time in 0..20 {
+    voter.report("c", 100, second(time + lead))
+    voter.take_out_of_service("a")
+    voter.return_to_service("a")
+    expect statuses(round(edit voter, time, 100, 100, none))[2] == :out_of_service
+  }
+}
+
+test "taking a source out again forgets the readings that it had passed" {
+  var voter = with_c_outvoted()
+  for time in 1..=3 { _ = round(edit voter, time, 100, 100, 100) }
+  voter.take_out_of_service("c")
+  voter.return_to_service("c")
+  expect c_waits(round(edit voter, 4, 100, 100, 100), :out_of_service, 1)
+}
+
 test "returning a source that's in service changes nothing" {
   var voter = with_c_outvoted()
   voter.report("c", 100, second(1))

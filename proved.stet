@@ -1,0 +1,107 @@
+// Rules about whole histories. Each function here makes the public calls on a Voter in any state,
+// watches one source from outside, and is proved to return true.
+
+import ./rules/channels { Channel }
+import ./voter { Reading, Source, Verdict, Voter }
+
+pub type Call = report(Text, Reading) | take_out(Text) | put_back(Text) | vote(Moment)
+
+// What a caller can tell about a source from its own calls and the verdicts.
+data Watch {
+  is_out: Bool = false,
+  // At least this many readings have to pass before the source may be used.
+  owed: Size = 0,
+  // Whether it may have reported since the last vote, and since it was returned.
+  has_reported: Bool = true,
+  last_passed: Moment? = none,
+}
+
+// A source that's taken out of service stays out until it's returned, whatever else is called.
+// After that, or any other setback, it isn't accepted until it has given `probation_readings` good
+// readings in a row, each one later than the last and reported while it was in service.
+pub fn serves_its_whole_probation(
+  take voter: Voter,
+  at: Size,
+  source: Source,
+  calls: [Call],
+) -> Bool {
+  proved require voter.channel(at)?.source == source
+  claim result
+
+  var watch = Watch {}
+  for call in calls {
+    invariant voter.channel(at) is some(channel)
+      and channel.source == source
+      and watch.is_true_of(channel)
+
+    match call {
+      :report(name, reading) => {
+        voter.report(name, reading.value, reading.at) catch _ {}
+        if name == source.name { watch.has_reported = true }
+      }
+      :take_out(name) => {
+        voter.take_out_of_service(name) catch _ {}
+        if name == source.name {
+          watch = Watch { is_out: true, owed: source.probation_readings }
+        }
+      }
+      :put_back(name) => {
+        voter.return_to_service(name) catch _ {}
+        if name == source.name and watch.is_out {
+          watch = Watch { ..watch, is_out: false, has_reported: false }
+        }
+      }
+      :vote(now) => {
+        spec before = voter.channel(at)
+        verdict = voter.vote(now).verdicts[at]
+        proof if before is some(channel) { watching_a_vote(watch, channel, now, verdict) }
+        if watch.is_out and verdict.status is not :out_of_service { return false }
+        if watch.owed > 0 and verdict.status is :accepted { return false }
+        watch = watch.after(verdict)
+      }
+    }
+  }
+
+  true
+}
+
+fn Watch.after(self, verdict: Verdict) -> Watch {
+  match verdict.status {
+    :stale(_) | :future_dated(_) | :outvoted(_) => Watch {
+      owed: verdict.source.probation_readings,
+      has_reported: false,
+    }
+    :on_probation if @is_a_new_reading(verdict.reading) => Watch {
+      owed: max(@owed - 1, 0),
+      has_reported: false,
+      last_passed: verdict.reading?.at,
+    }
+    else => Watch { ..self, has_reported: false }
+  }
+}
+
+fn Watch.is_a_new_reading(self, latest: Reading?) -> Bool {
+  @has_reported
+    and latest is some(reading)
+    and not (@last_passed is some(last) and reading.at <= last)
+}
+
+spec fn Watch.is_true_of(self, channel: Channel) -> Bool {
+  channel.readings_owed() >= @owed
+    and not (@is_out and channel.is_in_service)
+    and (@is_out or channel.is_in_service or @owed == 0)
+    and (not (channel.is_in_service and channel.is_new)
+      or @is_a_new_reading(channel.latest)
+      or channel.latest is none)
+    and if @last_passed is some(last) {
+      channel.is_in_service and channel.latest is some(reading) and reading.at >= last
+    } else {
+      true
+    }
+}
+
+proof fn watching_a_vote(watch: Watch, channel: Channel, now: Moment, verdict: Verdict) {
+  require watch.is_true_of(channel)
+  require channels.is_true_of(verdict, channel, now) and channels.keeps_probation(verdict, channel)
+  claim watch.after(verdict).is_true_of(channel.after_vote(now, verdict))
+}
