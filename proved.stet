@@ -2,6 +2,7 @@
 // watches one source from outside, and is proved to return true.
 
 import ./rules/channels { Channel }
+import ./rules/ballots { Ballot }
 import ./voter { Reading, Source, Verdict, Voter }
 
 pub type Call = report(Text, Reading) | take_out(Text) | put_back(Text) | vote(Moment)
@@ -104,4 +105,76 @@ proof fn watching_a_vote(watch: Watch, channel: Channel, now: Moment, verdict: V
   require watch.is_true_of(channel)
   require channels.is_true_of(verdict, channel, now) and channels.keeps_probation(verdict, channel)
   claim watch.after(verdict).is_true_of(channel.after_vote(now, verdict))
+}
+
+// Some reports from the other sources, and then one from the watched source and a vote at its time.
+pub data Round { others: List<(Text, Reading)>, reading: Reading }
+
+// Probation ends. After `probation_readings` rounds that each bring a later reading, the source is
+// accepted in the next one. The only exceptions are that it's outvoted, or that it was outvoted
+// before and a round doesn't confirm it.
+pub fn gets_back_in(
+  take voter: Voter,
+  at: Size,
+  source: Source,
+  was_outvoted: Bool,
+  rounds: [Round],
+) -> Bool {
+  proved require voter.channel(at) is some(channel)
+    and channel.source == source
+    and channel.is_in_service
+    and (was_outvoted or not channel.is_suspect())
+    and every round in rounds { is_later(round.reading, channel) }
+
+  proved require every i in 0..rounds.size {
+    every j in 0..i { rounds[j].reading.at < rounds[i].reading.at }
+  }
+
+  claim result
+
+  for done, round in rounds {
+    invariant voter.channel(at) is some(channel)
+      and channel.source == source
+      and channel.is_in_service
+      and (was_outvoted or not channel.is_suspect())
+      and channel.readings_owed() <= max(source.probation_readings - done, 0)
+      and every i in done..rounds.size { is_later(rounds[i].reading, channel) }
+
+    spec before = voter.channel(at)
+    for (name, reading) in round.others {
+      invariant voter.channel(at) == before
+
+      if name != source.name {
+        voter.report(name, reading.value, reading.at) catch _ {}
+      }
+    }
+
+    voter.report(source.name, round.reading.value, round.reading.at) catch _ { return false }
+    verdicts = voter.vote(round.reading.at).verdicts
+    verdict = verdicts[at]
+    if verdict.status is :outvoted(_) { return true }
+    if done >= source.probation_readings and verdict.status is not :accepted { return false }
+    if was_outvoted and not is_confirmed(verdict, round.reading, verdicts) { return true }
+  }
+
+  true
+}
+
+fn is_confirmed(verdict: Verdict, reading: Reading, verdicts: [Verdict]) -> Bool {
+  own = Ballot {
+    source: "",
+    group: verdict.group,
+    value: reading.value,
+    tolerance: verdict.source.tolerance,
+  }
+
+  verdicts.any(
+    each => channels.accepted_ballot(each) is some(other)
+      and other.group != own.group
+      and other.agrees_with(own)
+  )
+}
+
+spec fn is_later(reading: Reading, channel: Channel) -> Bool {
+  not (channel.latest is some(held) and reading.at <= held.at)
 }
