@@ -14,7 +14,8 @@ data Watch {
   owed: Size = 0,
   // Whether it may have reported since the last vote, and since it was returned.
   has_reported: Bool = true,
-  last_passed: Moment? = none,
+  // A reading has to be later than this to count, so an outvoted one can't serve as its own pass.
+  last_judged: Moment? = none,
 }
 
 // A source that's taken out of service stays out until it's returned, whatever else is called.
@@ -68,14 +69,16 @@ pub fn serves_its_whole_probation(
 
 fn Watch.after(self, verdict: Verdict) -> Watch {
   match verdict.status {
-    :stale(_) | :future_dated(_) | :outvoted(_) => Watch {
+    :stale(_) | :outvoted(_) => Watch {
       owed: verdict.source.probation_readings,
       has_reported: false,
+      last_judged: verdict.reading?.at,
     }
+    :future_dated(_) => Watch { owed: verdict.source.probation_readings, has_reported: false }
     :on_probation if @is_a_new_reading(verdict.reading) => Watch {
       owed: max(@owed - 1, 0),
       has_reported: false,
-      last_passed: verdict.reading?.at,
+      last_judged: verdict.reading?.at,
     }
     else => Watch { ..self, has_reported: false }
   }
@@ -84,7 +87,7 @@ fn Watch.after(self, verdict: Verdict) -> Watch {
 fn Watch.is_a_new_reading(self, latest: Reading?) -> Bool {
   @has_reported
     and latest is some(reading)
-    and not (@last_passed is some(last) and reading.at <= last)
+    and not (@last_judged is some(last) and reading.at <= last)
 }
 
 spec fn Watch.is_true_of(self, channel: Channel) -> Bool {
@@ -94,7 +97,7 @@ spec fn Watch.is_true_of(self, channel: Channel) -> Bool {
     and (not (channel.is_in_service and channel.is_new)
       or @is_a_new_reading(channel.latest)
       or channel.latest is none)
-    and if @last_passed is some(last) {
+    and if @last_judged is some(last) {
       channel.is_in_service and channel.latest is some(reading) and reading.at >= last
     } else {
       true

@@ -38,6 +38,90 @@ pub proof fn sidelined_sources_have_no_say(first: Voter, second: Voter, now: Mom
   )
 }
 
+// Nor has the number of a source that's outvoted. Two Voters can differ in any sources that both
+// leave out, as long as the same groups take part in the vote, and they give the same answer.
+pub proof fn excluded_numbers_have_no_say(first: Voter, second: Voter, now: Moment) {
+  spec a = first.decision(now)
+  spec b = second.decision(now)
+
+  require differs_only_in_the_excluded(first, a, second, b, now)
+
+  claim a.value == b.value and a.row == b.row and a.grade == b.grade
+
+  keeps_its_accepted_ballots(first, a, second, b, now)
+  keeps_its_accepted_ballots(second, b, first, a, now)
+  ballots.outvoted_numbers_move_no_majority(first.candidates(now), second.candidates(now))
+  only_a_majority_excludes(first, now)
+  only_a_majority_excludes(second, now)
+  prove every at, channel in first.channels {
+    (a.verdicts[at].status is :accepted) == (b.verdicts[at].status is :accepted)
+  } by {
+    if channel.candidate(now) is some(ballot) {
+      outvotes_alike(
+        find_consensus(first.candidates(now)),
+        find_consensus(second.candidates(now)),
+        ballot,
+      )
+    }
+  }
+
+  same_results(a.verdicts, b.verdicts, verdict => channels.accepted_ballot(verdict))
+}
+
+spec fn differs_only_in_the_excluded(
+  first: Voter,
+  a: Decision,
+  second: Voter,
+  b: Decision,
+  now: Moment,
+) -> Bool {
+  first.table.rows == second.table.rows
+    and first.channels.size == second.channels.size == a.verdicts.size == b.verdicts.size
+    and every at, channel in first.channels {
+      other = second.channels[at]
+      channel == other
+        or (a.verdicts[at].status is not :accepted
+          and b.verdicts[at].status is not :accepted
+          and channel.group == other.group
+          and channel.may_vote(now) == other.may_vote(now))
+    }
+}
+
+proof fn keeps_its_accepted_ballots(
+  first: Voter,
+  a: Decision,
+  second: Voter,
+  b: Decision,
+  now: Moment,
+) {
+  require first.decision(now) returns _ and first.decision(now) == a
+  require differs_only_in_the_excluded(first, a, second, b, now)
+  claim ballots.keeps_all_but_the_outvoted(first.candidates(now), second.candidates(now))
+
+  only_a_majority_excludes(first, now)
+  prove every at, channel in first.channels {
+    if channel.candidate(now) is some(ballot) {
+      second.channels[at].candidate(now) is some(other)
+        and second.candidates(now).has(other)
+        and other.group == ballot.group
+        and (other == ballot or ballot.is_outvoted_by(find_consensus(first.candidates(now))))
+    }
+  }
+
+  prove every ballot in first.candidates(now) {
+    any channel in first.channels { channel.candidate(now) == ballot }
+  }
+}
+
+proof fn outvotes_alike(a: [Ballot], b: [Ballot], ballot: Ballot) {
+  require every member in a { b.has(member) }
+  require every member in b { a.has(member) }
+  claim ballot.is_outvoted_by(a) == ballot.is_outvoted_by(b)
+
+  prove if a.size > 0 { b.has(a[0]) }
+  prove if b.size > 0 { a.has(b[0]) }
+}
+
 // A source that may vote is left out exactly when it's outvoted, which rules/ballot_laws.stet
 // limits.
 pub proof fn only_a_majority_excludes(voter: Voter, now: Moment) {

@@ -1,6 +1,6 @@
 // Compares readings with each other, to find those that a majority contradicts.
 
-part ballot_laws
+part ballot_laws, outvoted_laws
 
 pub type Tolerance = Int where it >= 0
 

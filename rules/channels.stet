@@ -262,7 +262,7 @@ pub spec fn is_true_of(verdict: Verdict, channel: Channel, now: Moment) -> Bool 
       :future_dated(lead) => channel.latest is some(reading)
         and lead == reading.at - now
         and lead > channel.source.max_lead
-      :outvoted(majority) => majority.size > 0
+      :outvoted(majority) => channel.is_fresh(now) and majority.size > 0
       :on_probation => channel.is_fresh(now) and channel.readings_owed() > 0
     }
 }

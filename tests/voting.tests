@@ -33,6 +33,21 @@ test "an outvoted reading doesn't affect the value" {
   expect statuses(decision) == [:accepted, :accepted, :outvoted(["a", "b"])]
 }
 
+test "several outvoted numbers don't affect the value, in that vote or the next" {
+  names: List<Text> = ["a", "b", "c", "d", "e", "f", "g"]
+  sources = names.map(name => Source { name, tolerance: 5, max_age: 2s })
+  var voter = Voter(Config { ..triplex(), sources })
+  for at, value in [100, 101, 103, 104, 108] { voter.report(names[at], value, second(0)) }
+  expect voter.vote(second(0)).value == 103
+
+  voter.report("f", each(119, 89, Int.max_value()), second(1))
+  voter.report("g", each(119, 89, Int.min_value()), second(1))
+  expect voter.vote(second(1)).value == 103
+
+  // Only the two outvoted readings are still fresh.
+  expect voter.vote(second(3)).value is none
+}
+
 test "an outvoted source is told its whole majority, and nobody else" {
   names: List<Text> = ["a", "b", "c", "d", "e", "f", "g"]
   sources = names.map(name => Source { name, tolerance: 5, max_age: 2s })
