@@ -74,12 +74,28 @@ pub type Voter { channels: List<Channel>, table: Table }
   }
 
 pub fn Voter.new(config: Config) -> Voter fails DuplicateSource | UnknownSource | TableError {
+  claim succeeds == is_sound(config)
   claim if succeeds {
     result.table.rows == config.rows and result.channels.size == config.sources.size
   }
 
   claim if succeeds {
     every at, channel in result.channels { channel.source == config.sources[at] }
+  }
+
+  // Every source starts in service, with no reading and no probation.
+  claim if succeeds {
+    every channel in result.channels {
+      channel.is_in_service and channel.latest is none and channel.probation is none
+    }
+  }
+
+  claim if succeeds {
+    causes.joins_no_others(
+      config.common_causes,
+      config.sources.map(source => source.name),
+      result.channels.map(channel => channel.group),
+    )
   }
 
   claim if succeeds {
@@ -220,6 +236,16 @@ fn Voter.candidates(self, now: Moment) -> List<Ballot> {
 
 fn Voter.position(self, name: Str) -> Size {
   @channels.find_where(channel => channel.source.name == name) else fail UnknownSource { name }
+}
+
+spec fn is_sound(config: Config) -> Bool {
+  config.sources.all_distinct(source => source.name)
+    and rows.is_sound(config.rows)
+    and every cause in config.common_causes {
+      every name in cause {
+        any source in config.sources { source.name == name }
+      }
+    }
 }
 
 spec fn Voter.has_source(self, name: Str) -> Bool {

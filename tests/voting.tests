@@ -1,4 +1,4 @@
-import ../voter { Config, DuplicateSource, Source, TableError, UnknownSource, Voter }
+import ../voter { Config, DuplicateSource, HiddenRow, Source, TableError, UnknownSource, Voter }
 import ./helpers { round, second, statuses, triplex }
 
 test "the method changes as sources drop out" {
@@ -93,6 +93,24 @@ test "a mistake in the configuration is refused" {
 
   expect Voter(Config { ..config, common_causes: [["a", "B"]] }) fails UnknownSource { name: "B" }
   expect Voter(Config { ..config, rows: [] }) fails TableError.no_last_resort
+}
+
+test "a refusal says what's wrong" {
+  expect "{DuplicateSource { name: "a" }}" == "two sources are named a"
+  expect "{UnknownSource { name: "d" }}" == "no source is named d"
+  expect "{TableError.no_last_resort}"
+    == "the table has to end with a no_answer row that has no conditions"
+  expect "{TableError.answers_from_nothing(2)}"
+    == "row 2 gives a value, so it has to ask for a source"
+  expect "{TableError.hidden(HiddenRow { row: 3, behind: 1 })}"
+    == "row 3 is never used, since row 1 fits first"
+}
+
+test "a cause joins only the sources that have exactly its names" {
+  names: List<Text> = ["a", "A", "b", "ab"]
+  sources = names.map(name => Source { name, tolerance: 5, max_age: 2s })
+  var voter = Voter(Config { ..triplex(), sources, common_causes: [["a", "b"]] })
+  expect voter.vote(second(0)).verdicts.map(verdict => verdict.group) == [0, 1, 0, 3]
 }
 
 test "an unknown source is refused" {
