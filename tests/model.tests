@@ -4,22 +4,30 @@
 import ../voter { Agreement, Config, Grade, Method, Row, Source, Status, Voter }
 import ./helpers { second }
 
-type Pick = Int where 0 <= it < 5
+// Some of these are easy to mistake for each other.
+const names: List<Text> = ["a", "A", "ab", "b", "B", "a ", "c", "d"]
+
+type Pick = Int where 0 <= it < 8
 type Value = Int where 0 <= it <= 9
 type Small = Int where 0 <= it <= 2
+type Count = Int where 0 <= it <= 6
 type Offset = Int where -3 <= it <= 3
 
-data Plan { group: Pick, tolerance: Small, max_age: Small, max_lead: Small, probation: Small }
+data Plan { group: Pick, tolerance: Small, max_age: Small, max_lead: Small, probation: Count }
+data RowPlan { groups: Count, sources: Count, agreement: Agreement, method: Method }
 
-// In a sweep, a second passes, every source reports, and there's a vote.
+// In a sweep, a second passes, every source reports, and there's a vote. A calm is several sweeps
+// in which the sources agree, so that long probations end too.
 type Step =
   | report(Pick, Value, Offset)
   | take_out(Pick)
   | put_back(Pick)
   | vote(Offset)
-  | sweep([Value; 5])
+  | sweep([Value; 8])
+  | calm(Value, Count)
 
 data Plain {
+  name: Text,
   plan: Plan,
   is_out: Bool = false,
   value: Int = 0,
@@ -64,6 +72,10 @@ fn majority_members(voters: [Plain]) -> List<Plain> {
   members
 }
 
+fn names_of(members: [Plain]) -> Text {
+  names.filter(name => members.any(member => member.name == name)).join(",")
+}
+
 // Returns a word for each source's status, and the sources that were accepted.
 fn plain_vote(edit sources: List<Plain>, now: Int) -> (List<Text>, List<Plain>) {
   majority = majority_members(sources.filter(each => each.problem(now) is none and each.owes == 0))
@@ -71,7 +83,13 @@ fn plain_vote(edit sources: List<Plain>, now: Int) -> (List<Text>, List<Plain>) 
   for source in sources {
     is_outvoted = majority.size > 0 and majority.all(member => not agree(member, source))
     word: Text = source.problem(now) else {
-      if is_outvoted { "outvoted" } else if source.owes > 0 { "waiting" } else { "in" }
+      if is_outvoted {
+        "outvoted by {names_of(majority)}"
+      } else if source.owes > 0 {
+        "waiting"
+      } else {
+        "in"
+      }
     }
 
     if word == "in" { accepted.push(source) }
@@ -79,10 +97,12 @@ fn plain_vote(edit sources: List<Plain>, now: Int) -> (List<Text>, List<Plain>) 
   }
 
   for at, edit source in sources {
-    if words[at] == "outvoted" { source.was_outvoted = true }
+    is_outvoted = words[at].starts_with("outvoted")
+    if is_outvoted { source.was_outvoted = true }
     is_confirmed =
       accepted.any(other => other.plan.group != source.plan.group and agree(other, source))
-    if words[at] is "stale" | "early" | "outvoted"
+    if is_outvoted
+        or words[at] is "stale" | "early"
         or (words[at] == "waiting" and source.was_outvoted and not is_confirmed) {
       source.owes = source.plan.probation
     } else if words[at] == "waiting" and not source.is_counted {
@@ -112,47 +132,85 @@ fn plain_combine(method: Method, values: [Int]) -> Int {
   (exact + 0.5).floor().to_int() else panic("the values are small")
 }
 
-// Returns the row, the value and the grade, under the table that `config_of` makes.
-fn plain_outcome(accepted: [Plain], methods: [Method; 3]) -> (Int, Int?, Grade) {
-  groups = group_count(accepted)
-  is_agreed = accepted.all(a => accepted.all(b => agree(a, b)))
-  row = if groups >= 3 {
-    0
-  } else if accepted.size >= 2 and not is_agreed {
-    1
-  } else if groups >= 1 and is_agreed {
-    2
-  } else {
-    3
+fn plain_fits(row: Row, sources: Int, groups: Int, is_agreed: Bool) -> Bool {
+  ruled_out: Agreement = if is_agreed { :disagreeing } else { :agreeing }
+  sources >= row.min_healthy and groups >= row.min_independent and row.agreement != ruled_out
+}
+
+// Tries every situation that has a source in it.
+fn plain_hides(earlier: Row, later: Row) -> Bool {
+  for sources in 1..=8 {
+    for groups in 1..=sources {
+      for is_agreed in [true, sources == 1] {
+        if plain_fits(later, sources, groups, is_agreed)
+            and not plain_fits(earlier, sources, groups, is_agreed) {
+          return false
+        }
+      }
+    }
   }
 
-  if row == 3 or methods[row] == :no_answer { return (row, none, :unavailable) }
+  true
+}
+
+// Puts the planned rows ahead of three usual ones, and leaves out any that would be refused.
+fn table_of(plans: [RowPlan], methods: [Method; 3]) -> List<Row> {
+  var wanted = plans.map(plan => Row {
+    min_independent: plan.groups,
+    min_healthy: plan.sources,
+    agreement: plan.agreement,
+    method: plan.method,
+  })
+
+  wanted.push(Row { min_independent: 3, method: methods[0] })
+  wanted.push(Row { min_healthy: 2, agreement: :disagreeing, method: methods[1] })
+  wanted.push(Row { min_independent: 1, agreement: :agreeing, method: methods[2] })
+
+  var rows = List<Row>()
+  for row in wanted {
+    if not plain_fits(row, 0, 0, true) and not rows.any(earlier => plain_hides(earlier, row)) {
+      rows.push(row)
+    }
+  }
+
+  rows.push(Row { method: :no_answer })
+  rows
+}
+
+// Returns the row, the value and the grade.
+fn plain_outcome(accepted: [Plain], total: Int, rows: [Row]) -> (Int, Int?, Grade) {
+  groups = group_count(accepted)
+  is_agreed = accepted.all(a => accepted.all(b => agree(a, b)))
+  row = rows.find_where(each => plain_fits(each, accepted.size, groups, is_agreed))
+    else panic("the last row always fits")
+  method = rows[row].method
+  if method == :no_answer { return (row, none, :unavailable) }
 
   var voices = List<Int>()
-  for group in 0..5 {
+  for group in 0..8 {
     values = accepted.filter(source => source.plan.group == group).map(source => source.value)
-    if values.size > 0 { voices.push(plain_combine(methods[row], values)) }
+    if values.size > 0 { voices.push(plain_combine(method, values)) }
   }
 
   grade: Grade = if not is_agreed {
     :disputed
   } else if groups == 1 {
     :unconfirmed
-  } else if accepted.size < 5 {
+  } else if accepted.size < total {
     :degraded
   } else {
     :full
   }
 
-  (row, plain_combine(methods[row], voices), grade)
+  (row, plain_combine(method, voices), grade)
 }
 
-fn config_of(plans: [Plan], methods: [Method; 3]) -> Config {
-  var sources = List<Source>(), common_causes = List.filled(5, List<Text>())
+fn config_of(plans: [Plan], rows: [Row]) -> Config {
+  var sources = List<Source>(), common_causes = List.filled(8, List<Text>())
   for at, plan in plans {
-    common_causes[plan.group].push("{at}")
+    common_causes[plan.group].push(names[at])
     sources.push(Source {
-      name: "{at}",
+      name: names[at],
       tolerance: plan.tolerance,
       max_age: plan.max_age * 1s,
       max_lead: plan.max_lead * 1s,
@@ -160,40 +218,49 @@ fn config_of(plans: [Plan], methods: [Method; 3]) -> Config {
     })
   }
 
-  rows: List<Row> = [
-    Row { min_independent: 3, method: methods[0] },
-    Row { min_healthy: 2, agreement: :disagreeing, method: methods[1] },
-    Row { min_independent: 1, agreement: :agreeing, method: methods[2] },
-    Row { method: :no_answer },
-  ]
-
   Config { sources, common_causes, rows }
 }
 
-table word_for(status: Status) -> Text {
-  :accepted        => "in"
-  :out_of_service  => "out"
-  :no_reading      => "silent"
-  :stale(_)        => "stale"
-  :future_dated(_) => "early"
-  :outvoted(_)     => "outvoted"
-  :on_probation    => "waiting"
+fn word_for(status: Status) -> Text {
+  match status {
+    :accepted => "in"
+    :out_of_service => "out"
+    :no_reading => "silent"
+    :stale(_) => "stale"
+    :future_dated(_) => "early"
+    :outvoted(majority) => "outvoted by {majority.join(",")}"
+    :on_probation => "waiting"
+  }
+}
+
+fn with_calms_as_sweeps(steps: [Step]) -> List<Step> {
+  steps.flat_map(step => match step {
+    :calm(value, length) => List.filled(length + 1, Step.sweep([value; 8]))
+    else => List.filled(1, step)
+  })
 }
 
 test "a Voter agrees with the plain version" (
-  plans: [Plan; 5],
+  all_plans: [Plan; 8],
+  unused: Pick,
+  row_plans: List<RowPlan>,
   methods: [Method; 3],
   steps: List<Step>,
 ) {
-  var voter = Voter(config_of(plans, methods)), model = plans.map(plan => Plain { plan }), now = 0
-  for step in steps {
+  plans = all_plans[unused..]
+  rows = table_of(row_plans, methods)
+  var voter = Voter(config_of(plans, rows)), now = 0
+  var model = List.filled_by(plans.size, at => Plain { name: names[at], plan: plans[at] })
+  for step in with_calms_as_sweeps(steps) {
     match step {
-      :report(at, value, offset) => {
-        voter.report("{at}", value, second(now + offset))
+      :report(pick, value, offset) => {
+        at = pick % plans.size
+        voter.report(names[at], value, second(now + offset))
         model[at].hear(value, now + offset)
       }
-      :take_out(at) => {
-        voter.take_out_of_service("{at}")
+      :take_out(pick) => {
+        at = pick % plans.size
+        voter.take_out_of_service(names[at])
         model[at] = Plain {
           ..model[at],
           is_out: true,
@@ -201,8 +268,9 @@ test "a Voter agrees with the plain version" (
           was_outvoted: false,
         }
       }
-      :put_back(at) => {
-        voter.return_to_service("{at}")
+      :put_back(pick) => {
+        at = pick % plans.size
+        voter.return_to_service(names[at])
         if model[at].is_out {
           model[at] = Plain { ..model[at], is_out: false, is_counted: true }
         }
@@ -210,17 +278,18 @@ test "a Voter agrees with the plain version" (
       :vote(offset) => now += offset  // The clock can go backward too.
       :sweep(values) => {
         now += 1
-        for at, value in values {
-          voter.report("{at}", value, second(now))
+        for at, value in values[..plans.size] {
+          voter.report(names[at], value, second(now))
           model[at].hear(value, now)
         }
       }
+      :calm(_, _) => panic("calms were turned into sweeps")
     }
 
     if step is not :vote(_) | :sweep(_) { continue }
     decision = voter.vote(second(now))
     (words, accepted) = plain_vote(edit model, now)
-    (row, value, grade) = plain_outcome(accepted, methods)
+    (row, value, grade) = plain_outcome(accepted, plans.size, rows)
     expect decision.verdicts.map(verdict => word_for(verdict.status)) == words
     expect decision.row == row and decision.value == value and decision.grade == grade
     for at, verdict in decision.verdicts {
@@ -231,16 +300,19 @@ test "a Voter agrees with the plain version" (
 }
 
 test "one outvoted number is as good as another" (
-  plans: [Plan; 5],
+  all_plans: [Plan; 8],
+  unused: Pick,
   methods: [Method; 3],
-  values: [Value; 5],
-  at: Pick,
+  values: [Value; 8],
+  pick: Pick,
   other: Int,
 ) {
-  var first = Voter(config_of(plans, methods))
-  for source, value in values { first.report("{source}", value, second(0)) }
+  plans = all_plans[unused..]
+  at = pick % plans.size
+  var first = Voter(config_of(plans, table_of([], methods)))
+  for source, value in values[..plans.size] { first.report(names[source], value, second(0)) }
   var changed = copy first
-  changed.report("{at}", other, second(0))
+  changed.report(names[at], other, second(0))
 
   a = first.vote(second(0))
   b = changed.vote(second(0))
