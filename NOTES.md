@@ -16,13 +16,15 @@
 7. The first row of the table that fits decides, and every source that's left out has a reason.
 
 ## Other rules
+- A source's name has to match exactly, so "a" and "A" are different sources.
+- A row is hidden if one earlier row fits wherever it could. That allows for what its conditions imply: a healthy source is in some group, and it takes two to disagree. It doesn't allow for how many sources there are.
 - A vote sees only each source's latest reading. One that's replaced before a vote is never judged, and a gap that no vote falls in isn't noticed.
 - A second reading with the same timestamp replaces the first, and doesn't count again toward probation.
 - A reading that's exactly `max_age` old, or exactly `max_lead` ahead, is fresh.
 - A future-dated reading hides the source's other readings until the next vote, which reports it and drops it. The same happens to a held reading if the caller's clock jumps back past it.
 - A new Voter trusts every source, so a first reading needs no probation.
-- One outvoted reading is enough to start a probation.
+- One outvoted reading is enough to start a probation. With probation turned off, each vote judges that reading afresh, and accepts it if the majority has gone.
 - A source that was outvoted still needs confirming if it then goes stale or is future-dated before its probation ends.
-- What a source reports while it's out of service doesn't count toward its probation. Returning a source that's in service does nothing.
+- What a source reports while it's out of service doesn't count toward its probation, but it can be outvoted after the return if it's still the latest reading. Returning a source that's in service does nothing.
 - If several reasons apply, the first of these is given: out of service, no reading, stale, future-dated, outvoted, on probation.
 - An average, or the median of an even number of values, is rounded to the nearest whole number, and a half upward. That's done within each group, and again across the groups.

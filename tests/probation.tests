@@ -162,3 +162,20 @@ test "probation can be turned off" {
   var voter = with_c_outvoted(Config { ..triplex(), sources })
   expect round(edit voter, 1, 100, 100, 100).grade == :full
 }
+
+test "with probation off, each vote judges an outvoted reading afresh" {
+  sources = triplex().sources.map(source => Source { ..source, probation_readings: 0 })
+  var voter = with_c_outvoted(Config { ..triplex(), sources })
+  voter.take_out_of_service("a")
+  decision = voter.vote(second(1))
+  expect decision.value == 500 and decision.grade == :disputed
+}
+
+test "a bad reading from before a source's return still counts against it" {
+  var voter = Voter(triplex())
+  voter.take_out_of_service("c")
+  voter.report("c", 500, second(0))
+  voter.return_to_service("c")
+  expect statuses(round(edit voter, 0, 100, 100, none))[2] == :outvoted(["a", "b"])
+  expect c_waits(round(edit voter, 1, 100, 100, 100), :outvoted, 1)
+}
