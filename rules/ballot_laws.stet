@@ -121,7 +121,22 @@ pub proof fn the_right_are_not_outvoted(ballots: [Ballot], truth: Int, ballot: B
     group => group.all(each => is_right(each, truth)),
     group => backs(group, anchor.low()),
   )
-  prove any each in ballots { is_right(each, truth) and each.allows(anchor.low()) }
+
+  // Naming the group that's in both counts, and its ballot, keeps the search short.
+  both = groups.first_where(
+    group => group.all(each => is_right(each, truth)) and backs(group, anchor.low())
+  ) else {
+    prove false
+    return
+  }
+
+  witness = both.first_where(each => each.allows(anchor.low())) else {
+    prove false
+    return
+  }
+
+  prove ballots.has(witness) and is_right(witness, truth)
+  prove consensus.has(witness)
   prove any each in consensus { is_right(each, truth) }
 }
 
