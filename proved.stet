@@ -54,9 +54,7 @@ pub fn serves_its_whole_probation(
         }
       }
       :vote(now) => {
-        spec before = voter.channel(at)
         verdict = voter.vote(now).verdicts[at]
-        proof if before is some(channel) { watching_a_vote(watch, channel, now, verdict) }
         if watch.is_out and verdict.status is not :out_of_service { return false }
         if watch.owed > 0 and verdict.status is :accepted { return false }
         watch = watch.after(verdict)
@@ -102,12 +100,6 @@ spec fn Watch.is_true_of(self, channel: Channel) -> Bool {
     } else {
       true
     }
-}
-
-proof fn watching_a_vote(watch: Watch, channel: Channel, now: Moment, verdict: Verdict) {
-  require watch.is_true_of(channel)
-  require channels.is_true_of(verdict, channel, now) and channels.keeps_probation(verdict, channel)
-  claim watch.after(verdict).is_true_of(channel.after_vote(now, verdict))
 }
 
 // Some reports from the other sources, and then one from the watched source and a vote at its time.

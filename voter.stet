@@ -204,6 +204,8 @@ fn Voter.decision(self, now: Moment) -> Decision {
   consensus = find_consensus(candidates)
   accepted = candidates.filter(ballot => not ballot.is_outvoted_by(consensus))
   verdicts = @channels.map(channel => channel.judge(now, consensus, accepted))
+
+  // The ballots that can confirm a source on probation are just those whose verdict is `accepted`.
   prove every at, channel in @channels {
     if channel.candidate(now) is some(ballot) and not ballot.is_outvoted_by(consensus) {
       channels.accepted_ballot(verdicts[at]) == ballot
@@ -212,10 +214,6 @@ fn Voter.decision(self, now: Moment) -> Decision {
 
   prove every ballot in accepted {
     any channel in @channels { channel.candidate(now) == ballot }
-  }
-
-  prove every ballot in accepted {
-    any verdict in verdicts { channels.accepted_ballot(verdict) == ballot }
   }
 
   prove every verdict in verdicts {

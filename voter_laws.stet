@@ -98,7 +98,6 @@ proof fn keeps_its_accepted_ballots(
   require differs_only_in_the_excluded(first, a, second, b, now)
   claim ballots.keeps_all_but_the_outvoted(first.candidates(now), second.candidates(now))
 
-  only_a_majority_excludes(first, now)
   prove every at, channel in first.channels {
     if channel.candidate(now) is some(ballot) {
       second.channels[at].candidate(now) is some(other)
@@ -117,9 +116,6 @@ proof fn outvotes_alike(a: [Ballot], b: [Ballot], ballot: Ballot) {
   require every member in a { b.has(member) }
   require every member in b { a.has(member) }
   claim ballot.is_outvoted_by(a) == ballot.is_outvoted_by(b)
-
-  prove if a.size > 0 { b.has(a[0]) }
-  prove if b.size > 0 { a.has(b[0]) }
 }
 
 // A source that may vote is left out exactly when it's outvoted, which rules/ballot_laws.stet

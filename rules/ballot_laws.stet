@@ -69,7 +69,6 @@ pub proof fn outvoting_takes_two(ballots: [Ballot], ballot: Ballot) {
   consensus = find_consensus(ballots)
   groups = grouped(ballots)
   if not ballot.is_outvoted_by(consensus) { return }
-  prove ballots.has(consensus[0])
   anchor = ballots.first_where(each => has_majority(groups, each.low())) else {
     prove false
     return
@@ -110,7 +109,6 @@ pub proof fn the_right_are_not_outvoted(ballots: [Ballot], truth: Int, ballot: B
 
   consensus = find_consensus(ballots)
   if consensus.is_empty() { return }
-  prove ballots.has(consensus[0])
   anchor = ballots.first_where(each => has_majority(groups, each.low())) else {
     prove false
     return
@@ -136,8 +134,6 @@ pub proof fn the_right_are_not_outvoted(ballots: [Ballot], truth: Int, ballot: B
   }
 
   prove ballots.has(witness) and is_right(witness, truth)
-  prove consensus.has(witness)
-  prove any each in consensus { is_right(each, truth) }
 }
 
 // Of three independent sources, one that disagrees with two that agree is always caught.

@@ -8,11 +8,7 @@ pub fn assign_groups(names: [Text], causes: [List<Text>]) -> List<Int> {
   claim joins_no_others(causes, names, result)
 
   var groups = List.filled_by(names.size, at => Int(at))
-  for cause in causes {
-    invariant groups.size == names.size and joins_no_others(causes, names, groups)
-
-    groups = joined(groups, names, cause)
-  }
+  for cause in causes { groups = joined(groups, names, cause) }
 
   groups
 }
@@ -35,7 +31,6 @@ fn joined(groups: [Int], names: [Text], cause: [Text]) -> List<Int> {
 
   var touched = List<Int>()
   for at, name in names {
-    invariant every group in touched { is_touched(group, groups, names, cause) }
     invariant every i in 0..at { not cause.has(names[i]) or touched.has(groups[i]) }
 
     if cause.has(name) { touched.push(groups[at]) }

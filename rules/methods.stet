@@ -114,7 +114,4 @@ spec fn has_rank(value: Int, rank: Int, values: [Int]) -> Bool {
 proof fn ranks_of_sorted(sorted: [Int], at: Int) {
   require sorted.sorted((a, b) => a < b) and 0 <= at < sorted.size
   claim has_rank(sorted[at], at, sorted)
-
-  prove sorted[at..].count(other => other < sorted[at]) == 0
-  prove sorted[..at + 1].count(other => other <= sorted[at]) == at + 1
 }

@@ -10,9 +10,7 @@ pub proof fn outvoted_numbers_move_no_majority(a: [Ballot], b: [Ballot]) {
     a_member_stays_one(a, b, member)
   }
 
-  claim every member in find_consensus(b) { find_consensus(a).has(member) } by {
-    a_member_stays_one(b, a, member)
-  }
+  claim every member in find_consensus(b) { find_consensus(a).has(member) }
 }
 
 // Each ballot of `from` is in `to`, unless it's outvoted, and then its group still is.
@@ -37,12 +35,9 @@ proof fn a_member_stays_one(a: [Ballot], b: [Ballot], member: Ballot) {
     return
   }
 
-  // Every ballot that backs this truth is in the majority, so it isn't outvoted and hasn't changed.
   truth = anchor.low()
-  prove every each in a {
-    if is_right(each, truth) { find_consensus(a).has(each) }
-  }
 
+  // Every ballot that backs this truth is in the majority, so it isn't outvoted and hasn't changed.
   prove every each in a {
     if is_right(each, truth) { b.has(each) }
   }
@@ -59,11 +54,7 @@ proof fn no_fewer_groups(a: [Ballot], b: [Ballot]) {
 
   claim grouped(a).size <= grouped(b).size
 
-  prove every group in grouped(a) { a.has(group[0]) }
-  prove every group in grouped(a) {
-    any other in grouped(b) { id_of(other) == id_of(group) }
-  }
-
+  // The groups of a have different numbers, and each is the number of a group of b.
   pigeonhole(grouped(a), group => id_of(group), grouped(b).map(group => id_of(group)))
 }
 
@@ -77,8 +68,6 @@ proof fn no_fewer_backers(a: [Ballot], b: [Ballot], truth: Int) {
 
   before = grouped(a).filter(group => is_backed(group, truth))
   after = grouped(b).filter(group => is_backed(group, truth))
-  prove grouped(a).all_distinct(group => id_of(group))
-  prove before.all_distinct(group => id_of(group))
   prove every group in before {
     any other in after { id_of(other) == id_of(group) }
   } by {
@@ -102,9 +91,6 @@ proof fn a_backer_stays_one(a: [Ballot], b: [Ballot], truth: Int, group: List<Ba
   }
 
   prove a.has(ballot) and b.has(ballot) and ballot.group == id_of(group)
-  prove every other in grouped(b) {
-    if other.has(ballot) { id_of(other) == ballot.group and is_backed(other, truth) }
-  }
 }
 
 spec fn id_of(group: [Ballot]) -> Int {
