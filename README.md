@@ -82,22 +82,36 @@ A `Decision` has the `value` if there is one, the `grade`, the `row` (counted fr
 [NOTES.md](NOTES.md) has the finer points, and the choices that were made where the spec is silent.
 
 ## What's proved
-- An accepted source is in service, has a fresh reading, and owes no probation.
-- The value depends only on the accepted sources and the table, and lies between the lowest and highest accepted reading. A source that's set aside in step 1 can't change it by changing who else is accepted.
-- Sources that are listed under one cause are in one group, and the count of independent sources is the number of groups with an accepted reading.
+These hold for any number of sources, and any values, tolerances and times.
+
+**The value**
+- It's the row's method, applied to the accepted readings within each group and then across the groups. Each method gives exactly its number, and the value lies between the lowest and highest accepted reading.
+- A source that's set aside in step 1 can't change it, even by changing who else is accepted.
+- An outvoted number can't change it. Give any of the outvoted sources other numbers, and if they're still left out, that vote has the same value, row and grade. Such a source does still count among the groups of which a majority is needed.
+- The row is the first whose conditions all hold, and there's a value unless it says `no_answer`. The grade is the one in the table above.
+
+**Who is accepted**
+- An accepted source is in service, has a fresh reading, and owes no probation. Any other is given the first reason that applies.
+- A fresh source is outvoted exactly when step 2 says so. Its verdict names every source that's in a majority, and no others.
 - When only two sources remain, both are accepted. So are all the sources of the last two groups, unless a group disagrees within itself.
 - In step 2, a reading that's within its tolerance of the truth is accepted, as long as that's true of every reading in at least half of the groups. Of three independent sources, one that disagrees with two that agree is left out.
-- A setback puts the count of passed readings back to 0, and a vote adds at most one, only for a newer reading.
-- The row is the first that fits, and there's a value unless it says `no_answer`. The grade is `full` or `degraded` exactly when there's a value, it rests on two groups or more, and all accepted readings agree.
-- No sum overflows and no index is out of range, for any values, tolerances or times.
+- Two sources are in one group exactly when a chain of common causes links them. The count of independent sources is the number of groups with an accepted reading.
+
+**Service and probation**
+- A report or a change of service reaches the source with exactly that name, and changes no other. It fails just when there's no such source, and then changes nothing. The reading that's kept is the one with the latest timestamp, until a vote drops it as future-dated.
+- A source that's taken out of service stays out, through any other calls, until it's returned.
+- After that or any other setback, whatever is called, it isn't accepted until it has passed `probation_readings` readings in a row, each later than the last and reported while it was in service. With `probation_readings` at 0 that promises nothing, and a later vote may accept a reading that was outvoted.
+- Each vote moves a probation exactly as described above, including when it needs a confirming source.
+- Probation ends. If each vote is at the time of a newer reading from the source, it's accepted in the vote after its last pass, unless it's outvoted or lacks a confirmation that it needs.
+
+**Setting up**
+- A configuration is refused exactly when it repeats a source's name, a cause names an unknown source, or the table has one of the faults in step 3. Every source starts in service, with no reading and no probation.
+- No sum overflows and no index is out of range.
+
+The rules about whole histories are in [proved.stet](proved.stet), and those that compare two votes are in [voter_laws.stet](voter_laws.stet). The proofs take your tolerances, common causes and timestamps as true, and don't cover running out of memory. No rule is left to a check at run time.
 
 ## What's only tested
-These are checked by examples, and by comparing generated histories with a plain model:
-- that each method gives exactly the right number, and that a row's conditions mean what's said above
-- which of the other grades is given
-- exactly who is outvoted in cases other than those above, and that one outvoted number gives the same value as another
-- that probation ends, and when it needs a confirming source
-- that a report or a change of service reaches the source that it names, and which reading is kept as the latest
-- that unrelated sources stay in separate groups
+- Which error a refusal gives, and the name or row in it.
+- The wording of explanations and errors, and the order of the names in an outvoted verdict.
 
-The refusal of a faulty configuration, and the wording of explanations, are tested by examples.
+Generated histories of up to eight sources, under generated tables, are also compared with a plain model that shares none of the package's code. The timings above were measured by hand, and no test checks them.
