@@ -5,6 +5,9 @@ import ./rules/channels { Channel }
 import ./rules/ballots { Ballot }
 import ./voter { Reading, Source, Verdict, Voter }
 
+// A function that panicked would keep its claim without checking anything.
+must only panic explicitly
+
 pub type Call = report(Text, Reading) | take_out(Text) | put_back(Text) | vote(Moment)
 
 // What a caller can tell about a source from its own calls and the verdicts.
