@@ -1,4 +1,6 @@
-import ../voter { Config, DuplicateSource, HiddenRow, Source, TableError, UnknownSource, Voter }
+import ../voter {
+  Config, Decision, DuplicateSource, HiddenRow, Source, TableError, UnknownSource, Voter,
+}
 import ./helpers { round, second, statuses, triplex }
 
 test "the method changes as sources drop out" {
@@ -46,6 +48,34 @@ test "several outvoted numbers don't affect the value, in that vote or the next"
 
   // Only the two outvoted readings are still fresh.
   expect voter.vote(second(3)).value is none
+}
+
+// Votes once, on sources that are named from "a" on. Those that have no value stay silent.
+fn vote_on(values: [Int?], common_causes: List<List<Text>> = []) -> Decision {
+  names: List<Text> = ["a", "b", "c", "d", "e", "f", "g", "h"]
+  sources = names[..values.size].map(name => Source { name, tolerance: 5, max_age: 2s })
+  var voter = Voter(Config { ..triplex(), sources, common_causes })
+  for at, reading in values {
+    if reading is some(value) { voter.report(names[at], value, second(0)) }
+  }
+
+  voter.vote(second(0))
+}
+
+test "the value is the same whether a wild source is outvoted or silent" {
+  wild = vote_on([100, 100, 102, 104, 106, 112, 120, 900])
+  silent = vote_on([100, 100, 102, 104, 106, 112, 120, none])
+  expect statuses(wild)[7] is :outvoted(_)
+  expect wild.value == 103 and silent.value == 103
+}
+
+test "a wild source doesn't decide which side of a split group is believed" {
+  causes: List<List<Text>> = [["b", "c"], ["d", "e"]]
+  wild = vote_on([100, 100, 500, 100, 500, 900], causes)
+  silent = vote_on([100, 100, 500, 100, 500, none], causes)
+  expect statuses(wild)[5] is :outvoted(_)
+  expect wild.value == 100 and silent.value == 100
+  expect wild.grade == :degraded and silent.grade == :degraded
 }
 
 test "an outvoted source is told its whole majority, and nobody else" {
