@@ -38,9 +38,9 @@ pub proof fn sidelined_sources_have_no_say(first: Voter, second: Voter, now: Mom
   )
 }
 
-// Nor has the number of a source that's outvoted. Two Voters can differ in any sources that both
-// leave out, as long as the same groups take part in the vote, and they give the same answer.
-pub proof fn excluded_numbers_have_no_say(first: Voter, second: Voter, now: Moment) {
+// Nor has one that's outvoted, by its number or by being there. Two Voters can differ in any
+// sources that both leave out, for whatever reasons, and they give the same answer.
+pub proof fn excluded_sources_have_no_say(first: Voter, second: Voter, now: Moment) {
   spec a = first.decision(now)
   spec b = second.decision(now)
 
@@ -78,12 +78,8 @@ spec fn differs_only_in_the_excluded(
   first.table.rows == second.table.rows
     and first.channels.size == second.channels.size == a.verdicts.size == b.verdicts.size
     and every at, channel in first.channels {
-      other = second.channels[at]
-      channel == other
-        or (a.verdicts[at].status is not :accepted
-          and b.verdicts[at].status is not :accepted
-          and channel.group == other.group
-          and channel.may_vote(now) == other.may_vote(now))
+      channel == second.channels[at]
+        or (a.verdicts[at].status is not :accepted and b.verdicts[at].status is not :accepted)
     }
 }
 

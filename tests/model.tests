@@ -320,3 +320,36 @@ test "one outvoted number is as good as another" (
     expect a.value == b.value and a.grade == b.grade and a.row == b.row
   }
 }
+
+test "a vote goes the same way without any of the sources that it leaves out" (
+  groups: [Pick; 8],
+  tolerances: [Small; 8],
+  values: [Value; 8],
+  unused: Pick,
+  methods: [Method; 3],
+) {
+  plans = List.filled_by(8 - unused, at => Plan {
+    group: groups[at],
+    tolerance: tolerances[at],
+    max_age: 0,
+    max_lead: 0,
+    probation: 1,
+  })
+
+  var voter = Voter(config_of(plans, table_of([], methods)))
+  for at, value in values[..plans.size] { voter.report(names[at], value, second(0)) }
+  var whole = copy voter
+  a = whole.vote(second(0))
+
+  // They're taken out one after another, and the rest mustn't notice.
+  for gone, left_out in a.verdicts {
+    if left_out.status is :accepted { continue }
+    voter.take_out_of_service(names[gone])
+    var fewer = copy voter
+    b = fewer.vote(second(0))
+    expect a.value == b.value and a.grade == b.grade and a.row == b.row
+    for at, verdict in b.verdicts {
+      expect verdict.status is :out_of_service or verdict == a.verdicts[at]
+    }
+  }
+}
