@@ -65,7 +65,7 @@ A `Decision` has the `value` if there is one, the `grade`, the `row` (counted fr
 
 ## How a vote goes
 1. **Sources are set aside** if they're `out_of_service`, `stale`, `future_dated` or `on_probation`, or have `no_reading`.
-2. **The rest are compared.** Sources with a common cause form one group. A majority is readings that agree and come from more than half of the groups, and at least two. If there is one, a reading that agrees with no member of any majority is `outvoted`. Those left are `accepted`, or healthy.
+2. **The rest are compared.** Sources with a common cause form one group. A majority is readings that agree and come from more than half of the groups, and at least two. If there is one, a reading that agrees with no member of the largest majority, or of one that ties with it, is `outvoted`. Those left are `accepted`, or healthy.
 3. **The first row that fits chooses the method.** A row can ask for at least `min_independent` groups and `min_healthy` sources, and that they're `agreeing` (every pair) or `disagreeing`. The table has to end with `Row { method: :no_answer }`. It's refused if a row would answer with no sources, or is hidden by one earlier row.
 4. **The method is applied** within each group and then across the groups, so each group has the same weight. It's `median`, `average`, `no_answer`, or the cautious extreme that suits your quantity, `lowest` or `highest`.
 
@@ -87,12 +87,12 @@ These hold for any number of sources, and any values, tolerances and times.
 **The value**
 - It's the row's method, applied to the accepted readings within each group and then across the groups. Each method gives exactly its number, and the value lies between the lowest and highest accepted reading.
 - A source that's set aside in step 1 can't change it, even by changing who else is accepted.
-- An outvoted number can't change it. Give any of the outvoted sources other numbers, and if they're still left out, that vote has the same value, row and grade. Such a source does still count among the groups of which a majority is needed.
+- Nor can one that's outvoted. Give any of the excluded sources other numbers, silence them or take them out of service, and as long as they're still left out, that vote has the same value, row and grade.
 - The row is the first whose conditions all hold, and there's a value unless it says `no_answer`. The grade is the one in the table above.
 
 **Who is accepted**
 - An accepted source is in service, has a fresh reading, and owes no probation. Any other is given the first reason that applies.
-- A fresh source is outvoted exactly when step 2 says so. Its verdict names every source that's in a majority, and no others.
+- A fresh source is outvoted exactly when step 2 says so. Its verdict names every source that's in a largest majority, and no others.
 - When only two sources remain, both are accepted. So are all the sources of the last two groups, unless a group disagrees within itself.
 - In step 2, a reading that's within its tolerance of the truth is accepted, as long as that's true of every reading in at least half of the groups. Of three independent sources, one that disagrees with two that agree is left out.
 - Two sources are in one group exactly when a chain of common causes links them. The count of independent sources is the number of groups with an accepted reading.

@@ -44,13 +44,13 @@ pub proof fn excluded_sources_have_no_say(first: Voter, second: Voter, now: Mome
   spec a = first.decision(now)
   spec b = second.decision(now)
 
-  require differs_only_in_the_excluded(first, a, second, b, now)
+  require differs_only_in_the_excluded(first, a, second, b)
 
   claim a.value == b.value and a.row == b.row and a.grade == b.grade
 
   keeps_its_accepted_ballots(first, a, second, b, now)
   keeps_its_accepted_ballots(second, b, first, a, now)
-  ballots.outvoted_numbers_move_no_majority(first.candidates(now), second.candidates(now))
+  ballots.the_outvoted_move_no_majority(first.candidates(now), second.candidates(now))
   only_a_majority_excludes(first, now)
   only_a_majority_excludes(second, now)
   prove every at, channel in first.channels {
@@ -73,7 +73,6 @@ spec fn differs_only_in_the_excluded(
   a: Decision,
   second: Voter,
   b: Decision,
-  now: Moment,
 ) -> Bool {
   first.table.rows == second.table.rows
     and first.channels.size == second.channels.size == a.verdicts.size == b.verdicts.size
@@ -91,15 +90,13 @@ proof fn keeps_its_accepted_ballots(
   now: Moment,
 ) {
   require first.decision(now) returns _ and first.decision(now) == a
-  require differs_only_in_the_excluded(first, a, second, b, now)
+  require differs_only_in_the_excluded(first, a, second, b)
   claim ballots.keeps_all_but_the_outvoted(first.candidates(now), second.candidates(now))
 
-  prove every at, channel in first.channels {
+  prove every channel in first.channels {
     if channel.candidate(now) is some(ballot) {
-      second.channels[at].candidate(now) is some(other)
-        and second.candidates(now).has(other)
-        and other.group == ballot.group
-        and (other == ballot or ballot.is_outvoted_by(find_consensus(first.candidates(now))))
+      second.candidates(now).has(ballot)
+        or ballot.is_outvoted_by(find_consensus(first.candidates(now)))
     }
   }
 
@@ -125,19 +122,19 @@ pub proof fn only_a_majority_excludes(voter: Voter, now: Moment) {
   }
 }
 
-// A fresh source is outvoted exactly when there's a majority and it agrees with none of its
-// members, and then its verdict names just those.
+// A fresh source is outvoted exactly when there's a majority and it agrees with no member of a
+// largest one, and then its verdict names just those.
 pub proof fn each_verdict_gives_the_first_reason(voter: Voter, now: Moment) {
   claim every at, channel in voter.channels {
     channels.gives_the_first_reason(
       voter.decision(now).verdicts[at],
       channel,
       now,
-      ballots.in_a_majority(voter.candidates(now)),
+      ballots.in_a_largest_majority(voter.candidates(now)),
     )
   }
 
-  ballots.the_consensus_is_every_majority(voter.candidates(now))
+  ballots.the_consensus_is_every_largest_majority(voter.candidates(now))
 }
 
 // When only two remain, both are accepted, whatever they say.

@@ -3,39 +3,106 @@
 
 part of ballots
 
-// Trying only the low ends misses no majority, wherever the truth is.
-pub proof fn the_consensus_is_every_majority(ballots: [Ballot]) {
-  claim find_consensus(ballots) == in_a_majority(ballots)
+// Trying only the low ends misses no largest majority, wherever the truth is.
+pub proof fn the_consensus_is_every_largest_majority(ballots: [Ballot]) {
+  claim find_consensus(ballots) == in_a_largest_majority(ballots)
 
   prove every ballot in ballots {
-    find_consensus(ballots).has(ballot) == is_in_a_majority(ballot, ballots)
+    find_consensus(ballots).has(ballot) == is_in_a_largest_majority(ballot, ballots)
   } by {
     prove every truth: i128 {
-      if is_right(ballot, truth) and is_majority(grouped(ballots), truth) {
+      if is_right(ballot, truth) and is_a_largest_majority(grouped(ballots), truth) {
         find_consensus(ballots).has(ballot)
       }
     } by {
       some_low_end_will_do(ballots, ballot, truth)
+    }
+
+    if find_consensus(ballots).has(ballot) {
+      truth = truth_of(ballots, ballot)
+      prove is_right(ballot, truth) and is_a_largest_majority(grouped(ballots), truth)
     }
   }
 
   filter_same(
     ballots,
     ballot => find_consensus(ballots).has(ballot),
-    ballot => is_in_a_majority(ballot, ballots),
+    ballot => is_in_a_largest_majority(ballot, ballots),
   )
 }
 
 proof fn some_low_end_will_do(ballots: [Ballot], ballot: Ballot, truth: i128) {
-  require ballots.has(ballot) and is_right(ballot, truth) and is_majority(grouped(ballots), truth)
+  require ballots.has(ballot) and is_right(ballot, truth)
+  require is_a_largest_majority(grouped(ballots), truth)
   claim find_consensus(ballots).has(ballot)
+
+  anchor = highest_low_end(ballots, truth)
+  a_low_end_has_as_much_support(ballots, truth)
+  prove wins(ballots, anchor.low())
+}
+
+proof fn a_low_end_has_as_much_support(ballots: [Ballot], truth: i128) {
+  require any ballot in ballots { is_right(ballot, truth) }
+  claim support(grouped(ballots), truth)
+    <= support(grouped(ballots), highest_low_end(ballots, truth).low())
 
   anchor = highest_low_end(ballots, truth)
   prove every group in grouped(ballots) {
     if is_backed(group, truth) { is_backed(group, anchor.low()) }
   }
+}
 
-  prove has_majority(grouped(ballots), anchor.low())
+proof fn a_winner_beats_every_truth(ballots: [Ballot], truth: i128) {
+  require wins(ballots, truth)
+  claim is_a_largest_majority(grouped(ballots), truth)
+
+  prove every other: i128 {
+    support(grouped(ballots), other) <= support(grouped(ballots), truth)
+  } by {
+    if ballots.any(ballot => is_right(ballot, other)) {
+      a_low_end_has_as_much_support(ballots, other)
+    } else {
+      prove every group in grouped(ballots) { not is_backed(group, other) }
+    }
+  }
+}
+
+// Returns a value on which this member's majority agrees.
+spec fn truth_of(ballots: [Ballot], member: Ballot) -> i128 {
+  require find_consensus(ballots).has(member)
+  claim is_right(member, result) and is_a_largest_majority(grouped(ballots), result)
+  claim every ballot in ballots {
+    if is_right(ballot, result) { find_consensus(ballots).has(ballot) }
+  }
+
+  prove ballots.has(member)
+
+  anchor = ballots.first_where(
+    each => wins(ballots, each.low()) and member.allows(each.low())
+  ) else {
+    prove false
+    return 0
+  }
+
+  proof a_winner_beats_every_truth(ballots, anchor.low())
+  anchor.low()
+}
+
+// If there's any majority, then one is the largest.
+proof fn a_majority_makes_a_consensus(ballots: [Ballot], truth: i128) {
+  require is_majority(grouped(ballots), truth)
+  claim not find_consensus(ballots).is_empty()
+
+  groups = grouped(ballots)
+  prove any group in groups { is_backed(group, truth) }
+  a_low_end_has_as_much_support(ballots, truth)
+  best = ballots.max_by(each => count_backers(groups, each.low())) else {
+    prove false
+    return
+  }
+
+  prove wins(ballots, best.low())
+  prove find_consensus(ballots).has(best)
 }
 
 // Returns a ballot whose low end is allowed by every ballot that allows the truth.
@@ -69,15 +136,15 @@ pub proof fn outvoting_takes_two(ballots: [Ballot], ballot: Ballot) {
   consensus = find_consensus(ballots)
   groups = grouped(ballots)
   if not ballot.is_outvoted_by(consensus) { return }
-  anchor = ballots.first_where(each => has_majority(groups, each.low())) else {
-    prove false
-    return
+  truth = truth_of(ballots, consensus[0])
+  prove any i in 0..groups.size {
+    any j in 0..i { is_backed(groups[i], truth) and is_backed(groups[j], truth) }
   }
 
-  truth = anchor.low()
-
   prove any a in ballots {
-    any b in ballots { a.group != b.group and a.allows(truth) and b.allows(truth) }
+    any b in ballots {
+      a.group != b.group and is_right(a, truth) and is_right(b, truth)
+    }
   }
 }
 
@@ -109,26 +176,23 @@ pub proof fn the_right_are_not_outvoted(ballots: [Ballot], truth: Int, ballot: B
 
   consensus = find_consensus(ballots)
   if consensus.is_empty() { return }
-  anchor = ballots.first_where(each => has_majority(groups, each.low())) else {
-    prove false
-    return
-  }
+  agreed = truth_of(ballots, consensus[0])
 
   counts_overlap(
     groups,
     group => group.all(each => is_right(each, truth)),
-    group => backs(group, anchor.low()),
+    group => is_backed(group, agreed),
   )
 
   // Naming the group that's in both counts, and its ballot, keeps the search short.
   both = groups.first_where(
-    group => group.all(each => is_right(each, truth)) and backs(group, anchor.low())
+    group => group.all(each => is_right(each, truth)) and is_backed(group, agreed)
   ) else {
     prove false
     return
   }
 
-  witness = both.first_where(each => each.allows(anchor.low())) else {
+  witness = both.first_where(each => is_right(each, agreed)) else {
     prove false
     return
   }
@@ -167,10 +231,12 @@ pub proof fn the_odd_one_out_is_outvoted(ballots: [Ballot], a: Ballot, b: Ballot
 
   prove groups.size == 3
 
-  prove backs(groups[i], anchor.low()) and backs(groups[j], anchor.low())
-  prove has_majority(groups, anchor.low())
-  prove find_consensus(ballots).has(a)
-  prove every each in ballots {
-    not (odd.allows(each.low()) and has_majority(groups, each.low()))
+  prove is_backed(groups[i], anchor.low()) and is_backed(groups[j], anchor.low())
+  prove is_majority(groups, anchor.low())
+  a_majority_makes_a_consensus(ballots, anchor.low())
+  if find_consensus(ballots).has(odd) {
+    truth = truth_of(ballots, odd)
+    prove not is_backed(groups[i], truth) and not is_backed(groups[j], truth)
+    prove false
   }
 }

@@ -52,38 +52,51 @@ pub fn grouped(ballots: [Ballot]) -> List<List<Ballot>> {
   groups
 }
 
-// Returns the ballots that are part of some majority, which is none of them if there's no majority.
+// Returns the ballots of the largest majority, or of each that ties for it. There may be none.
+// Smaller majorities are passed over, since whether they are majorities depends on how many groups
+// there are, and so an outvoted group could change the result just by being counted.
 pub fn find_consensus(ballots: [Ballot]) -> List<Ballot> {
   claim every member in result { ballots.has(member) }
   claim result == ballots.filter(ballot => result.has(ballot))
   claim every ballot in ballots {
-    result.has(ballot) == any anchor in ballots {
-      has_majority(grouped(ballots), anchor.low()) and ballot.allows(anchor.low())
-    }
+    result.has(ballot)
+      == any anchor in ballots { wins(ballots, anchor.low()) and ballot.allows(anchor.low()) }
   }
 
-  groups = grouped(ballots)
-
-  // Ranges that overlap all contain the highest of their low ends, so only those need trying.
-  truths = ballots.map(ballot => ballot.low()).filter(truth => has_majority(groups, truth))
+  truths = winning_truths(ballots)
   ballots.filter(ballot => truths.any(truth => ballot.allows(truth)))
 }
 
-// A majority is more than half of the groups. One group alone is never one, since nothing
-// independent confirms it.
-fn has_majority(groups: [List<Ballot>], truth: i128) -> Bool {
-  claim result == is_majority(groups, truth)
-  claim if result {
-    any i in 0..groups.size {
-      any j in 0..i { backs(groups[i], truth) and backs(groups[j], truth) }
-    }
+// Ranges that overlap all contain the highest of their low ends, so only those need trying.
+fn winning_truths(ballots: [Ballot]) -> List<i128> {
+  claim every anchor in ballots {
+    if wins(ballots, anchor.low()) { result.has(anchor.low()) }
   }
 
-  backers = groups.count(group => backs(group, truth))
-  backers >= 2 and backers > groups.size / 2
+  claim every truth in result {
+    wins(ballots, truth) and any anchor in ballots { anchor.low() == truth }
+  }
+
+  groups = grouped(ballots)
+  tallies = ballots.map(ballot => Tally {
+    truth: ballot.low(),
+    backers: count_backers(groups, ballot.low()),
+  })
+
+  most = tallies.max_by(tally => tally.backers)?.backers else return []
+
+  // One group alone is never a majority, since nothing independent confirms it.
+  if most < 2 or most <= groups.size / 2 { return [] }
+  tallies.filter(tally => tally.backers == most).map(tally => tally.truth)
 }
 
-fn backs(group: [Ballot], truth: i128) -> Bool { group.any(ballot => ballot.allows(truth)) }
+data Tally { truth: i128, backers: Size }
+
+fn count_backers(groups: [List<Ballot>], truth: i128) -> Size {
+  claim result == support(groups, truth)
+
+  groups.count(group => group.any(ballot => ballot.allows(truth)))
+}
 
 // Agreeing with one member is enough to stay, so that a faulty source at the edge of a majority
 // can't push out a good one on the far side.
@@ -91,20 +104,35 @@ pub fn Ballot.is_outvoted_by(self, consensus: [Ballot]) -> Bool {
   not consensus.is_empty() and not consensus.any(member => @agrees_with(member))
 }
 
-// The ballots that some majority includes, for any value that the truth could have.
-pub spec fn in_a_majority(ballots: [Ballot]) -> List<Ballot> {
-  ballots.filter(ballot => is_in_a_majority(ballot, ballots))
+// The ballots that a largest majority includes, for any value that the truth could have.
+pub spec fn in_a_largest_majority(ballots: [Ballot]) -> List<Ballot> {
+  ballots.filter(ballot => is_in_a_largest_majority(ballot, ballots))
 }
 
-spec fn is_in_a_majority(ballot: Ballot, ballots: [Ballot]) -> Bool {
+spec fn is_in_a_largest_majority(ballot: Ballot, ballots: [Ballot]) -> Bool {
   any truth: i128 {
-    is_right(ballot, truth) and is_majority(grouped(ballots), truth)
+    is_right(ballot, truth) and is_a_largest_majority(grouped(ballots), truth)
   }
 }
 
+spec fn is_a_largest_majority(groups: [List<Ballot>], truth: Int) -> Bool {
+  is_majority(groups, truth)
+    and every other: i128 { support(groups, other) <= support(groups, truth) }
+}
+
+// The same, among just the low ends.
+spec fn wins(ballots: [Ballot], truth: Int) -> Bool {
+  groups = grouped(ballots)
+  is_majority(groups, truth)
+    and every other in ballots { support(groups, other.low()) <= support(groups, truth) }
+}
+
 spec fn is_majority(groups: [List<Ballot>], truth: Int) -> Bool {
-  backers = groups.count(group => is_backed(group, truth))
-  backers > 1 and 2 * backers > groups.size
+  support(groups, truth) > 1 and 2 * support(groups, truth) > groups.size
+}
+
+spec fn support(groups: [List<Ballot>], truth: Int) -> Int {
+  groups.count(group => is_backed(group, truth))
 }
 
 spec fn is_backed(group: [Ballot], truth: Int) -> Bool {

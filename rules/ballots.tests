@@ -33,6 +33,11 @@ test "a source is outvoted when its twin sides with an independent one" {
   expect outvoted([(0, 100), (0, 500), (1, 100)]) == [500]
 }
 
+test "only the largest majority counts, unless another ties with it" {
+  expect outvoted([(0, 100), (1, 100), (1, 500), (2, 100), (2, 500)]) == [500, 500]
+  expect outvoted([(0, 100), (1, 100), (1, 500), (2, 500), (2, 900)]) == [900]
+}
+
 test "a faulty source at the edge of a majority can't push out a good one" {
   expect outvoted([(0, 86), (1, 95), (1, 105)]) == []
 }

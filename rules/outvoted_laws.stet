@@ -1,23 +1,23 @@
-// Why the number of an outvoted ballot doesn't matter. This file is only here for its proofs.
+// Why an outvoted ballot doesn't matter. This file is only here for its proofs.
 
 part of ballots
 
-// Change the numbers of any outvoted ballots, and as long as they're still outvoted, the majority
-// has the same members.
-pub proof fn outvoted_numbers_move_no_majority(a: [Ballot], b: [Ballot]) {
+// Add, remove or change any outvoted ballots, and the consensus has the same members.
+pub proof fn the_outvoted_move_no_majority(a: [Ballot], b: [Ballot]) {
   require keeps_all_but_the_outvoted(a, b) and keeps_all_but_the_outvoted(b, a)
   claim every member in find_consensus(a) { find_consensus(b).has(member) } by {
     a_member_stays_one(a, b, member)
   }
 
-  claim every member in find_consensus(b) { find_consensus(a).has(member) }
+  claim every member in find_consensus(b) { find_consensus(a).has(member) } by {
+    a_member_stays_one(b, a, member)
+  }
 }
 
-// Each ballot of `from` is in `to`, unless it's outvoted, and then its group still is.
+// Each ballot of `from` is in `to`, unless it's outvoted.
 pub spec fn keeps_all_but_the_outvoted(from: [Ballot], to: [Ballot]) -> Bool {
   every ballot in from {
-    (to.has(ballot) or ballot.is_outvoted_by(find_consensus(from)))
-      and any other in to { other.group == ballot.group }
+    to.has(ballot) or ballot.is_outvoted_by(find_consensus(from))
   }
 }
 
@@ -26,25 +26,36 @@ proof fn a_member_stays_one(a: [Ballot], b: [Ballot], member: Ballot) {
   require find_consensus(a).has(member)
   claim find_consensus(b).has(member)
 
-  prove a.has(member)
-
-  anchor = a.first_where(
-    each => has_majority(grouped(a), each.low()) and member.allows(each.low())
-  ) else {
+  truth = truth_of(a, member)
+  a_majority_keeps_its_backers(a, b, member)
+  if find_consensus(b).is_empty() {
+    // Then b has no ballot that a lacks, so this majority would be one of b too.
+    no_fewer_groups(b, a)
+    a_majority_makes_a_consensus(b, truth)
     prove false
     return
   }
 
-  truth = anchor.low()
+  // Each side's largest majority is in the other, so they're the same size.
+  rival = truth_of(b, find_consensus(b)[0])
+  a_majority_keeps_its_backers(b, a, find_consensus(b)[0])
+  prove support(grouped(a), rival) <= support(grouped(a), truth)
+  prove is_a_largest_majority(grouped(b), truth)
+  some_low_end_will_do(b, member, truth)
+}
 
-  // Every ballot that backs this truth is in the majority, so it isn't outvoted and hasn't changed.
+// Every ballot that backs a member's truth is a member too, so it isn't outvoted.
+proof fn a_majority_keeps_its_backers(a: [Ballot], b: [Ballot], member: Ballot) {
+  require keeps_all_but_the_outvoted(a, b) and find_consensus(a).has(member)
+  claim b.has(member)
+  claim support(grouped(a), truth_of(a, member)) <= support(grouped(b), truth_of(a, member))
+
+  truth = truth_of(a, member)
   prove every each in a {
     if is_right(each, truth) { b.has(each) }
   }
 
   no_fewer_backers(a, b, truth)
-  no_fewer_groups(b, a)
-  some_low_end_will_do(b, member, truth)
 }
 
 proof fn no_fewer_groups(a: [Ballot], b: [Ballot]) {
@@ -63,8 +74,7 @@ proof fn no_fewer_backers(a: [Ballot], b: [Ballot], truth: Int) {
     if is_right(ballot, truth) { b.has(ballot) }
   }
 
-  claim grouped(a).count(group => is_backed(group, truth))
-    <= grouped(b).count(group => is_backed(group, truth))
+  claim support(grouped(a), truth) <= support(grouped(b), truth)
 
   before = grouped(a).filter(group => is_backed(group, truth))
   after = grouped(b).filter(group => is_backed(group, truth))

@@ -61,12 +61,14 @@ fn agree(a: Plain, b: Plain) -> Bool {
 fn group_count(sources: [Plain]) -> Int { Set.of(sources.map(source => source.plan.group)).size }
 
 fn majority_members(voters: [Plain]) -> List<Plain> {
-  var members = List<Plain>()
+  var members = List<Plain>(), largest = 0
   for truth in -2..=11 {
     right = voters.filter(voter => (voter.value - truth).abs() <= voter.plan.tolerance)
-    if group_count(right) > 1 and group_count(right) * 2 > group_count(voters) {
-      members.extend(right)
-    }
+    size = group_count(right)
+    if size < 2 or size * 2 <= group_count(voters) or size < largest { continue }
+    if size > largest { members.clear() }
+    largest = size
+    members.extend(right)
   }
 
   members
