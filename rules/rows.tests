@@ -54,6 +54,16 @@ test "a row can be hidden by what its conditions imply" {
   expect Table([three, dispute, last_resort]).rows.size == 3
 }
 
+test "a row can be hidden by two rows between them" {
+  agreed = Row { min_independent: 2, agreement: :agreeing, method: :average }
+  disputed = Row { min_independent: 2, agreement: :disagreeing, method: :highest }
+  three = Row { min_independent: 3, method: :median }
+  hidden = HiddenRow { row: 2, behind: 1 }
+  expect Table([agreed, disputed, three, last_resort]) fails :hidden(hidden)
+  expect Table([disputed, agreed, three, last_resort]) fails :hidden(hidden)
+  expect Table([agreed, three, disputed, last_resort]).rows.size == 4
+}
+
 test "a row is only called hidden if it could never be chosen" (
   earlier: Row,
   later: Row,
