@@ -114,9 +114,18 @@ spec fn is_hidden(row: Row, behind: Row) -> Bool {
   }
 }
 
+spec fn can_be_chosen(row: Row, earlier: [Row]) -> Bool {
+  any situation: Situation {
+    situation.is_possible()
+      and row.fits(situation)
+      and every other in earlier { not other.fits(situation) }
+  }
+}
+
+// One last resort has to be there, whether or not the other rows leave it anything.
 pub spec fn is_sound(rows: [Row]) -> Bool {
   rows.last() == last_resort and every at, row in rows {
     (row.method == :no_answer or not row.fits(nothing_left))
-      and every before in 0..at { not is_hidden(row, rows[before]) }
+      and (can_be_chosen(row, rows[..at]) or (row == last_resort and not rows[..at].has(row)))
   }
 }
