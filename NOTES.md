@@ -16,7 +16,7 @@
 
 ## Other rules
 - A source's name has to match exactly, so "a" and "A" are different sources.
-- A row is hidden if one earlier row fits wherever it could. That allows for what its conditions imply: a healthy source is in some group, and it takes two to disagree. It doesn't allow for how many sources there are.
+- A row is hidden if, wherever it could fit, some earlier row does. The last row is let off, unless it's a repeat. That allows for what its conditions imply: a healthy source is in some group, and it takes two to disagree. It doesn't allow for how many sources there are.
 - A vote sees only each source's latest reading. One that's replaced before a vote is never judged, and a gap that no vote falls in isn't noticed.
 - A second reading with the same timestamp replaces the first, and doesn't count again toward probation.
 - A reading that's exactly `max_age` old, or exactly `max_lead` ahead, is fresh.

@@ -31,27 +31,27 @@ pub fn Row.fits(self, situation: Situation) -> Bool {
   }
 }
 
-// Whether this row fits wherever `later` does.
-fn Row.hides(self, later: Row) -> Bool {
-  claim result == is_hidden(later, self)
+// If the earlier rows leave this one no situation, returns the position by which they've taken all.
+fn Row.hidden_behind(self, earlier: [Row]) -> Size? {
+  claim (result is none) == can_be_chosen(self, earlier)
 
-  spec least = later.least_situation()
-  spec dispute = Situation {
-    healthy: max(least.healthy, 2),
-    independent: max(least.independent, 1),
-    is_agreed: false,
+  // A row that fits a situation fits it with more sources too, so only the least need trying.
+  agreed = @least_situation(true)
+  disputed = @least_situation(false)
+  var behind = 0
+  if @fits(agreed) { behind = try earlier.find_where(row => row.fits(agreed)) }
+  if @fits(disputed) {
+    behind = max(behind, try earlier.find_where(row => row.fits(disputed)))
   }
 
-  prove least.is_possible() and later.fits(least)
-  prove dispute.is_possible() and (later.agreement == :agreeing or later.fits(dispute))
-
-  @fits(later.least_situation()) and (@agreement == :either or @agreement == later.agreement)
+  behind
 }
 
 // The fewest sources and groups that this row can be chosen for, which may be more than it asks
 // for.
-fn Row.least_situation(self) -> Situation {
-  is_agreed = @agreement != :disagreeing
+fn Row.least_situation(self, is_agreed: Bool) -> Situation {
+  claim result.is_possible()
+
   healthy = max(max(@min_healthy, @min_independent), if is_agreed { 0 } else { 2 })
   Situation { healthy, independent: max(@min_independent, min(healthy, 1)), is_agreed }
 }
@@ -65,7 +65,8 @@ TableError is Shown {
     match self {
       :no_last_resort => "the table has to end with a no_answer row that has no conditions"
       :answers_from_nothing(row) => "row {row} gives a value, so it has to ask for a source"
-      :hidden(hidden) => "row {hidden.row} is never used, since row {hidden.behind} fits first"
+      :hidden(hidden) =>
+        "row {hidden.row} is never used, since row {hidden.behind} or an earlier one fits first"
     }
   }
 }
@@ -85,10 +86,10 @@ pub fn Table.new(rows: [Row]) -> Table fails TableError {
   for at, row in rows {
     if row.method != :no_answer and row.fits(nothing_left) { fail :answers_from_nothing(at) }
 
+    if row == last_resort and not rows[..at].has(row) { continue }
+
     // Rows in the wrong order would silently vote by a weaker method than their author meant.
-    if rows[..at].find_where(earlier => earlier.hides(row)) is some(behind) {
-      fail :hidden(HiddenRow { row: at, behind })
-    }
+    if row.hidden_behind(rows[..at]) is some(behind) { fail :hidden(HiddenRow { row: at, behind }) }
   }
 
   Table { rows: copy rows }
@@ -106,12 +107,6 @@ pub fn Table.choose(self, situation: Situation) -> Size {
 // Each group has a source, each source has a group, and it takes two to disagree.
 pub spec fn Situation.is_possible(self) -> Bool {
   @independent <= @healthy and (@healthy == 0 or @independent > 0) and (@is_agreed or @healthy >= 2)
-}
-
-spec fn is_hidden(row: Row, behind: Row) -> Bool {
-  every situation: Situation {
-    if situation.is_possible() and row.fits(situation) { behind.fits(situation) }
-  }
 }
 
 spec fn can_be_chosen(row: Row, earlier: [Row]) -> Bool {

@@ -64,15 +64,22 @@ test "a row can be hidden by two rows between them" {
   expect Table([agreed, three, disputed, last_resort]).rows.size == 4
 }
 
+test "the last row is allowed even if the others leave it nothing, but only once" {
+  agreed = Row { agreement: :agreeing, method: :no_answer }
+  disputed = Row { agreement: :disagreeing, method: :highest }
+  expect Table([agreed, disputed, last_resort]).rows.size == 3
+  expect Table([last_resort, last_resort]) fails :hidden(HiddenRow { row: 1, behind: 0 })
+}
+
 test "a row is only called hidden if it could never be chosen" (
-  earlier: Row,
+  earlier: List<Row>,
   later: Row,
   situation: Situation,
 ) {
   can_happen = min(situation.healthy, 1) <= situation.independent <= situation.healthy
     and (situation.is_agreed or situation.healthy >= 2)
 
-  if can_happen and earlier.hides(later) and later.fits(situation) {
-    expect earlier.fits(situation)
+  if can_happen and later.hidden_behind(earlier) is some(behind) and later.fits(situation) {
+    expect earlier[..behind + 1].any(row => row.fits(situation))
   }
 }

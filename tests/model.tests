@@ -140,12 +140,12 @@ fn plain_fits(row: Row, sources: Int, groups: Int, is_agreed: Bool) -> Bool {
 }
 
 // Tries every situation that has a source in it.
-fn plain_hides(earlier: Row, later: Row) -> Bool {
+fn plain_hides(earlier: [Row], later: Row) -> Bool {
   for sources in 1..=8 {
     for groups in 1..=sources {
       for is_agreed in [true, sources == 1] {
         if plain_fits(later, sources, groups, is_agreed)
-            and not plain_fits(earlier, sources, groups, is_agreed) {
+            and not earlier.any(row => plain_fits(row, sources, groups, is_agreed)) {
           return false
         }
       }
@@ -170,9 +170,7 @@ fn table_of(plans: [RowPlan], methods: [Method; 3]) -> List<Row> {
 
   var rows = List<Row>()
   for row in wanted {
-    if not plain_fits(row, 0, 0, true) and not rows.any(earlier => plain_hides(earlier, row)) {
-      rows.push(row)
-    }
+    if not plain_fits(row, 0, 0, true) and not plain_hides(rows, row) { rows.push(row) }
   }
 
   rows.push(Row { method: :no_answer })

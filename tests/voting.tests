@@ -133,7 +133,7 @@ test "a refusal says what's wrong" {
   expect "{TableError.answers_from_nothing(2)}"
     == "row 2 gives a value, so it has to ask for a source"
   expect "{TableError.hidden(HiddenRow { row: 3, behind: 1 })}"
-    == "row 3 is never used, since row 1 fits first"
+    == "row 3 is never used, since row 1 or an earlier one fits first"
 }
 
 test "a cause joins only the sources that have exactly its names" {
