@@ -45,8 +45,7 @@ pub fn decide(rows: Table, take verdicts: List<Verdict>) -> Decision {
   claim counts_each_group_once(result)
   claim is_graded_honestly(result)
   claim has_the_right_grade(result)
-  claim result.value
-    == combine_groups(result.method, values_of(grouped(accepted_ballots(result.verdicts))))
+  claim has_the_methods_value(result)
 
   accepted = accepted_ballots(verdicts)
   groups = grouped(accepted)
@@ -111,6 +110,11 @@ pub spec fn follows(decision: Decision, rows: Table) -> Bool {
     and (every earlier in rows.rows[..decision.row] { not earlier.fits(decision.situation) })
     and decision.method == rows.rows[decision.row].method
     and (decision.value is none) == (decision.method == :no_answer)
+}
+
+pub spec fn has_the_methods_value(decision: Decision) -> Bool {
+  decision.value
+    == combine_groups(decision.method, values_of(grouped(accepted_ballots(decision.verdicts))))
 }
 
 pub spec fn is_in_accepted_range(decision: Decision) -> Bool {
