@@ -59,7 +59,7 @@ Values are any `Int`, so pick a unit that's fine enough, such as millivolts. The
 | `tolerance` | How far a correct reading can be from the truth. **Two sources agree if they differ by no more than the sum of their tolerances.** |
 | `max_age` | An older reading is stale. |
 | `max_lead`, 0s by default | How far ahead of the vote a reading may be dated. Raise it for a source with a clock of its own. |
-| `probation_readings`, 3 by default | How many good readings in a row it takes to get back in. 0 turns probation off. |
+| `probation_readings`, 3 by default | How many good readings in a row it takes to get back in. 0 turns probation off, and then a source's latest reading can be used even if it was outvoted before, or was reported while the source was out of service. |
 
 A `Decision` has the `value` if there is one, the `grade`, the `row` (counted from 0) and its `method`, the `situation` that the row fitted, and `verdicts`. Each source's verdict has its `reading`, `status` and `probation`, and prints as a line of explanation.
 
@@ -77,7 +77,7 @@ A `Decision` has the `value` if there is one, the `grade`, the `row` (counted fr
 | `disputed` | The accepted readings don't all agree. |
 | `unavailable` | The row gave no answer. |
 
-**Probation** follows being outvoted, stale, future-dated or out of service, and another such setback starts it again. A new reading passes if it's fresh and no majority outvotes it. After being outvoted, it also has to agree with an accepted source from another group, or the count goes back to 0. If none is left to confirm a source that you've repaired, take it out of service and return it. A source is used again from the vote after its last pass.
+**Probation** follows being outvoted, stale, future-dated or out of service, and another such setback starts it again. A new reading passes if it's fresh and no majority outvotes it. After being outvoted, it also has to agree with an accepted source from another group, or the count goes back to 0. If none is left to confirm a source that you've repaired, take it out of service and return it. A source is used again from the vote after its last pass. Only a reading that a vote sees can pass or fail, so vote at least as often as your sources report.
 
 [NOTES.md](NOTES.md) has the finer points, and the choices that were made where the spec is silent.
 
@@ -94,13 +94,13 @@ These hold for any number of sources, and any values, tolerances and times.
 - An accepted source is in service, has a fresh reading, and owes no probation. Any other is given the first reason that applies.
 - A fresh source is outvoted exactly when step 2 says so. Its verdict names every source that's in a largest majority, and no others.
 - When only two sources remain, both are accepted. So are all the sources of the last two groups, unless a group disagrees within itself.
-- In step 2, a reading that's within its tolerance of the truth is accepted, as long as that's true of every reading in at least half of the groups. Of three independent sources, one that disagrees with two that agree is left out.
+- In step 2, a reading that's within its tolerance of the truth is accepted, as long as that's true of every reading in at least half of the groups that step 1 left. Of three independent sources, one that disagrees with two that agree is left out.
 - Two sources are in one group exactly when a chain of common causes links them. The count of independent sources is the number of groups with an accepted reading.
 
 **Service and probation**
 - A report or a change of service reaches the source with exactly that name, and changes no other. It fails just when there's no such source, and then changes nothing. The reading that's kept is the one with the latest timestamp, until a vote drops it as future-dated.
 - A source that's taken out of service stays out, through any other calls, until it's returned.
-- After that or any other setback, whatever is called, it isn't accepted until it has passed `probation_readings` readings in a row, each later than the last and reported while it was in service. With `probation_readings` at 0 that promises nothing, and a later vote may accept a reading that was outvoted.
+- After that or any other setback, whatever is called, it isn't accepted until it has passed `probation_readings` readings in a row, of those that a vote saw, each later than the last and reported while it was in service. With `probation_readings` at 0 that promises nothing, and a later vote may accept a reading that was outvoted.
 - Each vote moves a probation exactly as described above, including when it needs a confirming source.
 - Probation ends. If each vote is at the time of a newer reading from the source, it's accepted in the vote after its last pass, unless it's outvoted or lacks a confirmation that it needs.
 
@@ -111,6 +111,7 @@ These hold for any number of sources, and any values, tolerances and times.
 The rules about whole histories are in [proved.stet](proved.stet), and those that compare two votes are in [voter_laws.stet](voter_laws.stet). The proofs take your tolerances, common causes and timestamps as true, and don't cover running out of memory. No rule is left to a check at run time.
 
 ## What's only tested
+- The defaults of a `Source` and a `Row`.
 - Which error a refusal gives, and the name or row in it.
 - The wording of explanations and errors, and the order of the names in an outvoted verdict.
 

@@ -179,3 +179,44 @@ test "a bad reading from before a source's return still counts against it" {
   expect statuses(round(edit voter, 0, 100, 100, none))[2] == :outvoted(["a", "b"])
   expect c_waits(round(edit voter, 1, 100, 100, 100), :outvoted, 1)
 }
+
+test "with probation off, a reading from before a source's return is used at once" {
+  sources = triplex().sources.map(source => Source { ..source, probation_readings: 0 })
+  var voter = Voter(Config { ..triplex(), sources })
+  voter.take_out_of_service("c")
+  expect round(edit voter, 0, 100, none, 900).value == 100
+  voter.return_to_service("c")
+  expect voter.vote(second(1)).value == 900
+}
+
+test "sources on probation can't outvote two that are accepted, however many they are" {
+  sources = ["a", "b", "c", "d", "e"].map(name => Source { name, tolerance: 5, max_age: 2s })
+  var voter = Voter(Config { ..triplex(), sources })
+  for name in ["c", "d", "e"] {
+    voter.take_out_of_service(name)
+    voter.return_to_service(name)
+  }
+
+  for time in 0..10 {
+    for name in ["d", "e"] { voter.report(name, 500, second(time)) }
+    decision = round(edit voter, time, 100, 100, 500)
+    expect decision.value == 100 and decision.grade == :degraded
+    expect statuses(decision)[2..].all(status => status == :outvoted(["a", "b"]))
+  }
+}
+
+test "a reading that has passed can still fail a later vote" {
+  var voter = with_c_outvoted()
+  expect c_waits(round(edit voter, 1, 100, 100, 100), :outvoted, 1)
+  expect round(edit voter, 2, 200, 200, none).verdicts[2].probation
+    == Probation { cause: :outvoted }
+}
+
+test "once a future-dated reading is dropped, an earlier one than before can pass" {
+  var voter = Voter(triplex())
+  _ = round(edit voter, 0, 100, 100, 100)
+  voter.report("c", 100, second(99))
+  _ = voter.vote(second(0))
+  voter.report("c", 100, second(-1))
+  expect c_waits(voter.vote(second(0)), :future_dated, 1)
+}

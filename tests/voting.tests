@@ -91,6 +91,16 @@ test "an outvoted source is told its whole majority, and nobody else" {
   expect "{decision.verdicts[1]}" == "b: read 500, outvoted by a, c, e, f, g"
 }
 
+test "a coarse source in the majority keeps a wild reading in, and the grade says so" {
+  var sources = ["a", "b", "c", "d"].map(name => Source { name, tolerance: 5, max_age: 2s })
+  sources.push(Source { name: "coarse", tolerance: 1000, max_age: 2s })
+  var voter = Voter(Config { ..triplex(), sources })
+  voter.report("coarse", 100, second(0))
+  voter.report("d", 900, second(0))
+  decision = round(edit voter, 0, 100, 100, 100)
+  expect decision.situation.healthy == 5 and decision.grade == :disputed
+}
+
 test "when two remain and disagree, neither is blamed" {
   var voter = Voter(triplex())
   decision = round(edit voter, 0, 100, 500, none)
