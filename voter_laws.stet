@@ -93,13 +93,6 @@ proof fn keeps_its_accepted_ballots(
   require differs_only_in_the_excluded(first, a, second, b)
   claim ballots.keeps_all_but_the_outvoted(first.candidates(now), second.candidates(now))
 
-  prove every channel in first.channels {
-    if channel.candidate(now) is some(ballot) {
-      second.candidates(now).has(ballot)
-        or ballot.is_outvoted_by(find_consensus(first.candidates(now)))
-    }
-  }
-
   prove every ballot in first.candidates(now) {
     any channel in first.channels { channel.candidate(now) == ballot }
   }

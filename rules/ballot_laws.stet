@@ -178,6 +178,7 @@ pub proof fn the_right_are_not_outvoted(ballots: [Ballot], truth: Int, ballot: B
   if consensus.is_empty() { return }
   agreed = truth_of(ballots, consensus[0])
 
+  // Half of the groups are right and more than half are in the majority, so one is both.
   counts_overlap(
     groups,
     group => group.all(each => is_right(each, truth)),

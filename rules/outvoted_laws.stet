@@ -9,9 +9,7 @@ pub proof fn the_outvoted_move_no_majority(a: [Ballot], b: [Ballot]) {
     a_member_stays_one(a, b, member)
   }
 
-  claim every member in find_consensus(b) { find_consensus(a).has(member) } by {
-    a_member_stays_one(b, a, member)
-  }
+  claim every member in find_consensus(b) { find_consensus(a).has(member) }
 }
 
 // Each ballot of `from` is in `to`, unless it's outvoted.
@@ -32,15 +30,12 @@ proof fn a_member_stays_one(a: [Ballot], b: [Ballot], member: Ballot) {
     // Then b has no ballot that a lacks, so this majority would be one of b too.
     no_fewer_groups(b, a)
     a_majority_makes_a_consensus(b, truth)
-    prove false
+    prove false  // So b's consensus isn't empty after all.
     return
   }
 
   // Each side's largest majority is in the other, so they're the same size.
-  rival = truth_of(b, find_consensus(b)[0])
   a_majority_keeps_its_backers(b, a, find_consensus(b)[0])
-  prove support(grouped(a), rival) <= support(grouped(a), truth)
-  prove is_a_largest_majority(grouped(b), truth)
   some_low_end_will_do(b, member, truth)
 }
 
@@ -50,12 +45,7 @@ proof fn a_majority_keeps_its_backers(a: [Ballot], b: [Ballot], member: Ballot) 
   claim b.has(member)
   claim support(grouped(a), truth_of(a, member)) <= support(grouped(b), truth_of(a, member))
 
-  truth = truth_of(a, member)
-  prove every each in a {
-    if is_right(each, truth) { b.has(each) }
-  }
-
-  no_fewer_backers(a, b, truth)
+  no_fewer_backers(a, b, truth_of(a, member))
 }
 
 proof fn no_fewer_groups(a: [Ballot], b: [Ballot]) {
