@@ -66,7 +66,7 @@ A `Decision` has the `value` if there is one, the `grade`, the `row` (counted fr
 ## How a vote goes
 1. **Sources are set aside** if they're `out_of_service`, `stale`, `future_dated` or `on_probation`, or have `no_reading`.
 2. **The rest are compared.** Sources with a common cause form one group. A majority is readings that agree and come from more than half of the groups, and at least two. If there is one, a reading that agrees with no member of the largest majority, or of one that ties with it, is `outvoted`. Those left are `accepted`, or healthy.
-3. **The first row that fits chooses the method.** A row can ask for at least `min_independent` groups and `min_healthy` sources, and that they're `agreeing` (every pair) or `disagreeing`. The table has to end with `Row { method: :no_answer }`. It's refused if a row would answer with no sources, or if the rows before it leave it nothing to fit.
+3. **The first row that fits chooses the method.** A row can ask for at least `min_independent` groups and `min_healthy` sources, and that they're `agreeing` (every pair) or `disagreeing`. The table has to end with `Row { method: :no_answer }`. It's refused if that row is repeated, or if any other would answer with no sources or is left nothing to fit by the rows before it.
 4. **The method is applied** within each group and then across the groups, so each group has the same weight. It's `median`, `average`, `no_answer`, or the cautious extreme that suits your quantity, `lowest` or `highest`.
 
 | Grade | Meaning |
