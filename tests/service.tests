@@ -1,0 +1,97 @@
+// What becomes of the reading that a source holds when it's returned to service.
+
+import ../voter { Config, Decision, Probation, Row, Source, Voter }
+import ./helpers { round, second, statuses, triplex }
+
+// Sources a, b and c, under the table in README.md.
+fn gauges(probation_readings: Size) -> Voter {
+  Voter(Config {
+    sources: triplex().sources.map(source => Source { ..source, probation_readings }),
+    rows: [
+      Row { min_independent: 3, method: :median },
+      Row { min_independent: 2, agreement: :agreeing, method: :average },
+      Row { min_independent: 2, agreement: :disagreeing, method: :highest },
+      Row { method: :no_answer },
+    ],
+  })
+}
+
+// Takes c out, has it report a test signal of 900, and returns it.
+fn calibrate_c(edit voter: Voter, time: Int) {
+  voter.take_out_of_service("c")
+  voter.report("c", 900, second(time))
+  voter.return_to_service("c")
+}
+
+fn c_has_no_reading(decision: Decision) -> Bool {
+  c = decision.verdicts[2]
+  c.status == :no_reading
+    and c.reading is none
+    and c.probation == Probation { cause: :out_of_service, passed: 0 }
+}
+
+fn c_has_passed(decision: Decision, passed: Size) -> Bool {
+  c = decision.verdicts[2]
+  c.status == :on_probation and c.probation == Probation { cause: :out_of_service, passed }
+}
+
+test "with probation off, a test signal doesn't become the value" {
+  var voter = gauges(0)
+  voter.report("a", 100, second(10))
+  calibrate_c(edit voter, 10)
+  before = voter.vote(second(11))
+  expect before.value is none and before.grade == :unavailable and before.row == 3
+  expect c_has_no_reading(before)
+
+  after = round(edit voter, 11, none, none, 102)
+  expect after.value == 101 and after.grade == :degraded and after.row == 1
+}
+
+test "a repaired source isn't outvoted for its test signal, so it needs no confirming" {
+  var voter = gauges(3)
+  calibrate_c(edit voter, 10)
+  decision = round(edit voter, 10, 100, 100, none)
+  expect decision.value == 100 and decision.grade == :degraded and decision.row == 1
+  expect c_has_no_reading(decision)
+
+  for name in ["a", "b"] { voter.take_out_of_service(name) }
+  for n in 1..=3 {
+    expect c_has_passed(round(edit voter, 10 + n, none, none, 100), n)
+  }
+
+  expect statuses(round(edit voter, 14, none, none, 100))[2] == :accepted
+}
+
+test "a report that's dated at or before the withdrawn reading is ignored" {
+  var voter = gauges(0)
+  voter.report("a", 100, second(10))
+  calibrate_c(edit voter, 10)
+  voter.report("c", 900, second(10))
+  voter.report("c", 800, second(9))
+  decision = voter.vote(second(11))
+  expect decision.value is none and c_has_no_reading(decision)
+}
+
+test "a reading from before the source was taken out is withdrawn too, and never goes stale" {
+  var voter = gauges(3)
+  expect statuses(round(edit voter, 10, 100, 100, 900))[2] == :outvoted(["a", "b"])
+  voter.take_out_of_service("c")
+  voter.return_to_service("c")
+  expect c_has_no_reading(voter.vote(second(11)))
+  expect c_has_no_reading(voter.vote(second(20)))
+}
+
+test "a withdrawn reading from the future blocks the real ones only until a vote" {
+  var voter = gauges(3)
+  calibrate_c(edit voter, 99)
+  expect c_has_no_reading(voter.vote(second(10)))
+  expect c_has_passed(round(edit voter, 11, none, none, 100), 1)
+}
+
+test "returning a source that was never out withdraws nothing" {
+  var voter = gauges(3)
+  for name in ["a", "b", "c"] { voter.report(name, 100, second(10)) }
+  voter.return_to_service("c")
+  decision = voter.vote(second(10))
+  expect decision.value == 100 and decision.grade == :full and decision.row == 0
+}
