@@ -3,7 +3,7 @@
 
 import ./rules/channels { Channel }
 import ./rules/ballots { Ballot }
-import ./voter { Reading, Source, Verdict, Voter }
+import ./voter { Probation, Reading, Source, Status, Verdict, Voter }
 
 // A function that panicked would keep its claim without checking anything.
 must only panic explicitly
@@ -105,6 +105,108 @@ spec fn Watch.is_true_of(self, channel: Channel) -> Bool {
     }
 }
 
+// Nothing that a source reported before its return is judged or used after it, whatever is called
+// and whatever its probation. Each verdict is about a reading that was reported since, and with
+// none, the source has `no_reading` and its probation hasn't moved.
+pub fn starts_afresh_on_its_return(take voter: Voter, at: Size, name: Str, calls: [Call]) -> Bool {
+  proved require voter.channel(at) is some(channel)
+    and channel.source.name == name
+    and not channel.is_in_service
+
+  claim result
+
+  voter.return_to_service(name) catch _ { return false }
+  var reported = List<Reading>(), is_out = false
+  for call in calls {
+    invariant voter.channel(at) is some(channel)
+      and channel.source.name == name
+      and channel.is_in_service != is_out
+      and (if channel.latest is some(reading) { reported.has(reading) })
+      and if reported.is_empty() { channel.probation == Probation { cause: :out_of_service } }
+
+    match call {
+      :report(source, reading) => {
+        voter.report(source, reading.value, reading.at) catch _ {}
+        if source == name { reported.push(reading) }
+      }
+      :take_out(source) => {
+        voter.take_out_of_service(source) catch _ {}
+        if source == name { is_out = true }
+      }
+      :put_back(source) => {
+        voter.return_to_service(source) catch _ {}
+        if source == name { is_out = false }
+      }
+      :vote(now) => {
+        verdict = voter.vote(now).verdicts[at]
+        if verdict.reading is some(reading) and not reported.has(reading) { return false }
+        if reported.is_empty() and not is_unjudged(verdict, is_out) { return false }
+      }
+    }
+  }
+
+  true
+}
+
+fn is_unjudged(verdict: Verdict, is_out: Bool) -> Bool {
+  verdict.reading is none
+    and verdict.status == (if is_out { :out_of_service } else { :no_reading })
+    and verdict.probation == Probation { cause: :out_of_service }
+}
+
+// Nor does an old reading get in by being sent again. After a source is returned holding `held`,
+// each verdict is about a later reading, and until one is reported, the source isn't judged. That
+// lasts until a vote finds `held` future-dated, or another return withdraws a later reading.
+pub fn ignores_what_is_sent_again(
+  take voter: Voter,
+  at: Size,
+  source: Source,
+  held: Reading,
+  calls: [Call],
+) -> Bool {
+  proved require voter.channel(at) is some(channel)
+    and channel.source == source
+    and channel.latest == held
+    and not channel.is_in_service
+
+  claim result
+
+  voter.return_to_service(source.name) catch _ { return false }
+  var has_moved_on = false, is_out = false
+  for call in calls {
+    invariant voter.channel(at) is some(channel)
+      and channel.source == source
+      and channel.is_in_service != is_out
+      and not is_later(held, channel)
+      and (if channel.latest is some(reading) { has_moved_on and reading.at > held.at })
+      and (has_moved_on or channel.probation == Probation { cause: :out_of_service })
+
+    match call {
+      :report(name, reading) => {
+        voter.report(name, reading.value, reading.at) catch _ {}
+        if name == source.name and reading.at > held.at { has_moved_on = true }
+      }
+      :take_out(name) => {
+        voter.take_out_of_service(name) catch _ {}
+        if name == source.name { is_out = true }
+      }
+      :put_back(name) => {
+        if name == source.name and is_out and has_moved_on { return true }
+        voter.return_to_service(name) catch _ {}
+        if name == source.name { is_out = false }
+      }
+      :vote(now) => {
+        verdict = voter.vote(now).verdicts[at]
+        if verdict.reading is some(reading) and reading.at <= held.at { return false }
+        if not has_moved_on and not is_unjudged(verdict, is_out) { return false }
+        if held.at - now > source.max_lead { return true }
+      }
+    }
+  }
+
+  true
+}
+
 // Some reports from the other sources, and then one from the watched source and a vote at its time.
 pub data Round { others: List<(Text, Reading)>, reading: Reading }
 
@@ -138,15 +240,7 @@ pub fn gets_back_in(
       and channel.readings_owed() <= max(source.probation_readings - done, 0)
       and every i in done..rounds.size { is_later(rounds[i].reading, channel) }
 
-    spec before = voter.channel(at)
-    for (name, reading) in round.others {
-      invariant voter.channel(at) == before
-
-      if name != source.name {
-        voter.report(name, reading.value, reading.at) catch _ {}
-      }
-    }
-
+    report_others(edit voter, at, source.name, round.others)
     voter.report(source.name, round.reading.value, round.reading.at) catch _ { return false }
     verdicts = voter.vote(round.reading.at).verdicts
     verdict = verdicts[at]
@@ -156,6 +250,74 @@ pub fn gets_back_in(
   }
 
   true
+}
+
+// A returned source gets back in after exactly its probation, whatever it held, however many votes
+// come before its next reading, and with nobody to confirm it. Its readings only have to be newer
+// than the one that it held, unless one of those votes finds that future-dated, and not be
+// outvoted.
+pub fn returns_after_exactly_its_probation(
+  take voter: Voter,
+  at: Size,
+  source: Source,
+  early_votes: [Moment],
+  rounds: [Round],
+) -> Bool {
+  proved require voter.channel(at) is some(channel)
+    and channel.source == source
+    and not channel.is_in_service
+    and (is_ever_ahead(channel, early_votes)
+      or every round in rounds { is_later(round.reading, channel) })
+
+  proved require every i in 0..rounds.size {
+    every j in 0..i { rounds[j].reading.at < rounds[i].reading.at }
+  }
+
+  claim result
+
+  voter.return_to_service(source.name) catch _ { return false }
+  for done, now in early_votes {
+    invariant voter.channel(at) is some(channel)
+      and channel.source == source
+      and channel.is_in_service
+      and channel.latest is none
+      and channel.probation == Probation { cause: :out_of_service }
+      and (is_ever_ahead(channel, early_votes[done..])
+        or every round in rounds { is_later(round.reading, channel) })
+
+    _ = voter.vote(now)
+  }
+
+  for done, round in rounds {
+    invariant voter.channel(at) is some(channel)
+      and channel.source == source
+      and channel.is_in_service
+      and channel.readings_owed() == max(source.probation_readings - done, 0)
+      and (channel.readings_owed() == 0 or channel.probation?.cause == :out_of_service)
+      and every i in done..rounds.size { is_later(rounds[i].reading, channel) }
+
+    report_others(edit voter, at, source.name, round.others)
+    voter.report(source.name, round.reading.value, round.reading.at) catch _ { return false }
+    status = voter.vote(round.reading.at).verdicts[at].status
+    if status is :outvoted(_) { return true }
+    expected: Status = if done < source.probation_readings { :on_probation } else { :accepted }
+    if status != expected { return false }
+  }
+
+  true
+}
+
+fn report_others(edit voter: Voter, at: Size, watched: Str, reports: [(Text, Reading)]) {
+  proved require voter.channel(at) is some(channel) and channel.source.name == watched
+  claim voter.channel(at) == (old voter).channel(at)
+
+  for (name, reading) in reports {
+    invariant voter.channel(at) == (old voter).channel(at)
+
+    if name != watched {
+      voter.report(name, reading.value, reading.at) catch _ {}
+    }
+  }
 }
 
 fn is_confirmed(verdict: Verdict, reading: Reading, verdicts: [Verdict]) -> Bool {
@@ -175,4 +337,8 @@ fn is_confirmed(verdict: Verdict, reading: Reading, verdicts: [Verdict]) -> Bool
 
 spec fn is_later(reading: Reading, channel: Channel) -> Bool {
   not (channel.latest is some(held) and reading.at <= held.at)
+}
+
+spec fn is_ever_ahead(channel: Channel, votes: [Moment]) -> Bool {
+  channel.latest is some(held) and any now in votes { held.at - now > channel.source.max_lead }
 }

@@ -57,6 +57,11 @@ UnknownSource is Shown {
 pub type Voter { channels: List<Channel>, table: Table }
   claim @channels.all_distinct(channel => channel.source.name)
 
+  // A source that's out of service has its whole probation ahead of it.
+  claim every channel in @channels {
+    channel.is_in_service or channel.probation == Probation { cause: :out_of_service }
+  }
+
   // Nothing changes the table, the sources or their groups once they're set.
   claim every pub method {
     @table.rows == old @table.rows

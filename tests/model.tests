@@ -32,12 +32,14 @@ data Plain {
   is_out: Bool = false,
   value: Int = 0,
   time: Int? = none,
+  withdrawn_time: Int? = none,
   is_counted: Bool = true,
   owes: Int = 0,
   was_outvoted: Bool = false,
 }
 
 fn Plain.hear(edit self, value: Int, time: Int) {
+  if @withdrawn_time is some(withdrawn) and time <= withdrawn { return }
   before = @time else -1_000_000
   if time > before { @is_counted = false }
   if time >= before {
@@ -113,6 +115,10 @@ fn plain_vote(edit sources: List<Plain>, now: Int) -> (List<Text>, List<Plain>) 
 
     if source.owes == 0 { source.was_outvoted = false }
     if source.time is some(time) and time > now + source.plan.max_lead { source.time = none }
+    if source.withdrawn_time is some(time) and time > now + source.plan.max_lead {
+      source.withdrawn_time = none
+    }
+
     source.is_counted = true
   }
 
@@ -272,7 +278,8 @@ test "a Voter agrees with the plain version" (
         at = pick % plans.size
         voter.return_to_service(names[at])
         if model[at].is_out {
-          model[at] = Plain { ..model[at], is_out: false, is_counted: true }
+          withdrawn_time = model[at].time else model[at].withdrawn_time
+          model[at] = Plain { ..model[at], is_out: false, time: none, withdrawn_time }
         }
       }
       :vote(offset) => now += offset  // The clock can go backward too.
@@ -295,6 +302,7 @@ test "a Voter agrees with the plain version" (
     for at, verdict in decision.verdicts {
       passed = verdict.probation?.passed else plans[at].probation
       expect plans[at].probation - passed == model[at].owes
+      if words[at] == "silent" { expect verdict.reading is none }
     }
   }
 }
