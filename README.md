@@ -47,10 +47,10 @@ That prints:
 | Call | What it does |
 |-|-|
 | `Voter(config)` | Fails on a repeated or unknown source name, or a faulty table. |
-| `report(source, value, at)` | Records a reading, unless the source has reported a later one. |
+| `report(source, value, at)` | Records a reading, unless the source has reported a later one, or it's no later than one that was withdrawn. |
 | `vote(now)` | Returns a `Decision`, and moves each probation along. |
 | `take_out_of_service(source)` | Leaves a source out, whatever it reports. |
-| `return_to_service(source)` | Starts its probation. |
+| `return_to_service(source)` | Withdraws the reading that it holds, and starts its probation. It does nothing to a source that's in service. |
 
 Values are any `Int`, so pick a unit that's fine enough, such as millivolts. The package reads no clock. A vote's time and memory grow with the square of the number of sources. Three take under a microsecond, and a thousand about 3 ms.
 
@@ -59,7 +59,7 @@ Values are any `Int`, so pick a unit that's fine enough, such as millivolts. The
 | `tolerance` | How far a correct reading can be from the truth. **Two sources agree if they differ by no more than the sum of their tolerances.** |
 | `max_age` | An older reading is stale. |
 | `max_lead`, 0s by default | How far ahead of the vote a reading may be dated. Raise it for a source with a clock of its own. |
-| `probation_readings`, 3 by default | How many good readings in a row it takes to get back in. 0 turns probation off, and then a source's latest reading can be used even if it was outvoted before, or was reported while the source was out of service. |
+| `probation_readings`, 3 by default | How many good readings in a row it takes to get back in. 0 turns probation off, and then a source's latest reading can be used even if it was outvoted before. |
 
 A `Decision` has the `value` if there is one, the `grade`, the `row` (counted from 0) and its `method`, the `situation` that the row fitted, and `verdicts`. Each source's verdict has its `reading`, `status` and `probation`, and prints as a line of explanation.
 
@@ -78,6 +78,8 @@ A `Decision` has the `value` if there is one, the `grade`, the `row` (counted fr
 | `unavailable` | The row gave no answer. |
 
 **Probation** follows being outvoted, stale, future-dated or out of service, and another such setback starts it again. A new reading passes if it's fresh and no majority outvotes it. After being outvoted, it also has to agree with an accepted source from another group, or the count goes back to 0. If none is left to confirm a source that you've repaired, take it out of service and return it. A source is used again from the vote after its last pass. Only a reading that a vote sees can pass or fail, so vote at least as often as your sources report.
+
+**A return to service** withdraws the source's reading, whether it was reported before or while the source was out, so a test signal is neither used nor held against it. Until the source reports a later one, it has `no_reading`, and its probation stays at `out_of_service` with none passed. A report that's dated at or before the withdrawn reading is ignored, since it may have been sent twice. But if a vote finds the withdrawn reading more than `max_lead` ahead, it still says `no_reading`, and after it the next report is taken whatever its timestamp, even if it's that same reading again.
 
 [NOTES.md](NOTES.md) has the finer points, and the choices that were made where the spec is silent.
 
@@ -98,11 +100,14 @@ These hold for any number of sources, and any values, tolerances and times.
 - Two sources are in one group exactly when a chain of common causes links them. The count of independent sources is the number of groups with an accepted reading.
 
 **Service and probation**
-- A report or a change of service reaches the source with exactly that name, and changes no other. It fails just when there's no such source, and then changes nothing. The reading that's kept is the one with the latest timestamp, until a vote drops it as future-dated.
+- A report or a change of service reaches the source with exactly that name, and changes no other. It fails just when there's no such source, and then changes nothing. The reading that's kept is the one with the latest timestamp, until a vote drops it as future-dated or a return withdraws it.
 - A source that's taken out of service stays out, through any other calls, until it's returned.
 - After that or any other setback, whatever is called, it isn't accepted until it has passed `probation_readings` readings in a row, of those that a vote saw, each later than the last and reported while it was in service. With `probation_readings` at 0 that promises nothing, and a later vote may accept a reading that was outvoted.
 - Each vote moves a probation exactly as described above, including when it needs a confirming source.
 - Probation ends. If each vote is at the time of a newer reading from the source, it's accepted in the vote after its last pass, unless it's outvoted or lacks a confirmation that it needs.
+- After a source is returned, whatever is called and whatever its probation, each of its verdicts is about a reading that was reported since, or about none.
+- That reading is later than the withdrawn one. Until a later one is reported, the source has `no_reading` or is out of service again, and its probation stays at `out_of_service` with none passed. This holds up to the first vote that finds the withdrawn reading future-dated, or the next return that withdraws another.
+- A returned source needs no confirming, however many votes come before its next reading. If each vote after those is at the time of a newer reading from it, and none outvotes it, it's on probation for exactly `probation_readings` votes, and accepted from then on.
 
 **Setting up**
 - A configuration is refused exactly when it repeats a source's name, a cause names an unknown source, or the table has one of the faults in step 3. Every source starts in service, with no reading and no probation.

@@ -177,7 +177,7 @@ pub fn ignores_what_is_sent_again(
     invariant voter.channel(at) is some(channel)
       and channel.source == source
       and channel.is_in_service != is_out
-      and not is_later(held, channel)
+      and channel.withdrawn_at == held.at
       and (if channel.latest is some(reading) { has_moved_on and reading.at > held.at })
       and (has_moved_on or channel.probation == Probation { cause: :out_of_service })
 
@@ -224,7 +224,7 @@ pub fn gets_back_in(
     and channel.source == source
     and channel.is_in_service
     and (was_outvoted or not channel.is_suspect())
-    and every round in rounds { is_later(round.reading, channel) }
+    and every round in rounds { channel.is_news(round.reading) }
 
   proved require every i in 0..rounds.size {
     every j in 0..i { rounds[j].reading.at < rounds[i].reading.at }
@@ -238,7 +238,7 @@ pub fn gets_back_in(
       and channel.is_in_service
       and (was_outvoted or not channel.is_suspect())
       and channel.readings_owed() <= max(source.probation_readings - done, 0)
-      and every i in done..rounds.size { is_later(rounds[i].reading, channel) }
+      and every i in done..rounds.size { channel.is_news(rounds[i].reading) }
 
     report_others(edit voter, at, source.name, round.others)
     voter.report(source.name, round.reading.value, round.reading.at) catch _ { return false }
@@ -267,7 +267,7 @@ pub fn returns_after_exactly_its_probation(
     and channel.source == source
     and not channel.is_in_service
     and (is_ever_ahead(channel, early_votes)
-      or every round in rounds { is_later(round.reading, channel) })
+      or every round in rounds { channel.is_news(round.reading) })
 
   proved require every i in 0..rounds.size {
     every j in 0..i { rounds[j].reading.at < rounds[i].reading.at }
@@ -283,7 +283,7 @@ pub fn returns_after_exactly_its_probation(
       and channel.latest is none
       and channel.probation == Probation { cause: :out_of_service }
       and (is_ever_ahead(channel, early_votes[done..])
-        or every round in rounds { is_later(round.reading, channel) })
+        or every round in rounds { channel.is_news(round.reading) })
 
     _ = voter.vote(now)
   }
@@ -294,7 +294,7 @@ pub fn returns_after_exactly_its_probation(
       and channel.is_in_service
       and channel.readings_owed() == max(source.probation_readings - done, 0)
       and (channel.readings_owed() == 0 or channel.probation?.cause == :out_of_service)
-      and every i in done..rounds.size { is_later(rounds[i].reading, channel) }
+      and every i in done..rounds.size { channel.is_news(rounds[i].reading) }
 
     report_others(edit voter, at, source.name, round.others)
     voter.report(source.name, round.reading.value, round.reading.at) catch _ { return false }
@@ -335,10 +335,7 @@ fn is_confirmed(verdict: Verdict, reading: Reading, verdicts: [Verdict]) -> Bool
   )
 }
 
-spec fn is_later(reading: Reading, channel: Channel) -> Bool {
-  not (channel.latest is some(held) and reading.at <= held.at)
-}
-
 spec fn is_ever_ahead(channel: Channel, votes: [Moment]) -> Bool {
-  channel.latest is some(held) and any now in votes { held.at - now > channel.source.max_lead }
+  (channel.latest?.at else channel.withdrawn_at) is some(at)
+    and any now in votes { at - now > channel.source.max_lead }
 }

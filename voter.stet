@@ -91,7 +91,10 @@ pub fn Voter.new(config: Config) -> Voter fails DuplicateSource | UnknownSource 
   // Every source starts in service, with no reading and no probation.
   claim if succeeds {
     every channel in result.channels {
-      channel.is_in_service and channel.latest is none and channel.probation is none
+      channel.is_in_service
+        and channel.latest is none
+        and channel.withdrawn_at is none
+        and channel.probation is none
     }
   }
 
@@ -132,7 +135,8 @@ pub fn Voter.new(config: Config) -> Voter fails DuplicateSource | UnknownSource 
   }
 }
 
-// Records a reading that was taken at `at`. It's ignored if the source has reported a later one.
+// Records a reading that was taken at `at`. It's ignored if the source has reported a later one, or
+// if it's no later than one that was withdrawn.
 pub fn Voter.report(edit self, source: Str, value: Int, at: Moment) fails UnknownSource {
   claim fails == not @has_source(source)
   claim @channels.size == old @channels.size and every i, channel in @channels {
@@ -157,7 +161,8 @@ pub fn Voter.take_out_of_service(edit self, source: Str) fails UnknownSource {
   @channels[@position(source)].take_out_of_service()
 }
 
-// The source is used again once it has served its probation.
+// Withdraws the reading that the source holds. The source is used again once it has served its
+// probation on later ones. This does nothing to a source that's in service.
 pub fn Voter.return_to_service(edit self, source: Str) fails UnknownSource {
   claim fails == not @has_source(source)
   claim @channels.size == old @channels.size and every i, channel in @channels {

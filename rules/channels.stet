@@ -68,18 +68,22 @@ pub type Channel {
   pub readonly latest: Reading? = none,
   // No vote has seen `latest` yet. A reading counts toward probation only once.
   pub readonly is_new: Bool = false,
+  // The time of the reading that was last withdrawn. It's kept even once there's a later reading,
+  // since a vote may drop that one, and the old one may then be sent again.
+  pub readonly withdrawn_at: Moment? = none,
   pub readonly probation: Probation? = none,
 }
 
 pub fn Channel.new(source: Source, group: Int) -> Channel { Channel { source, group } }
 
 // Keeps the reading with the latest timestamp. Of two with the same one, the second is taken as a
-// correction.
+// correction, unless the first was withdrawn.
 pub fn Channel.report(edit self, reading: Reading) {
   claim self == (old self).after_report(reading)
   claim @probation == old @probation
-  claim @is_new == (old @is_new or not (old @latest is some(held) and reading.at <= held.at))
+  claim @is_new == (old @is_new or (old self).is_news(reading))
 
+  if @withdrawn_at is some(withdrawn) and reading.at <= withdrawn { return }
   if @latest is some(held) and reading.at < held.at { return }
   if not (@latest is some(held) and reading.at == held.at) { @is_new = true }
   @latest = reading
@@ -94,13 +98,15 @@ pub fn Channel.take_out_of_service(edit self) {
   @probation = Probation { cause: :out_of_service }
 }
 
-// What the source reported while it was out doesn't count toward its probation.
+// Withdraws the reading that the source holds, which may be a test signal or predate a repair.
 pub fn Channel.return_to_service(edit self) {
   claim self == (old self).after_return()
   claim @is_in_service and @probation == old @probation
   claim @is_new == (old @is_new and old @is_in_service)
 
-  if not @is_in_service { @is_new = false }
+  if @is_in_service { return }
+  if @latest.take() is some(held) { @withdrawn_at = held.at }
+  @is_new = false
   @is_in_service = true
 }
 
@@ -111,13 +117,11 @@ fn Channel.screen(self, now: Moment) -> Screening {
   if not @is_in_service { return :unusable(:out_of_service) }
   reading = @latest else return :unusable(:no_reading)
   if now - reading.at > @source.max_age { return :unusable(:stale(now - reading.at)) }
-  if @is_future_dated(now) { return :unusable(:future_dated(reading.at - now)) }
+  if @source.is_ahead(reading.at, now) { return :unusable(:future_dated(reading.at - now)) }
   :fresh(@source.ballot(@group, reading))
 }
 
-fn Channel.is_future_dated(self, now: Moment) -> Bool {
-  @latest is some(reading) and reading.at - now > @source.max_lead
-}
+fn Source.is_ahead(self, at: Moment, now: Moment) -> Bool { at - now > @max_lead }
 
 // Returns the source's ballot, if it may take part in finding a majority.
 pub fn Channel.candidate(self, now: Moment) -> Ballot? {
@@ -201,7 +205,7 @@ fn Channel.has_witness(self, accepted: [Ballot]) -> Bool {
 }
 
 // Ends a vote. A reading from the future is dropped, or it would block every real one until its
-// time came, and then be taken as fresh.
+// time came, and then be taken as fresh. One that was withdrawn would block them too.
 pub fn Channel.settle(edit self, now: Moment, verdict: Verdict) {
   claim @source == old @source and @group == old @group
   claim @probation == verdict.probation and not @is_new
@@ -209,7 +213,8 @@ pub fn Channel.settle(edit self, now: Moment, verdict: Verdict) {
 
   @probation = verdict.probation
   @is_new = false
-  if @is_future_dated(now) { @latest = none }
+  if @latest is some(reading) and @source.is_ahead(reading.at, now) { @latest = none }
+  if @withdrawn_at is some(at) and @source.is_ahead(at, now) { @withdrawn_at = none }
 }
 
 spec fn speaks_for(ballot: Ballot, source: Source, group: Int, reading: Reading?) -> Bool {
@@ -219,8 +224,15 @@ spec fn speaks_for(ballot: Ballot, source: Source, group: Int, reading: Reading?
     and ballot.value == reading?.value
 }
 
+// A reading is later than both the one that's held and the one that was withdrawn.
+pub spec fn Channel.is_news(self, reading: Reading) -> Bool {
+  not (@latest is some(held) and reading.at <= held.at)
+    and not (@withdrawn_at is some(withdrawn) and reading.at <= withdrawn)
+}
+
 // What a report, and each change of service, makes of the source that it names.
 pub spec fn Channel.after_report(self, reading: Reading) -> Channel {
+  if @withdrawn_at is some(withdrawn) and reading.at <= withdrawn { return self }
   match @latest {
     some(held) if reading.at < held.at => self
     some(held) if reading.at == held.at => Channel { ..self, latest: reading }
@@ -233,16 +245,27 @@ pub spec fn Channel.after_removal(self) -> Channel {
 }
 
 pub spec fn Channel.after_return(self) -> Channel {
-  if @is_in_service { self } else { Channel { ..self, is_in_service: true, is_new: false } }
+  if @is_in_service { return self }
+  Channel {
+    ..self,
+    is_in_service: true,
+    latest: none,
+    is_new: false,
+    withdrawn_at: @latest?.at else @withdrawn_at,
+  }
 }
 
 pub spec fn Channel.after_vote(self, now: Moment, verdict: Verdict) -> Channel {
-  is_dropped =
-    @latest is some(reading) and reading.at.micros() > now.micros() + @source.max_lead.micros()
+  limit = now.micros() + @source.max_lead.micros()
   Channel {
     ..self,
-    latest: if is_dropped { none } else { @latest },
+    latest: if @latest is some(reading) and reading.at.micros() > limit { none } else { @latest },
     is_new: false,
+    withdrawn_at: if @withdrawn_at is some(at) and at.micros() > limit {
+      none
+    } else {
+      @withdrawn_at
+    },
     probation: verdict.probation,
   }
 }

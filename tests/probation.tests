@@ -119,7 +119,8 @@ test "a source that returns to service starts from nothing" {
   for time in 0..5 { _ = round(edit voter, time, 100, 100, 100) }
   voter.report("c", 100, second(5))
   voter.return_to_service("c")
-  expect c_waits(voter.vote(second(5)), :out_of_service, 0)
+  c = voter.vote(second(5)).verdicts[2]
+  expect c.status == :no_reading and c.probation == Probation { cause: :out_of_service, passed: 0 }
   expect c_waits(round(edit voter, 6, 100, 100, 100), :out_of_service, 1)
 }
 
@@ -171,22 +172,22 @@ test "with probation off, each vote judges an outvoted reading afresh" {
   expect decision.value == 500 and decision.grade == :disputed
 }
 
-test "a bad reading from before a source's return still counts against it" {
+test "a bad reading from before a source's return doesn't count against it" {
   var voter = Voter(triplex())
   voter.take_out_of_service("c")
   voter.report("c", 500, second(0))
   voter.return_to_service("c")
-  expect statuses(round(edit voter, 0, 100, 100, none))[2] == :outvoted(["a", "b"])
-  expect c_waits(round(edit voter, 1, 100, 100, 100), :outvoted, 1)
+  expect statuses(round(edit voter, 0, 100, 100, none))[2] == :no_reading
+  expect c_waits(round(edit voter, 1, 100, 100, 100), :out_of_service, 1)
 }
 
-test "with probation off, a reading from before a source's return is used at once" {
+test "with probation off, a reading from before a source's return isn't used" {
   sources = triplex().sources.map(source => Source { ..source, probation_readings: 0 })
   var voter = Voter(Config { ..triplex(), sources })
   voter.take_out_of_service("c")
   expect round(edit voter, 0, 100, none, 900).value == 100
   voter.return_to_service("c")
-  expect voter.vote(second(1)).value == 900
+  expect voter.vote(second(1)).value == 100
 }
 
 test "sources on probation can't outvote two that are accepted, however many they are" {

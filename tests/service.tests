@@ -95,3 +95,40 @@ test "returning a source that was never out withdraws nothing" {
   decision = voter.vote(second(10))
   expect decision.value == 100 and decision.grade == :full and decision.row == 0
 }
+
+test "a withdrawn reading stays withdrawn through votes and a second spell out of service" {
+  var voter = gauges(each(0, 3))
+  calibrate_c(edit voter, 10)
+  expect c_has_no_reading(voter.vote(second(10)))
+  calibrate_c(edit voter, each(9, 10))
+  expect c_has_no_reading(round(edit voter, 10, none, none, 900))
+}
+
+test "a withdrawn reading stays withdrawn when a later one is dropped as future-dated" {
+  var voter = gauges(0)
+  calibrate_c(edit voter, 10)
+  voter.report("c", 100, second(99))
+  expect statuses(voter.vote(second(10)))[2] == :future_dated(89s)
+  expect statuses(round(edit voter, 10, 100, none, 900))[2] == :no_reading
+  expect round(edit voter, 11, 100, none, 102).value == 101
+}
+
+test "a withdrawn reading is dropped only if it's more than max_lead ahead of a vote" {
+  sources = triplex().sources.map(source => Source { ..source, max_lead: 1s })
+  var voter = Voter(Config { ..triplex(), sources })
+  calibrate_c(edit voter, 11)
+  expect c_has_no_reading(round(edit voter, 10, none, none, 100))
+  expect c_has_no_reading(round(edit voter, 10, none, none, 100))
+  expect c_has_no_reading(voter.vote(second(10) - 1us))
+  expect c_has_passed(round(edit voter, 10, none, none, 100), 1)
+}
+
+test "once a vote has dropped a test signal as future-dated, a second copy of it is taken" {
+  var voter = gauges(0)
+  voter.take_out_of_service("c")
+  voter.report("c", 900, second(11))
+  if each(false, true) { voter.return_to_service("c") }
+  _ = voter.vote(second(10))
+  voter.return_to_service("c")
+  expect round(edit voter, 11, 100, none, 900).value == 900
+}

@@ -176,6 +176,6 @@ test "a call reaches only the source that has exactly its name" {
   for name in names { voter.take_out_of_service(name) }
   voter.return_to_service(names[target])
   for at, status in statuses(voter.vote(second(0))) {
-    expect status == if at == target { :accepted } else { :out_of_service }
+    expect status == if at == target { :no_reading } else { :out_of_service }
   }
 }
