@@ -2,12 +2,6 @@
 
 ## Open questions
 - **Should a second copy of a future-dated test signal be ignored?** Once a vote has dropped a source's reading as future-dated, whether it was withdrawn or the source was still out, the next report is taken whatever its timestamp. So if a gateway then sends that signal again, or an earlier one, it counts as reported after the return, and with probation off it can become the value. That's the one gap in rule 8. Remembering the dropped reading would stop an exact copy of it, but not an earlier one.
-- **Can two sources with a common cause outvote a third?** Taken as no. They count once, so this is "only two remain", and nobody is blamed. For the same reason, sources that all share one cause can't outvote each other.
-- **What if causes overlap,** as when A shares power with B, and B shares a cable with C? Taken as one group of three, even while B is out. That may understate independence, and never overstates it.
-- **What does probation test when no majority is left to compare with?** A source that was only stale or out of service comes back on fresh readings alone, even if it disagrees with the one that's left. Otherwise a total outage would never end, and the last source standing could lock out better ones. A source that was outvoted stays out until an independent one agrees with it.
-- **With probation off, should an outvoted reading stay out?** Each vote judges it afresh, and accepts it if the majority has gone. The alternative is to wait for a newer one.
-- **Can sources on probation overrule the accepted ones?** Taken as no, since an excluded source mustn't affect the value. So two that are stuck on one number keep out any number of good ones that are on probation. Those are outvoted, so they need confirming even after the two are taken out of service. The alternative is to let a larger group on probation make the grade `disputed`.
-- **Should a coarse source be able to keep a wild reading in?** It does, since agreeing with one member of the majority is enough. If three gauges and a coarse one read 100, and a fifth reads 900 but is within the coarse one's tolerance, all are accepted. The grade is `disputed`, and an average gives 260. A stricter rule has to take care not to break rule 5.
 
 ## Rules that must always hold
 1. A stale or excluded source never affects the value.
@@ -21,6 +15,12 @@
 9. A returned source that goes on giving good, newer readings gets back in after exactly its probation.
 
 ## Other rules
+- Two sources with a common cause can't outvote a third. They count once, so only two remain, and nobody is blamed. Nor can sources that all share one cause outvote each other.
+- Overlapping causes make one group. If A shares power with B, and B shares a cable with C, they're a group of three, even while B is out.
+- With no majority left, only a source that was outvoted needs confirming. Any other comes back on fresh readings alone, even if it disagrees with the one that's left.
+- With probation off, each vote judges an outvoted reading afresh, and accepts it if the majority has gone.
+- Sources on probation have no say in the value, the row or the grade, however many they are.
+- Agreeing with one member of the majority is enough to be accepted, so a coarse source can keep a wild reading in.
 - A source's name has to match exactly, so "a" and "A" are different sources.
 - A row is hidden if, wherever it could fit, some earlier row does. That allows for what its conditions imply: a healthy source is in some group, and it takes two to disagree. It doesn't allow for how many sources there are. The last row is let off, unless it's a repeat.
 - A vote sees only each source's latest reading. One that's replaced before a vote is never judged, and a gap that no vote falls in isn't noticed.

@@ -83,6 +83,11 @@ A `Decision` has the `value` if there is one, the `grade`, the `row` (counted fr
 
 [NOTES.md](NOTES.md) has the finer points, and the choices that were made where the spec is silent.
 
+## Two things to watch for
+**Two stuck sources can keep out any number of good ones.** Sources on probation have no say in the value, the row or the grade. So two accepted sources that are stuck on one number outvote every good one that's on probation, and the grade is only `degraded`. To get out of that, take the stuck ones out of service, and take out and return the good ones, so that they no longer need confirming.
+
+**A coarse source can keep a wild reading in.** A reading only has to agree with one member of the majority. If three gauges and a coarse one read 100, and a fifth reads 900 but is within the coarse one's tolerance, all five are accepted. Any value is then graded `disputed`, and an average would be 260. So a row that averages should ask for `agreeing`.
+
 ## What's proved
 These hold for any number of sources, and any values, tolerances and times.
 

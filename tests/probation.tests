@@ -206,6 +206,33 @@ test "sources on probation can't outvote two that are accepted, however many the
   }
 }
 
+test "good sources that two stuck ones kept out get back in once they're taken out and returned" {
+  sources = ["a", "b", "c", "d", "e"].map(name => Source { name, tolerance: 5, max_age: 2s })
+  var voter = Voter(Config { ..triplex(), sources })
+  good: List<Text> = ["c", "d", "e"]
+  for name in good { voter.report(name, 500, second(-3)) }
+  _ = round(edit voter, 0, 100, 100, none)
+  for name in good { voter.report(name, 500, second(1)) }
+  expect round(edit voter, 1, 100, 100, none).value == 100
+
+  // Taking out the stuck ones isn't enough, since that leaves nobody to confirm the others.
+  for name in ["a", "b"] { voter.take_out_of_service(name) }
+  for time in 2..10 {
+    for name in good { voter.report(name, 500, second(time)) }
+    expect voter.vote(second(time)).value is none
+  }
+
+  for name in good {
+    voter.take_out_of_service(name)
+    voter.return_to_service(name)
+  }
+
+  for time in 10..=13 {
+    for name in good { voter.report(name, 500, second(time)) }
+    expect voter.vote(second(time)).value == if time < 13 { none } else { some(500) }
+  }
+}
+
 test "a reading that has passed can still fail a later vote" {
   var voter = with_c_outvoted()
   expect c_waits(round(edit voter, 1, 100, 100, 100), :outvoted, 1)

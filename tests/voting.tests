@@ -1,5 +1,6 @@
 import ../voter {
-  Config, Decision, DuplicateSource, HiddenRow, Source, TableError, UnknownSource, Voter,
+  Agreement, Config, Decision, DuplicateSource, HiddenRow, Row, Source, TableError, UnknownSource,
+  Voter,
 }
 import ./helpers { round, second, statuses, triplex }
 
@@ -99,6 +100,26 @@ test "a coarse source in the majority keeps a wild reading in, and the grade say
   voter.report("d", 900, second(0))
   decision = round(edit voter, 0, 100, 100, 100)
   expect decision.situation.healthy == 5 and decision.grade == :disputed
+}
+
+test "a row that asks for agreement doesn't average in what a coarse source kept" {
+  var sources = ["a", "b", "c", "d"].map(name => Source { name, tolerance: 5, max_age: 2s })
+  sources.push(Source { name: "coarse", tolerance: 1000, max_age: 2s })
+  agreement: Agreement = each(:either, :agreeing)
+  var voter = Voter(Config {
+    sources,
+    rows: [
+      Row { min_independent: 3, agreement, method: :average },
+      Row { min_independent: 2, method: :median },
+      Row { method: :no_answer },
+    ],
+  })
+
+  voter.report("coarse", 100, second(0))
+  voter.report("d", 900, second(0))
+  decision = round(edit voter, 0, 100, 100, 100)
+  expect decision.grade == :disputed
+  expect decision.value == if agreement == :agreeing { 100 } else { 260 }
 }
 
 test "when two remain and disagree, neither is blamed" {
