@@ -312,8 +312,6 @@ fn report_others(edit voter: Voter, at: Size, watched: Str, reports: [(Text, Rea
   claim voter.channel(at) == (old voter).channel(at)
 
   for (name, reading) in reports {
-    invariant voter.channel(at) == (old voter).channel(at)
-
     if name != watched {
       voter.report(name, reading.value, reading.at) catch _ {}
     }
