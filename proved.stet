@@ -319,18 +319,16 @@ fn report_others(edit voter: Voter, at: Size, watched: Str, reports: [(Text, Rea
 }
 
 fn is_confirmed(verdict: Verdict, reading: Reading, verdicts: [Verdict]) -> Bool {
+  // The vote is at the time of this reading, so its margin is just its tolerance.
   own = Ballot {
     source: "",
     group: verdict.group,
     value: reading.value,
     tolerance: verdict.source.tolerance,
+    margin: verdict.source.tolerance,
   }
 
-  verdicts.any(
-    each => channels.accepted_ballot(each) is some(other)
-      and other.group != own.group
-      and other.agrees_with(own)
-  )
+  verdicts.any(each => channels.accepted_ballot(each) is some(other) and other.confirms(own))
 }
 
 spec fn is_ever_ahead(channel: Channel, votes: [Moment]) -> Bool {

@@ -11,6 +11,7 @@ import ./rules/causes { assign_groups }
 import ./rules/channels { Channel }
 import ./rules/decisions { decide }
 import ./rules/methods
+import ./rules/rates
 import ./rules/rows { Table }
 
 must only panic explicitly
@@ -20,6 +21,9 @@ part voter_laws
 pub type Source = channels.Source
 pub type Tolerance = ballots.Tolerance
 pub type TimeLimit = channels.TimeLimit
+pub type Rate = rates.Rate
+pub type Amount = rates.Amount
+pub type Period = rates.Period
 pub type Row = rows.Row
 pub type Agreement = rows.Agreement
 pub type Method = methods.Method
@@ -39,6 +43,8 @@ pub data Config {
   sources: List<Source>,
   // Each list names sources that one fault could break together.
   common_causes: List<List<Text>> = [],
+  // The fastest that the quantity can change. Older readings are given that much more room.
+  rate: Rate = rates.no_change,
   // The first row that fits is used. The last has to be `Row { method: :no_answer }`.
   rows: List<Row>,
 }
@@ -54,7 +60,7 @@ UnknownSource is Shown {
   fn text(self) -> Text { "no source is named {@name}" }
 }
 
-pub type Voter { channels: List<Channel>, table: Table }
+pub type Voter { channels: List<Channel>, rate: Rate, table: Table }
   claim @channels.all_distinct(channel => channel.source.name)
 
   // A source that's out of service has its whole probation ahead of it.
@@ -62,9 +68,10 @@ pub type Voter { channels: List<Channel>, table: Table }
     channel.is_in_service or channel.probation == Probation { cause: :out_of_service }
   }
 
-  // Nothing changes the table, the sources or their groups once they're set.
+  // Nothing changes the table, the rate, the sources or their groups once they're set.
   claim every pub method {
     @table.rows == old @table.rows
+      and @rate == old @rate
       and @channels.size == old @channels.size
       and every at, channel in @channels {
         channel.source == (old @channels)[at].source and channel.group == (old @channels)[at].group
@@ -80,6 +87,7 @@ pub type Voter { channels: List<Channel>, table: Table }
 
 pub fn Voter.new(config: Config) -> Voter fails DuplicateSource | UnknownSource | TableError {
   claim succeeds == is_sound(config)
+  claim if succeeds { result.rate == config.rate }
   claim if succeeds {
     result.table.rows == config.rows and result.channels.size == config.sources.size
   }
@@ -131,6 +139,7 @@ pub fn Voter.new(config: Config) -> Voter fails DuplicateSource | UnknownSource 
   groups = assign_groups(names, config.common_causes)
   Voter {
     channels: List.filled_by(names.size, at => Channel(config.sources[at], groups[at])),
+    rate: config.rate,
     table: Table(config.rows),
   }
 }
@@ -178,6 +187,7 @@ pub fn Voter.vote(edit self, now: Moment) -> Decision {
   claim result.verdicts.size == @channels.size and @channels.size == old @channels.size
   claim every at, verdict in result.verdicts {
     channels.is_true_of(verdict, (old @channels)[at], now)
+      and channels.has_the_right_margin(verdict, (old @channels)[at], now, @rate)
       and channels.keeps_probation(verdict, (old @channels)[at])
   }
 
@@ -186,7 +196,8 @@ pub fn Voter.vote(edit self, now: Moment) -> Decision {
   }
 
   claim every at, channel in old @channels {
-    channels.moves_probation(result.verdicts[at], channel, channel.is_confirmed_by(result.verdicts))
+    verdict = result.verdicts[at]
+    channels.moves_probation(verdict, channel, verdict.is_confirmed_by(result.verdicts))
   }
 
   claim every at, channel in @channels {
@@ -208,23 +219,24 @@ pub fn Voter.vote(edit self, now: Moment) -> Decision {
 
 fn Voter.decision(self, now: Moment) -> Decision {
   claim result.verdicts.size == @channels.size and every at, channel in @channels {
-    channels.moves_probation(result.verdicts[at], channel, channel.is_confirmed_by(result.verdicts))
+    verdict = result.verdicts[at]
+    channels.moves_probation(verdict, channel, verdict.is_confirmed_by(result.verdicts))
   }
 
   candidates = @candidates(now)
   consensus = find_consensus(candidates)
   accepted = candidates.filter(ballot => not ballot.is_outvoted_by(consensus))
-  verdicts = @channels.map(channel => channel.judge(now, consensus, accepted))
+  verdicts = @channels.map(channel => channel.judge(now, @rate, consensus, accepted))
 
   // The ballots that can confirm a source on probation are just those whose verdict is `accepted`.
   prove every at, channel in @channels {
-    if channel.candidate(now) is some(ballot) and not ballot.is_outvoted_by(consensus) {
+    if channel.candidate(now, @rate) is some(ballot) and not ballot.is_outvoted_by(consensus) {
       channels.accepted_ballot(verdicts[at]) == ballot
     }
   }
 
   prove every ballot in accepted {
-    any channel in @channels { channel.candidate(now) == ballot }
+    any channel in @channels { channel.candidate(now, @rate) == ballot }
   }
 
   prove every verdict in verdicts {
@@ -237,10 +249,10 @@ fn Voter.decision(self, now: Moment) -> Decision {
 fn Voter.candidates(self, now: Moment) -> List<Ballot> {
   claim result.size == @channels.count(channel => channel.may_vote(now))
   claim every channel in @channels {
-    if channel.candidate(now) is some(ballot) { result.has(ballot) }
+    if channel.candidate(now, @rate) is some(ballot) { result.has(ballot) }
   }
 
-  @channels.filter_map(channel => channel.candidate(now))
+  @channels.filter_map(channel => channel.candidate(now, @rate))
 }
 
 fn Voter.position(self, name: Str) -> Size {

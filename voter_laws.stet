@@ -23,6 +23,7 @@ pub proof fn only_the_accepted_matter(first: Voter, second: Voter, now: Moment) 
 // either. Replace it with any other such source, and the value is the same.
 pub proof fn sidelined_sources_have_no_say(first: Voter, second: Voter, now: Moment) {
   require first.table.rows == second.table.rows and first.channels.size == second.channels.size
+  require first.rate == second.rate
   require every at, channel in first.channels {
     identical(channel, second.channels[at])
       or not (channel.may_vote(now) or second.channels[at].may_vote(now))
@@ -30,7 +31,7 @@ pub proof fn sidelined_sources_have_no_say(first: Voter, second: Voter, now: Mom
 
   claim first.decision(now).value == second.decision(now).value
 
-  same_results(first.channels, second.channels, channel => channel.candidate(now))
+  same_results(first.channels, second.channels, channel => channel.candidate(now, first.rate))
   same_results(
     first.decision(now).verdicts,
     second.decision(now).verdicts,
@@ -56,7 +57,7 @@ pub proof fn excluded_sources_have_no_say(first: Voter, second: Voter, now: Mome
   prove every at, channel in first.channels {
     (a.verdicts[at].status is :accepted) == (b.verdicts[at].status is :accepted)
   } by {
-    if channel.candidate(now) is some(ballot) {
+    if channel.candidate(now, first.rate) is some(ballot) {
       outvotes_alike(
         find_consensus(first.candidates(now)),
         find_consensus(second.candidates(now)),
@@ -75,6 +76,7 @@ spec fn differs_only_in_the_excluded(
   b: Decision,
 ) -> Bool {
   first.table.rows == second.table.rows
+    and first.rate == second.rate
     and first.channels.size == second.channels.size == a.verdicts.size == b.verdicts.size
     and every at, channel in first.channels {
       channel == second.channels[at]
@@ -94,7 +96,7 @@ proof fn keeps_its_accepted_ballots(
   claim ballots.keeps_all_but_the_outvoted(first.candidates(now), second.candidates(now))
 
   prove every ballot in first.candidates(now) {
-    any channel in first.channels { channel.candidate(now) == ballot }
+    any channel in first.channels { channel.candidate(now, first.rate) == ballot }
   }
 }
 
@@ -108,7 +110,7 @@ proof fn outvotes_alike(a: [Ballot], b: [Ballot], ballot: Ballot) {
 // limits.
 pub proof fn only_a_majority_excludes(voter: Voter, now: Moment) {
   claim every at, channel in voter.channels {
-    if channel.candidate(now) is some(ballot) {
+    if channel.candidate(now, voter.rate) is some(ballot) {
       (voter.decision(now).verdicts[at].status is :accepted)
         == not ballot.is_outvoted_by(find_consensus(voter.candidates(now)))
     }
@@ -136,7 +138,7 @@ pub proof fn the_last_two_are_accepted(voter: Voter, now: Moment, at: Size) {
   require at < voter.channels.size and voter.channels[at].may_vote(now)
   claim voter.decision(now).verdicts[at].status is :accepted
 
-  if voter.channels[at].candidate(now) is some(ballot) {
+  if voter.channels[at].candidate(now, voter.rate) is some(ballot) {
     ballots.two_sources_blame_nobody(voter.candidates(now), ballot)
   }
 }

@@ -4,20 +4,26 @@ part ballot_laws, outvoted_laws
 
 pub type Tolerance = Int where it >= 0
 
-// A source's statement that the truth is within `tolerance` of `value`. Sources that share a cause
-// of failure have the same `group`.
-pub data Ballot { source: Text, group: Int, value: Int, tolerance: Tolerance }
+// A source's statement that the truth was within `tolerance` of `value` when it was read, and so is
+// within `margin` of it now. Sources that share a cause of failure have the same `group`.
+pub data Ballot { source: Text, group: Int, value: Int, tolerance: Tolerance, margin: Tolerance }
 
-// The ends are wider than an Int, so that no value or tolerance is too large.
-fn Ballot.low(self) -> i128 { i128(@value) - @tolerance }
-fn Ballot.high(self) -> i128 { i128(@value) + @tolerance }
+// The ends are wider than an Int, so that no value or margin is too large.
+fn Ballot.low(self) -> i128 { i128(@value) - @margin }
+fn Ballot.high(self) -> i128 { i128(@value) + @margin }
 fn Ballot.allows(self, truth: i128) -> Bool { @low() <= truth <= @high() }
 
 // Two ballots agree if both could be right.
 pub fn Ballot.agrees_with(self, other: Ballot) -> Bool {
-  claim result == ((@value - other.value).abs() <= @tolerance + other.tolerance)
+  claim result == ((@value - other.value).abs() <= @margin + other.margin)
 
   @low() <= other.high() and other.low() <= @high()
+}
+
+// This ballot's own margin doesn't count, or it would vouch for anything once it was old enough.
+pub fn Ballot.confirms(self, suspect: Ballot) -> Bool {
+  @group != suspect.group
+    and (i128(@value) - suspect.value).abs() <= i128(@tolerance) + suspect.margin
 }
 
 pub fn all_agree(ballots: [Ballot]) -> Bool { ballots.all(a => ballots.all(b => a.agrees_with(b))) }
@@ -140,5 +146,5 @@ spec fn is_backed(group: [Ballot], truth: Int) -> Bool {
 }
 
 pub spec fn is_right(ballot: Ballot, truth: Int) -> Bool {
-  (ballot.value - truth).abs() <= ballot.tolerance
+  (ballot.value - truth).abs() <= ballot.margin
 }

@@ -1,6 +1,7 @@
 // What's remembered about one source, and whether a vote may use its reading.
 
 import ./ballots { Ballot, Tolerance }
+import ./rates { Rate }
 
 part explanations
 
@@ -8,7 +9,7 @@ pub type TimeLimit = Duration where it >= 0s
 
 pub data Source {
   name: Text,
-  // How far a correct reading can be from the truth, in either direction.
+  // How far a correct reading can be from the truth when it's taken, in either direction.
   tolerance: Tolerance,
   // A reading that's older than this is stale.
   max_age: TimeLimit,
@@ -40,25 +41,31 @@ pub data Verdict {
   source: Source,
   group: Int,
   reading: Reading?,
+  // How far a correct reading can be from the truth at the time of the vote. It's given if the
+  // reading is fresh and the source is in service.
+  margin: Tolerance?,
   status: Status,
   // Where the source stands once this vote has been counted.
   probation: Probation?,
 }
 
 pub fn accepted_ballot(verdict: Verdict) -> Ballot? {
-  claim (result is not none) == (verdict.status is :accepted and verdict.reading is not none)
+  claim (result is not none)
+    == (verdict.status is :accepted and verdict.reading is not none and verdict.margin is not none)
+
   claim if result is some(ballot) {
     speaks_for(ballot, verdict.source, verdict.group, verdict.reading)
+      and ballot.margin == verdict.margin
   }
 
   if verdict.status is not :accepted { return none }
-  verdict.source.ballot(verdict.group, try verdict.reading)
+  verdict.source.ballot(verdict.group, try verdict.reading, try verdict.margin)
 }
 
-fn Source.ballot(self, group: Int, reading: Reading) -> Ballot {
+fn Source.ballot(self, group: Int, reading: Reading, margin: Tolerance) -> Ballot {
   claim result.group == group and result.value == reading.value and result.tolerance == @tolerance
 
-  Ballot { source: @name, group, value: reading.value, tolerance: @tolerance }
+  Ballot { source: @name, group, value: reading.value, tolerance: @tolerance, margin }
 }
 
 pub type Channel {
@@ -113,22 +120,24 @@ pub fn Channel.return_to_service(edit self) {
 type Screening = fresh(Ballot) | unusable(Status)
 
 // Makes the checks that don't depend on any other source.
-fn Channel.screen(self, now: Moment) -> Screening {
+fn Channel.screen(self, now: Moment, rate: Rate) -> Screening {
   if not @is_in_service { return :unusable(:out_of_service) }
   reading = @latest else return :unusable(:no_reading)
   if now - reading.at > @source.max_age { return :unusable(:stale(now - reading.at)) }
   if @source.is_ahead(reading.at, now) { return :unusable(:future_dated(reading.at - now)) }
-  :fresh(@source.ballot(@group, reading))
+  :fresh(@source.ballot(@group, reading, rate.margin(@source.tolerance, reading.at, now)))
 }
 
 fn Source.is_ahead(self, at: Moment, now: Moment) -> Bool { at - now > @max_lead }
 
 // Returns the source's ballot, if it may take part in finding a majority.
-pub fn Channel.candidate(self, now: Moment) -> Ballot? {
+pub fn Channel.candidate(self, now: Moment, rate: Rate) -> Ballot? {
   claim (result is not none) == @may_vote(now)
-  claim if result is some(ballot) { speaks_for(ballot, @source, @group, @latest) }
+  claim if result is some(ballot) {
+    speaks_for(ballot, @source, @group, @latest) and @has_margin(ballot.margin, now, rate)
+  }
 
-  if @readings_owed() == 0 and @screen(now) is :fresh(ballot) { ballot } else { none }
+  if @readings_owed() == 0 and @screen(now, rate) is :fresh(ballot) { ballot } else { none }
 }
 
 pub spec fn Channel.may_vote(self, now: Moment) -> Bool { @is_fresh(now) and @readings_owed() == 0 }
@@ -140,24 +149,31 @@ pub spec fn Channel.is_fresh(self, now: Moment) -> Bool {
 }
 
 // `accepted` is the candidates that the consensus doesn't outvote.
-pub fn Channel.judge(self, now: Moment, consensus: [Ballot], accepted: [Ballot]) -> Verdict {
+pub fn Channel.judge(
+  self,
+  now: Moment,
+  rate: Rate,
+  consensus: [Ballot],
+  accepted: [Ballot],
+) -> Verdict {
   claim (result.status is :accepted)
-    == (@candidate(now) is some(ballot) and not ballot.is_outvoted_by(consensus))
+    == (@candidate(now, rate) is some(ballot) and not ballot.is_outvoted_by(consensus))
 
   claim is_true_of(result, self, now)
+  claim has_the_right_margin(result, self, now, rate)
   claim gives_the_first_reason(result, self, now, consensus)
   claim keeps_probation(result, self)
-  claim moves_probation(result, self, any other in accepted {
-    other.group != @group and @is_near(other)
-  })
+  claim moves_probation(result, self, any other in accepted { result.has_as_witness(other) })
 
-  status = @status(now, consensus)
-  probation = @probation_after(status, accepted)
-  Verdict { source: @source, group: @group, reading: @latest, status, probation }
+  screening = @screen(now, rate)
+  margin = if screening is :fresh(ballot) { some(ballot.margin) } else { none }
+  status = @status(screening, consensus)
+  probation = @probation_after(screening, status, accepted)
+  Verdict { source: @source, group: @group, reading: @latest, margin, status, probation }
 }
 
-fn Channel.status(self, now: Moment, consensus: [Ballot]) -> Status {
-  match @screen(now) {
+fn Channel.status(self, screening: Screening, consensus: [Ballot]) -> Status {
+  match screening {
     :unusable(status) => status
     :fresh(ballot) if ballot.is_outvoted_by(consensus) =>
       :outvoted(consensus.map(member => member.source))
@@ -174,7 +190,12 @@ pub fn Channel.readings_owed(self) -> Size {
   max(@source.probation_readings - probation.passed, 0)
 }
 
-fn Channel.probation_after(self, status: Status, accepted: [Ballot]) -> Probation? {
+fn Channel.probation_after(
+  self,
+  screening: Screening,
+  status: Status,
+  accepted: [Ballot],
+) -> Probation? {
   proved require status is not :on_probation or @readings_owed() > 0
 
   match status {
@@ -183,7 +204,7 @@ fn Channel.probation_after(self, status: Status, accepted: [Ballot]) -> Probatio
     :stale(_) => @restarted(:stale)
     :future_dated(_) => @restarted(:future_dated)
     :outvoted(_) => @restarted(:outvoted)
-    :on_probation if @is_suspect() and not @has_witness(accepted) => @restarted(:outvoted)
+    :on_probation if @is_suspect() and not screening.has_witness(accepted) => @restarted(:outvoted)
     :on_probation =>
       @probation.map(so_far => Probation { ..so_far, passed: so_far.passed + Int(@is_new) })
   }
@@ -198,10 +219,8 @@ fn Channel.restarted(self, cause: Setback) -> Probation {
 // Otherwise one that's known to be wrong would get back in as soon as the others went quiet.
 pub fn Channel.is_suspect(self) -> Bool { @readings_owed() > 0 and @probation?.cause == :outvoted }
 
-fn Channel.has_witness(self, accepted: [Ballot]) -> Bool {
-  reading = @latest else return false
-  ballot = @source.ballot(@group, reading)
-  accepted.any(other => other.group != @group and other.agrees_with(ballot))
+fn Screening.has_witness(self, accepted: [Ballot]) -> Bool {
+  self is :fresh(ballot) and accepted.any(other => other.confirms(ballot))
 }
 
 // Ends a vote. A reading from the future is dropped, or it would block every real one until its
@@ -290,6 +309,21 @@ pub spec fn is_true_of(verdict: Verdict, channel: Channel, now: Moment) -> Bool 
     }
 }
 
+// A verdict has a margin just when its reading is fresh and its source is in service.
+pub spec fn has_the_right_margin(
+  verdict: Verdict,
+  channel: Channel,
+  now: Moment,
+  rate: Rate,
+) -> Bool {
+  (verdict.margin is not none) == channel.is_fresh(now)
+    and if verdict.margin is some(margin) { channel.has_margin(margin, now, rate) }
+}
+
+pub spec fn Channel.has_margin(self, margin: Int, now: Moment, rate: Rate) -> Bool {
+  @latest is some(reading) and rates.is_margin(margin, rate, @source.tolerance, reading.at, now)
+}
+
 // No earlier reason applies, and a source that's outvoted is told the whole majority and no others.
 pub spec fn gives_the_first_reason(
   verdict: Verdict,
@@ -297,7 +331,7 @@ pub spec fn gives_the_first_reason(
   now: Moment,
   majority: [Ballot],
 ) -> Bool {
-  is_contradicted = majority.size > 0 and every member in majority { not channel.is_near(member) }
+  is_contradicted = majority.size > 0 and every member in majority { not verdict.is_near(member) }
   match verdict.status {
     :out_of_service => true
     :no_reading | :stale(_) | :future_dated(_) => channel.is_in_service
@@ -307,9 +341,10 @@ pub spec fn gives_the_first_reason(
   }
 }
 
-pub spec fn Channel.is_near(self, other: Ballot) -> Bool {
-  @latest is some(reading)
-    and (reading.value - other.value).abs() <= @source.tolerance + other.tolerance
+spec fn Verdict.is_near(self, other: Ballot) -> Bool {
+  @reading is some(reading)
+    and @margin is some(margin)
+    and (reading.value - other.value).abs() <= margin + other.margin
 }
 
 // A setback starts the count again, and the only way to add to it is one new reading at a time.
@@ -325,7 +360,7 @@ pub spec fn keeps_probation(verdict: Verdict, before: Channel) -> Bool {
 }
 
 // Exactly where a vote leaves a probation. `is_confirmed` says that an accepted source from another
-// group agrees with this one.
+// group is within this one's margin plus its own tolerance.
 pub spec fn moves_probation(verdict: Verdict, before: Channel, is_confirmed: Bool) -> Bool {
   needs_confirming = before.probation is some(earlier)
     and earlier.cause == :outvoted
@@ -348,8 +383,15 @@ pub spec fn moves_probation(verdict: Verdict, before: Channel, is_confirmed: Boo
   }
 }
 
-pub spec fn Channel.is_confirmed_by(self, verdicts: [Verdict]) -> Bool {
+pub spec fn Verdict.is_confirmed_by(self, verdicts: [Verdict]) -> Bool {
   any verdict in verdicts {
-    accepted_ballot(verdict) is some(other) and other.group != @group and @is_near(other)
+    accepted_ballot(verdict) is some(other) and @has_as_witness(other)
   }
+}
+
+spec fn Verdict.has_as_witness(self, other: Ballot) -> Bool {
+  other.group != @group
+    and @reading is some(reading)
+    and @margin is some(margin)
+    and (reading.value - other.value).abs() <= margin + other.tolerance
 }

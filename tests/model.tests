@@ -1,7 +1,7 @@
 // Compares the Voter with a slow, plain version that shares none of its code. The plain one counts
 // in whole seconds, and finds majorities by trying every value that the truth could have.
 
-import ../voter { Agreement, Config, Grade, Method, Row, Source, Status, Voter }
+import ../voter { Agreement, Config, Grade, Method, Rate, Row, Source, Status, Voter }
 import ./helpers { second }
 
 // Some of these are easy to mistake for each other.
@@ -11,9 +11,11 @@ type Pick = Int where 0 <= it < 8
 type Value = Int where 0 <= it <= 9
 type Small = Int where 0 <= it <= 2
 type Count = Int where 0 <= it <= 6
+type Seconds = Int where 1 <= it <= 3
 type Offset = Int where -3 <= it <= 3
 
 data Plan { group: Pick, tolerance: Small, max_age: Small, max_lead: Small, probation: Count }
+data RatePlan { amount: Small, seconds: Seconds }
 data RowPlan { groups: Count, sources: Count, agreement: Agreement, method: Method }
 
 // In a sweep, a second passes, every source reports, and there's a vote. A calm is several sweeps
@@ -32,6 +34,8 @@ data Plain {
   is_out: Bool = false,
   value: Int = 0,
   time: Int? = none,
+  // As of the latest vote, and only if that found the reading fresh.
+  margin: Int = 0,
   withdrawn_time: Int? = none,
   is_counted: Bool = true,
   owes: Int = 0,
@@ -56,16 +60,21 @@ fn Plain.problem(self, now: Int) -> Text? {
   none
 }
 
-fn agree(a: Plain, b: Plain) -> Bool {
-  (a.value - b.value).abs() <= a.plan.tolerance + b.plan.tolerance
+fn Plain.margin_at(self, now: Int, rate: RatePlan) -> Int {
+  time = @time else panic("a fresh reading has a time")
+  var change = 0
+  while change * rate.seconds < rate.amount * (now - time).abs() { change += 1 }
+  @plan.tolerance + change
 }
+
+fn agree(a: Plain, b: Plain) -> Bool { (a.value - b.value).abs() <= a.margin + b.margin }
 
 fn group_count(sources: [Plain]) -> Int { Set.of(sources.map(source => source.plan.group)).size }
 
 fn majority_members(voters: [Plain]) -> List<Plain> {
   var members = List<Plain>(), largest = 0
-  for truth in -2..=11 {
-    right = voters.filter(voter => (voter.value - truth).abs() <= voter.plan.tolerance)
+  for truth in -6..=15 {
+    right = voters.filter(voter => (voter.value - truth).abs() <= voter.margin)
     size = group_count(right)
     if size < 2 or size * 2 <= group_count(voters) or size < largest { continue }
     if size > largest { members.clear() }
@@ -81,7 +90,11 @@ fn names_of(members: [Plain]) -> Text {
 }
 
 // Returns a word for each source's status, and the sources that were accepted.
-fn plain_vote(edit sources: List<Plain>, now: Int) -> (List<Text>, List<Plain>) {
+fn plain_vote(edit sources: List<Plain>, now: Int, rate: RatePlan) -> (List<Text>, List<Plain>) {
+  for edit source in sources {
+    if source.problem(now) is none { source.margin = source.margin_at(now, rate) }
+  }
+
   majority = majority_members(sources.filter(each => each.problem(now) is none and each.owes == 0))
   var words = List<Text>(), accepted = List<Plain>()
   for source in sources {
@@ -103,8 +116,11 @@ fn plain_vote(edit sources: List<Plain>, now: Int) -> (List<Text>, List<Plain>) 
   for at, edit source in sources {
     is_outvoted = words[at].starts_with("outvoted")
     if is_outvoted { source.was_outvoted = true }
-    is_confirmed =
-      accepted.any(other => other.plan.group != source.plan.group and agree(other, source))
+    is_confirmed = accepted.any(
+      other => other.plan.group != source.plan.group
+        and (other.value - source.value).abs() <= source.margin + other.plan.tolerance
+    )
+
     if is_outvoted
         or words[at] is "stale" | "early"
         or (words[at] == "waiting" and source.was_outvoted and not is_confirmed) {
@@ -252,10 +268,17 @@ test "a Voter agrees with the plain version" (
   row_plans: List<RowPlan>,
   methods: [Method; 3],
   steps: List<Step>,
+  moving: RatePlan,
 ) {
   plans = all_plans[unused..]
   rows = table_of(row_plans, methods)
-  var voter = Voter(config_of(plans, rows)), now = 0
+  rate = each(RatePlan { amount: 0, seconds: 1 }, moving)
+  var config = config_of(plans, rows), now = 0
+  if rate.amount > 0 {
+    config.rate = Rate { amount: rate.amount, per: rate.seconds * 1s }
+  }
+
+  var voter = Voter(config)
   var model = List.filled_by(plans.size, at => Plain { name: names[at], plan: plans[at] })
   for step in with_calms_as_sweeps(steps) {
     match step {
@@ -295,7 +318,7 @@ test "a Voter agrees with the plain version" (
 
     if step is not :vote(_) | :sweep(_) { continue }
     decision = voter.vote(second(now))
-    (words, accepted) = plain_vote(edit model, now)
+    (words, accepted) = plain_vote(edit model, now, rate)
     (row, value, grade) = plain_outcome(accepted, plans.size, rows)
     expect decision.verdicts.map(verdict => word_for(verdict.status)) == words
     expect decision.row == row and decision.value == value and decision.grade == grade
@@ -303,6 +326,8 @@ test "a Voter agrees with the plain version" (
       passed = verdict.probation?.passed else plans[at].probation
       expect plans[at].probation - passed == model[at].owes
       if words[at] == "silent" { expect verdict.reading is none }
+      is_fresh = words[at] is not "out" | "silent" | "stale" | "early"
+      expect verdict.margin == if is_fresh { some(model[at].margin) } else { none }
     }
   }
 }

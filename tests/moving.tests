@@ -1,0 +1,117 @@
+// Readings of different ages, of a quantity that moves.
+
+import ../voter { Config, Decision, Probation, Rate, Row, Source, Voter }
+import ./helpers { statuses, triplex }
+
+fn at(time: Duration) -> Moment { Moment.epoch() + time }
+
+// Sources a, b and c under the table in README.md, and a rate of 100 per second.
+fn moving() -> Config {
+  Config {
+    sources: triplex().sources,
+    rate: Rate { amount: 100, per: 1s },
+    rows: [
+      Row { min_independent: 3, method: :median },
+      Row { min_independent: 2, agreement: :agreeing, method: :average },
+      Row { min_independent: 2, agreement: :disagreeing, method: :highest },
+      Row { method: :no_answer },
+    ],
+  }
+}
+
+fn report_all(edit voter: Voter, reports: [(Text, Int, Duration)]) {
+  for (name, value, time) in reports { voter.report(name, value, at(time)) }
+}
+
+// Makes the reports to a new Voter, and votes at 10 seconds.
+fn vote_on(config: Config, reports: [(Text, Int, Duration)]) -> Decision {
+  var voter = Voter(config)
+  report_all(edit voter, reports)
+  voter.vote(at(10s))
+}
+
+fn margins(decision: Decision) -> List<Int?> { decision.verdicts.map(verdict => verdict.margin) }
+
+const lagging: List<(Text, Int, Duration)> = [("a", 1000, 10s), ("b", 992, 9.9s), ("c", 907, 9.1s)]
+
+test "a slow source that lags is accepted" {
+  decision = vote_on(moving(), lagging)
+  expect margins(decision) == [5, 15, 95]
+  expect "{decision}" == "992 by median, full (row 0: 3 healthy, 3 independent)"
+}
+
+test "with no rate, a slow source that lags is outvoted" {
+  decision = vote_on(Config { sources: moving().sources, rows: moving().rows }, lagging)
+  expect margins(decision) == [5, 5, 5] and statuses(decision)[2] == :outvoted(["a", "b"])
+  expect decision.value == 996 and decision.grade == :degraded and decision.row == 1
+}
+
+test "a slow rate adds 1 to the margin of a reading that's a little old, or dated ahead" {
+  var config = Config { ..moving(), rate: Rate { amount: 1, per: 1h } }
+  config.sources[2].max_lead = 1s
+  c = each(111, 112, 113)
+  decision = vote_on(config, [("a", 100, 10s), ("b", 100, 9.999s), ("c", c, 10.5s)])
+  expect margins(decision) == [5, 6, 6] and decision.value == 100
+  expect decision.grade == if c == 111 { :full } else if c == 112 { :disputed } else { :degraded }
+  expect statuses(decision)
+    == [:accepted, :accepted, if c == 113 { :outvoted(["a", "b"]) } else { :accepted }]
+}
+
+fn with_c_outvoted() -> Voter {
+  var voter = Voter(moving())
+  report_all(edit voter, [("a", 100, 10s), ("b", 100, 10s), ("c", 200, 10s)])
+  if statuses(voter.vote(at(10s)))[2] is not :outvoted(_) { panic("c should be outvoted") }
+  voter
+}
+
+fn c_has_passed(decision: Decision, passed: Size) -> Bool {
+  c = decision.verdicts[2]
+  c.status == :on_probation and c.probation == Probation { cause: :outvoted, passed }
+}
+
+test "an old reading doesn't vouch for a source that was outvoted" {
+  var voter = with_c_outvoted()
+  report_all(edit voter, [("a", 100, 11s), ("c", 200, 11s)])
+  first = voter.vote(at(11s))
+  expect margins(first) == [5, 105, 5] and c_has_passed(first, 0)
+  expect first.value == 100 and first.grade == :degraded and first.row == 1
+
+  report_all(edit voter, [("a", 100, 12s), ("c", 130, 11.8s)])
+  next = voter.vote(at(12s))
+  expect margins(next) == [5, 205, 25] and c_has_passed(next, 1)
+}
+
+test "a source is confirmed within its own margin plus the other's tolerance, and no further" {
+  var voter = with_c_outvoted()
+  c = each(69, 70, 130, 131)
+  report_all(edit voter, [("a", 100, 11s), ("c", c, 11.8s)])
+  expect c_has_passed(voter.vote(at(12s)), if c is 70 | 130 { 1 } else { 0 })
+}
+
+test "two readings that their margins don't reconcile are both accepted, and disputed" {
+  var voter = Voter(moving())
+  voter.take_out_of_service("c")
+  report_all(edit voter, [("a", 100, 10s), ("b", 300, 9s)])
+  decision = voter.vote(at(10s))
+  expect statuses(decision) == [:accepted, :accepted, :out_of_service]
+  expect decision.value == 300 and decision.grade == :disputed and decision.row == 2
+}
+
+test "only a fresh reading from a source that's in service has a margin" {
+  var voter = Voter(moving())
+  expect margins(voter.vote(at(10s))) == [none, none, none]
+
+  voter.take_out_of_service("c")
+  report_all(edit voter, [("a", 100, 7s), ("b", 100, 11s), ("c", 100, 10s)])
+  decision = voter.vote(at(10s))
+  expect statuses(decision) == [:stale(3s), :future_dated(1s), :out_of_service]
+  expect margins(decision) == [none, none, none]
+}
+
+test "the largest rate overflows nothing" {
+  top = Int.max_value()
+  config = Config { ..moving(), rate: Rate { amount: top, per: 1ms } }
+  decision = vote_on(config, [("a", 10, 9s), ("b", -10, 9s)])
+  expect margins(decision) == [top, top, none]
+  expect decision.value == 0 and decision.grade == :degraded and decision.row == 1
+}
