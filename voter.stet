@@ -7,6 +7,7 @@
 pub module
 
 import ./rules/ballots { Ballot, find_consensus }
+import ./rules/bounds
 import ./rules/causes { assign_groups }
 import ./rules/channels { Channel }
 import ./rules/decisions { decide }
@@ -31,6 +32,7 @@ pub type TableError = rows.TableError
 pub type HiddenRow = rows.HiddenRow
 
 pub type Decision = decisions.Decision
+pub type Bounds = bounds.Bounds
 pub type Grade = decisions.Grade
 pub type Situation = rows.Situation
 pub type Verdict = channels.Verdict

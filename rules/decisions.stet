@@ -1,6 +1,7 @@
-// Turns the verdicts of a vote into its value, its grade and the row that was used.
+// Turns the verdicts of a vote into its value, its bounds, its grade and the row that was used.
 
 import ./ballots { Ballot, all_agree, grouped }
+import ./bounds { Bounds, find_bounds }
 import ./channels { Verdict, accepted_ballot }
 import ./methods { Method, combine_groups }
 import ./rows { Situation, Table }
@@ -15,6 +16,8 @@ pub type Grade =
 
 pub data Decision {
   value: Int?,
+  // Where the truth is, if any reading was accepted. The value may be outside them.
+  bounds: Bounds?,
   grade: Grade,
   // The position in the table, from 0, of the row that chose the method.
   row: Size,
@@ -29,7 +32,8 @@ pub Decision is Shown {
   fn text(self) -> Text {
     outcome = if @value is some(value) { "{value} by {@method.name}" } else { "no answer" }
     counts = "{@situation.healthy} healthy, {@situation.independent} independent"
-    var text = "{outcome}, {@grade.name} (row {@row}: {counts})"
+    range = if @bounds is some(known) { ", bounds {known.low} to {known.high}" } else { "" }
+    var text = "{outcome}, {@grade.name} (row {@row}: {counts}{range})"
     for verdict in @verdicts {
       if verdict.status is not :accepted { text.add("\n  {verdict}") }
     }
@@ -76,7 +80,7 @@ pub fn decide(rows: Table, take verdicts: List<Verdict>) -> Decision {
     situation.independent,
     accepted.size == verdicts.size,
   )
-  Decision { value, grade, row, method, situation, verdicts }
+  Decision { value, bounds: find_bounds(groups), grade, row, method, situation, verdicts }
 }
 
 pub fn accepted_ballots(verdicts: [Verdict]) -> List<Ballot> {

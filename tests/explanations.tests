@@ -4,10 +4,10 @@ import ./helpers { round, second, triplex }
 test "a decision lists only the sources that were left out" {
   var voter = Voter(triplex())
   full = round(edit voter, 0, 100, 101, 108)
-  expect "{full}" == "101 by median, full (row 0: 3 healthy, 3 independent)"
+  expect "{full}" == "101 by median, full (row 0: 3 healthy, 3 independent, bounds 96 to 106)"
   expect "{full.verdicts[2]}" == "c: read 108, accepted"
   expect "{round(edit voter, 1, 100, 104, 500)}" == """
-    102 by average, degraded (row 1: 2 healthy, 2 independent)
+    102 by average, degraded (row 1: 2 healthy, 2 independent, bounds 95 to 109)
       c: read 500, outvoted by a, b
     """
 

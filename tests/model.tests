@@ -1,7 +1,7 @@
 // Compares the Voter with a slow, plain version that shares none of its code. The plain one counts
 // in whole seconds, and finds majorities by trying every value that the truth could have.
 
-import ../voter { Agreement, Config, Grade, Method, Rate, Row, Source, Status, Voter }
+import ../voter { Agreement, Bounds, Config, Grade, Method, Rate, Row, Source, Status, Voter }
 import ./helpers { second }
 
 // Some of these are easy to mistake for each other.
@@ -199,6 +199,19 @@ fn table_of(plans: [RowPlan], methods: [Method; 3]) -> List<Row> {
   rows
 }
 
+// Walks in from each side until half of the groups reach that far out.
+fn plain_bounds(accepted: [Plain]) -> Bounds? {
+  if accepted.is_empty() { return none }
+  groups = group_count(accepted)
+  var low = -6, high = 15
+  while 2 * group_count(accepted.filter(one => one.value - one.margin <= low)) < groups { low += 1 }
+  while 2 * group_count(accepted.filter(one => one.value + one.margin >= high)) < groups {
+    high -= 1
+  }
+
+  Bounds { low, high }
+}
+
 // Returns the row, the value and the grade.
 fn plain_outcome(accepted: [Plain], total: Int, rows: [Row]) -> (Int, Int?, Grade) {
   groups = group_count(accepted)
@@ -322,6 +335,7 @@ test "a Voter agrees with the plain version" (
     (row, value, grade) = plain_outcome(accepted, plans.size, rows)
     expect decision.verdicts.map(verdict => word_for(verdict.status)) == words
     expect decision.row == row and decision.value == value and decision.grade == grade
+    expect decision.bounds == plain_bounds(accepted)
     for at, verdict in decision.verdicts {
       passed = verdict.probation?.passed else plans[at].probation
       expect plans[at].probation - passed == model[at].owes
@@ -350,7 +364,7 @@ test "one outvoted number is as good as another" (
   a = first.vote(second(0))
   b = changed.vote(second(0))
   if a.verdicts[at].status is :outvoted(_) and b.verdicts[at].status is :outvoted(_) {
-    expect a.value == b.value and a.grade == b.grade and a.row == b.row
+    expect a.value == b.value and a.grade == b.grade and a.row == b.row and a.bounds == b.bounds
   }
 }
 
@@ -380,7 +394,7 @@ test "a vote goes the same way without any of the sources that it leaves out" (
     voter.take_out_of_service(names[gone])
     var fewer = copy voter
     b = fewer.vote(second(0))
-    expect a.value == b.value and a.grade == b.grade and a.row == b.row
+    expect a.value == b.value and a.grade == b.grade and a.row == b.row and a.bounds == b.bounds
     for at, verdict in b.verdicts {
       expect verdict.status is :out_of_service or verdict == a.verdicts[at]
     }

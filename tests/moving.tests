@@ -1,6 +1,6 @@
 // Readings of different ages, of a quantity that moves.
 
-import ../voter { Config, Decision, Probation, Rate, Row, Source, Voter }
+import ../voter { Bounds, Config, Decision, Probation, Rate, Row, Source, Voter }
 import ./helpers { statuses, triplex }
 
 fn at(time: Duration) -> Moment { Moment.epoch() + time }
@@ -37,13 +37,14 @@ const lagging: List<(Text, Int, Duration)> = [("a", 1000, 10s), ("b", 992, 9.9s)
 test "a slow source that lags is accepted" {
   decision = vote_on(moving(), lagging)
   expect margins(decision) == [5, 15, 95]
-  expect "{decision}" == "992 by median, full (row 0: 3 healthy, 3 independent)"
+  expect "{decision}" == "992 by median, full (row 0: 3 healthy, 3 independent, bounds 977 to 1005)"
 }
 
 test "with no rate, a slow source that lags is outvoted" {
   decision = vote_on(Config { sources: moving().sources, rows: moving().rows }, lagging)
   expect margins(decision) == [5, 5, 5] and statuses(decision)[2] == :outvoted(["a", "b"])
   expect decision.value == 996 and decision.grade == :degraded and decision.row == 1
+  expect decision.bounds == Bounds { low: 987, high: 1005 }
 }
 
 test "a slow rate adds 1 to the margin of a reading that's a little old, or dated ahead" {
@@ -75,6 +76,7 @@ test "an old reading doesn't vouch for a source that was outvoted" {
   first = voter.vote(at(11s))
   expect margins(first) == [5, 105, 5] and c_has_passed(first, 0)
   expect first.value == 100 and first.grade == :degraded and first.row == 1
+  expect first.bounds == Bounds { low: -5, high: 205 }
 
   report_all(edit voter, [("a", 100, 12s), ("c", 130, 11.8s)])
   next = voter.vote(at(12s))
@@ -95,6 +97,7 @@ test "two readings that their margins don't reconcile are both accepted, and dis
   decision = voter.vote(at(10s))
   expect statuses(decision) == [:accepted, :accepted, :out_of_service]
   expect decision.value == 300 and decision.grade == :disputed and decision.row == 2
+  expect decision.bounds == Bounds { low: 95, high: 405 }
 }
 
 test "only a fresh reading from a source that's in service has a margin" {
@@ -113,5 +116,32 @@ test "the largest rate overflows nothing" {
   config = Config { ..moving(), rate: Rate { amount: top, per: 1ms } }
   decision = vote_on(config, [("a", 10, 9s), ("b", -10, 9s)])
   expect margins(decision) == [top, top, none]
+  expect decision.bounds == Bounds { low: Int.min_value(), high: top }
   expect decision.value == 0 and decision.grade == :degraded and decision.row == 1
+}
+
+test "the bounds count each group once, and are given even with no value" {
+  sources = ["a", "b", "c", "d"].map(name => Source { name, tolerance: 5, max_age: 2s })
+  var voter = Voter(Config { ..moving(), sources, common_causes: [["a", "b"]] })
+  report_all(edit voter, [("a", 100, 10s), ("b", 101, 10s), ("c", 104, 10s), ("d", 108, 10s)])
+  three = voter.vote(at(10s))
+  expect three.value == 104 and three.grade == :full
+  expect three.bounds == Bounds { low: 99, high: 109 }
+
+  voter.take_out_of_service("d")
+  two = voter.vote(at(10s))
+  expect two.value == 103 and two.grade == :degraded and margins(two) == [5, 5, 5, none]
+  expect two.bounds == Bounds { low: 95, high: 109 }
+
+  voter.take_out_of_service("c")
+  one = voter.vote(at(10s))
+  expect one.value is none and one.row == 3 and one.bounds == Bounds { low: 95, high: 106 }
+  expect "{one}".lines()[0]
+    == "no answer, unavailable (row 3: 2 healthy, 1 independent, bounds 95 to 106)"
+}
+
+test "the value isn't moved to fit the bounds" {
+  rows: List<Row> = [Row { min_healthy: 1, method: :lowest }, Row { method: :no_answer }]
+  decision = vote_on(Config { ..moving(), rows }, lagging)
+  expect decision.value == 907 and decision.bounds == Bounds { low: 977, high: 1005 }
 }
