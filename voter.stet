@@ -27,6 +27,7 @@ pub type Amount = rates.Amount
 pub type Period = rates.Period
 pub type Row = rows.Row
 pub type Agreement = rows.Agreement
+pub type WidthLimit = rows.WidthLimit
 pub type Method = methods.Method
 pub type TableError = rows.TableError
 pub type HiddenRow = rows.HiddenRow

@@ -3,7 +3,10 @@
 import ./ballots { Ballot }
 
 // Both ends are included.
-pub data Bounds { low: Int, high: Int }
+pub data Bounds { low: Int, high: Int } where low <= high
+
+// The widest bounds are further apart than an Int can hold.
+pub fn Bounds.width(self) -> u64 { u64(i128(@high) - @low) }
 
 // Each bound is reached by half of the groups, so fewer than that can't move it out, and it's only
 // too tight if more than half are wrong. `groups` has the accepted ballots of each group.

@@ -59,10 +59,12 @@ pub fn decide(rows: Table, take verdicts: List<Verdict>) -> Decision {
       and accepted.has(groups[1][0])
   }
 
+  range = find_bounds(groups)
   situation = Situation {
     healthy: accepted.size,
     independent: groups.size,
     is_agreed: all_agree(accepted),
+    width: range?.width(),
   }
 
   row = rows.choose(situation)
@@ -80,7 +82,7 @@ pub fn decide(rows: Table, take verdicts: List<Verdict>) -> Decision {
     situation.independent,
     accepted.size == verdicts.size,
   )
-  Decision { value, bounds: find_bounds(groups), grade, row, method, situation, verdicts }
+  Decision { value, bounds: range, grade, row, method, situation, verdicts }
 }
 
 pub fn accepted_ballots(verdicts: [Verdict]) -> List<Ballot> {

@@ -3,16 +3,22 @@
 import ./methods { Method }
 
 // What's left once the excluded sources have been set aside. `is_agreed` says that every two of
-// the healthy sources agree, so it's true when there are fewer than two.
-pub data Situation { healthy: Size, independent: Size, is_agreed: Bool }
+// the healthy sources agree, so it's true when there are fewer than two. `width` is the high bound
+// minus the low, if there are bounds.
+pub data Situation { healthy: Size, independent: Size, is_agreed: Bool, width: u64? = none }
 
 pub type Agreement = agreeing | disagreeing | either
 
-// A row fits if at least this many sources are left, and they agree or disagree as it says.
+pub type WidthLimit = Int where it >= 0
+
+// A row fits if at least this many sources are left, they agree or disagree as it says, and the
+// bounds are within its limit, if it has one.
 pub data Row {
   min_independent: Size = 0,
   min_healthy: Size = 0,
   agreement: Agreement = :either,
+  // The most that the high bound may be above the low. With no bounds, such a row doesn't fit.
+  max_width: WidthLimit? = none,
   method: Method,
 }
 
@@ -21,21 +27,29 @@ pub fn Row.fits(self, situation: Situation) -> Bool {
     == not (situation.independent < @min_independent
       or situation.healthy < @min_healthy
       or (@agreement == :agreeing and not situation.is_agreed)
-      or (@agreement == :disagreeing and situation.is_agreed))
+      or (@agreement == :disagreeing and situation.is_agreed)
+      or (@max_width is not none and situation.width is none)
+      or (@max_width is some(limit) and situation.width is some(width) and i128(width) > limit))
 
   has_enough = situation.independent >= @min_independent and situation.healthy >= @min_healthy
-  has_enough and match @agreement {
+  has_enough and @allows_width(situation.width) and match @agreement {
     :agreeing => situation.is_agreed
     :disagreeing => not situation.is_agreed
     :either => true
   }
 }
 
+fn Row.allows_width(self, width: u64?) -> Bool {
+  limit = @max_width else return true
+  width is some(known) and known <= u64(limit)
+}
+
 // If the earlier rows leave this one no situation, returns the position by which they've taken all.
 fn Row.hidden_behind(self, earlier: [Row]) -> Size? {
   claim (result is none) == can_be_chosen(self, earlier)
 
-  // A row that fits a situation fits it with more sources too, so only the least need trying.
+  // A row that fits a situation fits it with more sources or narrower bounds too, so only the least
+  // need trying.
   agreed = @least_situation(true)
   disputed = @least_situation(false)
   var behind = 0
@@ -48,12 +62,19 @@ fn Row.hidden_behind(self, earlier: [Row]) -> Size? {
 }
 
 // The fewest sources and groups that this row can be chosen for, which may be more than it asks
-// for.
+// for, with the widest bounds that it allows.
 fn Row.least_situation(self, is_agreed: Bool) -> Situation {
   claim result.is_possible()
 
-  healthy = max(max(@min_healthy, @min_independent), if is_agreed { 0 } else { 2 })
-  Situation { healthy, independent: max(@min_independent, min(healthy, 1)), is_agreed }
+  implied = if not is_agreed { 2 } else if @max_width is not none { 1 } else { 0 }
+  healthy = max(max(@min_healthy, @min_independent), implied)
+  widest = if @max_width is some(limit) { u64(limit) } else { u64.max_value() }
+  Situation {
+    healthy,
+    independent: max(@min_independent, min(healthy, 1)),
+    is_agreed,
+    width: if healthy > 0 { widest } else { none },
+  }
 }
 
 // Rows are numbered from 0.
@@ -104,9 +125,13 @@ pub fn Table.choose(self, situation: Situation) -> Size {
   @rows.find_where(row => row.fits(situation)) else panic("the last row always fits")
 }
 
-// Each group has a source, each source has a group, and it takes two to disagree.
+// Each group has a source, each source has a group, it takes two to disagree, and it takes one to
+// have bounds.
 pub spec fn Situation.is_possible(self) -> Bool {
-  @independent <= @healthy and (@healthy == 0 or @independent > 0) and (@is_agreed or @healthy >= 2)
+  @independent <= @healthy
+    and (@healthy == 0 or @independent > 0)
+    and (@is_agreed or @healthy >= 2)
+    and (@width is none) == (@healthy == 0)
 }
 
 spec fn can_be_chosen(row: Row, earlier: [Row]) -> Bool {

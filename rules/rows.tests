@@ -71,11 +71,54 @@ test "the last row is allowed even if the others leave it nothing, but only once
   expect Table([last_resort, last_resort]) fails :hidden(HiddenRow { row: 1, behind: 0 })
 }
 
+test "a row with a limit fits up to that width, and never without bounds" {
+  row = Row { max_width: 50, method: :median }
+  one = Situation { healthy: 1, independent: 1, is_agreed: true, width: 50 }
+  expect row.fits(one) and not row.fits(Situation { ..one, width: 51 })
+  expect not row.fits(nothing_left)
+  expect Row { ..row, max_width: 0 }.fits(Situation { ..one, width: 0 })
+  expect WidthLimit.of(-1) is none
+}
+
+test "a row with a limit needn't ask for a source, and is hidden by a limit that's no smaller" {
+  narrow = Row { max_width: 50, method: :median }
+  wide = Row { max_width: 80, method: :highest }
+  hidden = HiddenRow { row: 1, behind: 0 }
+  expect Table([narrow, wide, last_resort]).rows.size == 3
+  expect Table([wide, narrow, last_resort]) fails :hidden(hidden)
+  expect Table([narrow, Row { ..wide, max_width: 50 }, last_resort]) fails :hidden(hidden)
+}
+
+test "a row with no limit can hide one that has a limit, but not the other way round" {
+  one = Row { min_healthy: 1, method: :median }
+  refusal = Row { max_width: 50, method: :no_answer }
+  expect Table([one, refusal, last_resort]) fails :hidden(HiddenRow { row: 1, behind: 0 })
+  expect Table([Row { ..one, max_width: Int.max_value() }, one, last_resort]).rows.size == 3
+}
+
+test "of two rows that would hide another between them, each needs a large enough limit" {
+  agreed = Row { agreement: :agreeing, max_width: 80, method: :average }
+  disputed = Row { agreement: :disagreeing, max_width: 50, method: :highest }
+  either = Row { max_width: 50, method: :median }
+  expect Table([agreed, disputed, either, last_resort]) fails :hidden(HiddenRow {
+    row: 2,
+    behind: 1,
+  })
+
+  expect Table([agreed, disputed, Row { ..either, max_width: 51 }, last_resort]).rows.size == 4
+}
+
+test "the last row can't have a limit" {
+  expect Table([Row { max_width: 50, method: :no_answer }]) fails :no_last_resort
+}
+
 test "a row is only called hidden if it could never be chosen" (
   earlier: List<Row>,
   later: Row,
-  situation: Situation,
+  drawn: Situation,
+  width: u64,
 ) {
+  situation = Situation { ..drawn, width: if drawn.healthy > 0 { width } else { none } }
   can_happen = min(situation.healthy, 1) <= situation.independent <= situation.healthy
     and (situation.is_agreed or situation.healthy >= 2)
 

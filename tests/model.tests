@@ -1,7 +1,10 @@
 // Compares the Voter with a slow, plain version that shares none of its code. The plain one counts
 // in whole seconds, and finds majorities by trying every value that the truth could have.
 
-import ../voter { Agreement, Bounds, Config, Grade, Method, Rate, Row, Source, Status, Voter }
+import ../voter {
+  Agreement, Bounds, Config, Grade, Method, Rate, Row, Source, Status, TableError, Voter,
+  WidthLimit,
+}
 import ./helpers { second }
 
 // Some of these are easy to mistake for each other.
@@ -12,11 +15,12 @@ type Value = Int where 0 <= it <= 9
 type Small = Int where 0 <= it <= 2
 type Count = Int where 0 <= it <= 6
 type Seconds = Int where 1 <= it <= 3
+type Width = Int where 0 <= it <= 12
 type Offset = Int where -3 <= it <= 3
 
 data Plan { group: Pick, tolerance: Small, max_age: Small, max_lead: Small, probation: Count }
 data RatePlan { amount: Small, seconds: Seconds }
-data RowPlan { groups: Count, sources: Count, agreement: Agreement, method: Method }
+data RowPlan { groups: Count, sources: Count, agreement: Agreement, width: Width?, method: Method }
 
 // In a sweep, a second passes, every source reports, and there's a vote. A calm is several sweeps
 // in which the sources agree, so that long probations end too.
@@ -161,8 +165,19 @@ fn plain_fits(row: Row, sources: Int, groups: Int, is_agreed: Bool) -> Bool {
   sources >= row.min_healthy and groups >= row.min_independent and row.agreement != ruled_out
 }
 
+fn is_narrow_enough(row: Row, bounds: Bounds?) -> Bool {
+  limit = row.max_width else return true
+  bounds is some(known) and known.high - known.low <= limit
+}
+
 // Tries every situation that has a source in it.
-fn plain_hides(earlier: [Row], later: Row) -> Bool {
+fn plain_hides(all_earlier: [Row], later: Row) -> Bool {
+  earlier = all_earlier.filter(row => match (row.max_width, later.max_width) {
+    (none, _) => true
+    (some(first), some(second_limit)) => first >= second_limit
+    else => false
+  })
+
   for sources in 1..=8 {
     for groups in 1..=sources {
       for is_agreed in [true, sources == 1] {
@@ -177,22 +192,31 @@ fn plain_hides(earlier: [Row], later: Row) -> Bool {
   true
 }
 
-// Puts the planned rows ahead of three usual ones, and leaves out any that would be refused.
-fn table_of(plans: [RowPlan], methods: [Method; 3]) -> List<Row> {
-  var wanted = plans.map(plan => Row {
+fn plain_allows(earlier: [Row], row: Row) -> Bool {
+  needs_a_source = row.max_width is not none or not plain_fits(row, 0, 0, true)
+  needs_a_source and not plain_hides(earlier, row)
+}
+
+fn row_of(plan: RowPlan) -> Row {
+  Row {
     min_independent: plan.groups,
     min_healthy: plan.sources,
     agreement: plan.agreement,
+    max_width: plan.width.map(width => WidthLimit(width)),
     method: plan.method,
-  })
+  }
+}
 
+// Puts the planned rows ahead of three usual ones, and leaves out any that would be refused.
+fn table_of(plans: [RowPlan], methods: [Method; 3]) -> List<Row> {
+  var wanted = plans.map(row_of)
   wanted.push(Row { min_independent: 3, method: methods[0] })
   wanted.push(Row { min_healthy: 2, agreement: :disagreeing, method: methods[1] })
   wanted.push(Row { min_independent: 1, agreement: :agreeing, method: methods[2] })
 
   var rows = List<Row>()
   for row in wanted {
-    if not plain_fits(row, 0, 0, true) and not plain_hides(rows, row) { rows.push(row) }
+    if plain_allows(rows, row) { rows.push(row) }
   }
 
   rows.push(Row { method: :no_answer })
@@ -216,8 +240,10 @@ fn plain_bounds(accepted: [Plain]) -> Bounds? {
 fn plain_outcome(accepted: [Plain], total: Int, rows: [Row]) -> (Int, Int?, Grade) {
   groups = group_count(accepted)
   is_agreed = accepted.all(a => accepted.all(b => agree(a, b)))
-  row = rows.find_where(each => plain_fits(each, accepted.size, groups, is_agreed))
-    else panic("the last row always fits")
+  bounds = plain_bounds(accepted)
+  row = rows.find_where(
+    each => plain_fits(each, accepted.size, groups, is_agreed) and is_narrow_enough(each, bounds)
+  ) else panic("the last row always fits")
   method = rows[row].method
   if method == :no_answer { return (row, none, :unavailable) }
 
@@ -342,6 +368,20 @@ test "a Voter agrees with the plain version" (
       if words[at] == "silent" { expect verdict.reading is none }
       is_fresh = words[at] is not "out" | "silent" | "stale" | "early"
       expect verdict.margin == if is_fresh { some(model[at].margin) } else { none }
+    }
+  }
+}
+
+test "a row is refused just when the plain version refuses it" (plans: List<RowPlan>) {
+  var rows = List<Row>()
+  for plan in plans {
+    row = Row { ..row_of(plan), method: :median }
+    config = config_of([], rows + [row, Row { method: :no_answer }])
+    if plain_allows(rows, row) {
+      _ = Voter(config)
+      rows.push(row)
+    } else {
+      expect Voter(config) fails TableError(_)
     }
   }
 }

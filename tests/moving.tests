@@ -113,11 +113,14 @@ test "only a fresh reading from a source that's in service has a margin" {
 
 test "the largest rate overflows nothing" {
   top = Int.max_value()
-  config = Config { ..moving(), rate: Rate { amount: top, per: 1ms } }
+  var config = Config { ..moving(), rate: Rate { amount: top, per: 1ms } }
   decision = vote_on(config, [("a", 10, 9s), ("b", -10, 9s)])
   expect margins(decision) == [top, top, none]
   expect decision.bounds == Bounds { low: Int.min_value(), high: top }
   expect decision.value == 0 and decision.grade == :degraded and decision.row == 1
+
+  config.rows[1].max_width = top
+  expect vote_on(config, [("a", 10, 9s), ("b", -10, 9s)]).value is none
 }
 
 test "the bounds count each group once, and are given even with no value" {
@@ -144,4 +147,28 @@ test "the value isn't moved to fit the bounds" {
   rows: List<Row> = [Row { min_healthy: 1, method: :lowest }, Row { method: :no_answer }]
   decision = vote_on(Config { ..moving(), rows }, lagging)
   expect decision.value == 907 and decision.bounds == Bounds { low: 977, high: 1005 }
+}
+
+test "a row stops fitting once the bounds are wider than its limit" {
+  var voter = Voter(Config {
+    ..moving(),
+    rows: [
+      Row { min_independent: 2, max_width: 50, method: :median },
+      Row { min_independent: 2, method: :highest },
+      Row { method: :no_answer },
+    ],
+  })
+
+  report_all(edit voter, [("a", 100, 10s), ("b", 102, 10s), ("c", 104, 10s)])
+  narrow = voter.vote(at(10.2s))
+  expect narrow.value == 102 and narrow.row == 0 and narrow.grade == :full
+  expect narrow.bounds == Bounds { low: 77, high: 127 }
+
+  wide = voter.vote(at(10.201s))
+  expect wide.value == 104 and wide.row == 1 and wide.grade == :full
+  expect wide.bounds == Bounds { low: 76, high: 128 }
+
+  stale = voter.vote(at(13s))
+  expect stale.bounds is none and margins(stale) == [none, none, none]
+  expect "{stale}".lines()[0] == "no answer, unavailable (row 2: 0 healthy, 0 independent)"
 }
