@@ -3,7 +3,7 @@
 
 part of voter
 
-// The value depends on the accepted readings alone.
+// The value and the bounds depend on the accepted readings alone.
 pub proof fn only_the_accepted_matter(first: Voter, second: Voter, now: Moment) {
   spec a = first.decision(now)
   spec b = second.decision(now)
@@ -15,12 +15,13 @@ pub proof fn only_the_accepted_matter(first: Voter, second: Voter, now: Moment) 
   }
 
   claim a.value == b.value and a.row == b.row
+  claim a.bounds == b.bounds
 
   same_results(a.verdicts, b.verdicts, verdict => channels.accepted_ballot(verdict))
 }
 
 // A source that's stale, future-dated, out of service or on probation has no say in who's accepted
-// either. Replace it with any other such source, and the value is the same.
+// either. Replace it with any other such source, and the value and bounds are the same.
 pub proof fn sidelined_sources_have_no_say(first: Voter, second: Voter, now: Moment) {
   require first.table.rows == second.table.rows and first.channels.size == second.channels.size
   require first.rate == second.rate
@@ -30,6 +31,7 @@ pub proof fn sidelined_sources_have_no_say(first: Voter, second: Voter, now: Mom
   }
 
   claim first.decision(now).value == second.decision(now).value
+  claim first.decision(now).bounds == second.decision(now).bounds
 
   same_results(first.channels, second.channels, channel => channel.candidate(now, first.rate))
   same_results(
@@ -48,6 +50,7 @@ pub proof fn excluded_sources_have_no_say(first: Voter, second: Voter, now: Mome
   require differs_only_in_the_excluded(first, a, second, b)
 
   claim a.value == b.value and a.row == b.row and a.grade == b.grade
+  claim a.bounds == b.bounds
 
   keeps_its_accepted_ballots(first, a, second, b, now)
   keeps_its_accepted_ballots(second, b, first, a, now)
@@ -140,6 +143,22 @@ pub proof fn the_last_two_are_accepted(voter: Voter, now: Moment, at: Size) {
 
   if voter.channels[at].candidate(now, voter.rate) is some(ballot) {
     ballots.two_sources_blame_nobody(voter.candidates(now), ballot)
+  }
+}
+
+// The truth lies within the bounds, as long as at least half of the groups with an accepted reading
+// have one that's within its margin of the truth.
+pub proof fn the_bounds_hold_the_truth(voter: Voter, now: Moment, truth: Int) {
+  spec decision = voter.decision(now)
+  spec groups = ballots.grouped(decisions.accepted_ballots(decision.verdicts))
+
+  require Int.min_value() <= truth <= Int.max_value()
+  require 2 * ballots.support(groups, truth) >= groups.size
+
+  claim if decision.bounds is some(range) { range.low <= truth <= range.high }
+
+  if decision.bounds is some(range) {
+    bounds.the_truth_is_within(range.low, range.high, groups, truth)
   }
 }
 

@@ -137,7 +137,8 @@ spec fn is_majority(groups: [List<Ballot>], truth: Int) -> Bool {
   support(groups, truth) > 1 and 2 * support(groups, truth) > groups.size
 }
 
-spec fn support(groups: [List<Ballot>], truth: Int) -> Int {
+// How many groups have a ballot that allows this truth.
+pub spec fn support(groups: [List<Ballot>], truth: Int) -> Int {
   groups.count(group => is_backed(group, truth))
 }
 

@@ -50,6 +50,7 @@ pub fn decide(rows: Table, take verdicts: List<Verdict>) -> Decision {
   claim is_graded_honestly(result)
   claim has_the_right_grade(result)
   claim has_the_methods_value(result)
+  claim has_the_right_bounds(result)
 
   accepted = accepted_ballots(verdicts)
   groups = grouped(accepted)
@@ -76,6 +77,10 @@ pub fn decide(rows: Table, take verdicts: List<Verdict>) -> Decision {
     }
   }
 
+  prove if value is some(number) {
+    (any low in accepted { low.value <= number }) and any high in accepted { number <= high.value }
+  }
+
   grade = grade_of(
     value is not none,
     situation.is_agreed,
@@ -89,6 +94,12 @@ pub fn accepted_ballots(verdicts: [Verdict]) -> List<Ballot> {
   claim result.size == verdicts.count(verdict => accepted_ballot(verdict) is not none)
   claim every verdict in verdicts {
     if accepted_ballot(verdict) is some(ballot) { result.has(ballot) }
+  }
+
+  claim every ballot in result {
+    any verdict in verdicts {
+      verdict.status is :accepted and verdict.reading?.value == ballot.value
+    }
   }
 
   verdicts.filter_map(accepted_ballot)
@@ -133,6 +144,19 @@ pub spec fn is_in_accepted_range(decision: Decision) -> Bool {
       }
   } else {
     true
+  }
+}
+
+// There are bounds just when a reading was accepted, and their width is what the rows were tried
+// on.
+pub spec fn has_the_right_bounds(decision: Decision) -> Bool {
+  accepted = accepted_ballots(decision.verdicts)
+  match decision.bounds {
+    none => accepted.is_empty() and decision.situation.width is none
+    some(range) => not accepted.is_empty()
+      and bounds.are_the_bounds(range.low, range.high, grouped(accepted))
+      and decision.situation.width is some(width)
+      and width == range.high - range.low
   }
 }
 

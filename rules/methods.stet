@@ -107,11 +107,11 @@ spec fn is_median(value: Int, values: [Int]) -> Bool {
 }
 
 // Whether `value` would be at position `rank` if the values were in order.
-spec fn has_rank(value: Int, rank: Int, values: [Int]) -> Bool {
+pub spec fn has_rank(value: Int, rank: Int, values: [Int]) -> Bool {
   values.count(other => other < value) <= rank < values.count(other => other <= value)
 }
 
-proof fn ranks_of_sorted(sorted: [Int], at: Int) {
+pub proof fn ranks_of_sorted(sorted: [Int], at: Int) {
   require sorted.sorted((a, b) => a < b) and 0 <= at < sorted.size
   claim has_rank(sorted[at], at, sorted)
 }
