@@ -17,7 +17,7 @@ import ./rules/rows { Table }
 
 must only panic explicitly
 
-part voter_laws
+part voter_laws, truth_laws
 
 pub type Source = channels.Source
 pub type Tolerance = ballots.Tolerance

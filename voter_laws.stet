@@ -146,22 +146,6 @@ pub proof fn the_last_two_are_accepted(voter: Voter, now: Moment, at: Size) {
   }
 }
 
-// The truth lies within the bounds, as long as at least half of the groups with an accepted reading
-// have one that's within its margin of the truth.
-pub proof fn the_bounds_hold_the_truth(voter: Voter, now: Moment, truth: Int) {
-  spec decision = voter.decision(now)
-  spec groups = ballots.grouped(decisions.accepted_ballots(decision.verdicts))
-
-  require Int.min_value() <= truth <= Int.max_value()
-  require 2 * ballots.support(groups, truth) >= groups.size
-
-  claim if decision.bounds is some(range) { range.low <= truth <= range.high }
-
-  if decision.bounds is some(range) {
-    bounds.the_truth_is_within(range.low, range.high, groups, truth)
-  }
-}
-
 proof fn same_results<T: Exact>(a: [T], b: [T], f: fn(T) -> Ballot?) {
   require a.size == b.size and every at in 0..a.size { f(a[at]) == f(b[at]) }
   claim a.filter_map(f) == b.filter_map(f)

@@ -30,3 +30,28 @@ pub spec fn is_margin(margin: Int, rate: Rate, tolerance: Int, taken: Moment, no
 spec fn Rate.stays_within(self, change: Int, taken: Moment, now: Moment) -> Bool {
   @amount * (now.micros() - taken.micros()).abs() <= change * @per.micros()
 }
+
+// The quantity could go from one value to the other in that time.
+pub spec fn Rate.allows(self, before: Int, after: Int, taken: Moment, now: Moment) -> Bool {
+  (after - before).abs() * @per.micros() <= @amount * (now.micros() - taken.micros()).abs()
+}
+
+// The whole margin is more than the largest value.
+pub spec fn Rate.cuts_short(self, tolerance: Int, taken: Moment, now: Moment) -> Bool {
+  not @stays_within(Int.max_value() - tolerance, taken, now)
+}
+
+pub proof fn a_margin_covers_the_change(
+  margin: Int,
+  rate: Rate,
+  tolerance: Int,
+  before: Int,
+  after: Int,
+  taken: Moment,
+  now: Moment,
+) {
+  require is_margin(margin, rate, tolerance, taken, now)
+    and not rate.cuts_short(tolerance, taken, now)
+  require rate.allows(before, after, taken, now)
+  claim tolerance + (after - before).abs() <= margin
+}

@@ -172,3 +172,70 @@ test "a row stops fitting once the bounds are wider than its limit" {
   expect stale.bounds is none and margins(stale) == [none, none, none]
   expect "{stale}".lines()[0] == "no answer, unavailable (row 2: 0 healthy, 0 independent)"
 }
+
+type Slope = Int where -15 <= it <= 15
+type Noise = Int where -5 <= it <= 5
+
+// A tenth of a second, in which the pressure moves at up to 150 per second.
+data Tick { change: Slope, noise: [Noise; 3] }
+
+// Gauges a, b and c report every 0.1, 0.3 and 1 second, and c reads `bias` high. Returns each
+// vote, with the true pressure at its time.
+fn follow(ticks: [Tick], bias: Int) -> List<(Int, Decision)> {
+  var voter = Voter(Config { ..moving(), rate: Rate { amount: 150, per: 1s } })
+  var votes = List<(Int, Decision)>(), truth = 800
+  for n, tick in ticks {
+    truth += tick.change
+    now = at(n * 100ms)
+    voter.report("a", truth + tick.noise[0], now)
+    if n % 3 == 0 { voter.report("b", truth + tick.noise[1], now) }
+    if n % 10 == 0 { voter.report("c", truth + tick.noise[2] + bias, now) }
+    votes.push((truth, voter.vote(now)))
+  }
+
+  votes
+}
+
+fn holds(decision: Decision, truth: Int) -> Bool {
+  decision.bounds is some(range) and range.low <= truth <= range.high
+}
+
+test "healthy gauges of any speed stay in while the pressure moves" (ticks: List<Tick>) {
+  ramp = List.filled(25, Tick { change: each(-15, 15), noise: [5, -5, -5] })
+  for (truth, decision) in follow(ticks + ramp, 0) {
+    expect decision.grade == :full and holds(decision, truth)
+  }
+}
+
+test "a slow gauge that reads 120 high is kept out while the pressure moves" (ticks: List<Tick>) {
+  ramp = List.filled(25, Tick { change: each(-15, 15), noise: [5, 5, -5] })
+  for (truth, decision) in follow(ticks + ramp, 120) {
+    expect statuses(decision)[2] != :accepted
+    expect decision.grade == :degraded and holds(decision, truth)
+  }
+}
+
+test "a fast gauge that was outvoted isn't confirmed by slow ones until the pressure settles" {
+  var voter = with_c_outvoted()
+  for n in 0..30 {
+    now = 11s + n * 100ms
+    if n % 5 == 0 {
+      report_all(edit voter, [("a", 100 + 10 * n, now), ("b", 100 + 10 * n, now)])
+    }
+
+    voter.report("c", 100 + 10 * n, at(now))
+    expect c_has_passed(voter.vote(at(now)), if n % 5 < 2 { n % 5 + 1 } else { 0 })
+  }
+
+  report_all(edit voter, [("a", 400, 14s), ("b", 400, 14s)])
+  for n in 0..=3 {
+    voter.report("c", 400, at(14s + n * 100ms))
+    expect (voter.vote(at(14s + n * 100ms)).grade == :full) == (n == 3)
+  }
+}
+
+test "an old reading can keep a wild one in, and the grade and the bounds say so" {
+  decision = vote_on(moving(), [("a", 100, 10s), ("b", 100, 9s), ("c", 200, 10s)])
+  expect decision.situation.healthy == 3 and decision.grade == :disputed
+  expect decision.value == 100 and decision.bounds == Bounds { low: 95, high: 205 }
+}

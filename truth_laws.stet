@@ -1,0 +1,112 @@
+// What a vote promises about the real quantity. `vote` is proved to return `decision`, so these
+// hold of it too. This file is only here for its proofs.
+
+part of voter
+
+// The truth lies within the bounds, as long as at least half of the groups with an accepted reading
+// have one that's within its margin of the truth.
+pub proof fn the_bounds_hold_the_truth(voter: Voter, now: Moment, truth: Int) {
+  spec decision = voter.decision(now)
+  spec groups = ballots.grouped(decisions.accepted_ballots(decision.verdicts))
+
+  require Int.min_value() <= truth <= Int.max_value()
+  require 2 * ballots.support(groups, truth) >= groups.size
+
+  claim if decision.bounds is some(range) { range.low <= truth <= range.high }
+
+  if decision.bounds is some(range) {
+    bounds.the_truth_is_within(range.low, range.high, groups, truth)
+  }
+}
+
+// If the quantity keeps to its rate, and no margin is cut short, a reading that was right when
+// taken is never outvoted while that's true of every reading in at least half of the groups in the
+// vote. The quantity is `truth` at the vote, and was `earlier[i]` when source i's reading was
+// taken.
+pub proof fn the_right_when_taken_are_not_outvoted(
+  voter: Voter,
+  now: Moment,
+  truth: Int,
+  earlier: [Int],
+  at: Size,
+) {
+  spec groups = ballots.grouped(voter.candidates(now))
+
+  require at < voter.channels.size == earlier.size
+  require every i, channel in voter.channels {
+    keeps_to(voter.rate, channel, earlier[i], truth, now)
+  }
+
+  require 2 * groups.count(group => voter.was_all_right(group[0].group, earlier, now))
+    >= groups.size
+  require was_right(voter.channels[at], earlier[at])
+
+  claim voter.decision(now).verdicts[at].status is not :outvoted(_)
+
+  prove every ballot in voter.candidates(now) {
+    any channel in voter.channels { channel.candidate(now, voter.rate) == ballot }
+  }
+
+  prove every i, channel in voter.channels {
+    if was_right(channel, earlier[i]) and channel.candidate(now, voter.rate) is some(ballot) {
+      ballots.is_right(ballot, truth)
+    }
+  } by {
+    if was_right(channel, earlier[i]) and channel.candidate(now, voter.rate) is some(ballot) {
+      is_still_right(voter.rate, channel, earlier[i], truth, now, ballot.margin)
+    }
+  }
+
+  prove every group in groups {
+    if voter.was_all_right(group[0].group, earlier, now) {
+      group.all(each => ballots.is_right(each, truth))
+    }
+  }
+
+  // A source on probation has no ballot in the vote, but it's judged as if it had this one.
+  channel = voter.channels[at]
+  if voter.decision(now).verdicts[at].margin is some(margin) and channel.latest is some(reading) {
+    is_still_right(voter.rate, channel, earlier[at], truth, now, margin)
+    own = Ballot { source: "", group: 0, value: reading.value, tolerance: 0, margin }
+    ballots.the_right_are_not_outvoted(voter.candidates(now), truth, own)
+  }
+}
+
+// If the reading is fresh, the quantity has kept to its rate since, and the margin isn't cut short.
+spec fn keeps_to(rate: Rate, channel: Channel, earlier: Int, truth: Int, now: Moment) -> Bool {
+  if channel.is_fresh(now) and channel.latest is some(reading) {
+    rate.allows(earlier, truth, reading.at, now)
+      and not rate.cuts_short(channel.source.tolerance, reading.at, now)
+  }
+}
+
+spec fn was_right(channel: Channel, earlier: Int) -> Bool {
+  channel.latest is some(reading) and (reading.value - earlier).abs() <= channel.source.tolerance
+}
+
+// Every reading that this group has in the vote was right when it was taken.
+spec fn Voter.was_all_right(self, group: Int, earlier: [Int], now: Moment) -> Bool {
+  @channels.size == earlier.size and every i, channel in @channels {
+    if channel.group == group and channel.may_vote(now) { was_right(channel, earlier[i]) }
+  }
+}
+
+// A reading that was right when taken is within its margin of the truth at the vote.
+proof fn is_still_right(
+  rate: Rate,
+  channel: Channel,
+  earlier: Int,
+  truth: Int,
+  now: Moment,
+  margin: Int,
+) {
+  require channel.is_fresh(now) and channel.has_margin(margin, now, rate)
+  require keeps_to(rate, channel, earlier, truth, now) and was_right(channel, earlier)
+  claim channel.latest is some(reading) and (reading.value - truth).abs() <= margin
+
+  if channel.latest is some(reading) {
+    rates.a_margin_covers_the_change(
+      margin, rate, channel.source.tolerance, earlier, truth, reading.at, now,
+    )
+  }
+}
