@@ -1,7 +1,7 @@
 # Notes
 
 ## Open questions
-None.
+- **Should a vote that can't confirm a source only pause its probation?** While the quantity moves, a healthy fast source that was outvoted is only confirmed just after a slower one reports. Each vote in between puts its count back to 0, as an unconfirmed vote always has, so it can stay out until the quantity settles. Keeping the count while the two still agree within their margins would let it back in sooner, and an old reading would still earn it no pass.
 
 ## Rules that must always hold
 1. A stale or excluded source affects neither the value nor the bounds.

@@ -1,15 +1,16 @@
 # voter
-A Stet package that picks one value from redundant sensors, clocks or feeds. Your table changes the voting method as sources go stale, disagree or are taken out of service. Each vote gives a value, a quality grade, the row that was used, and the reason for every exclusion.
+A Stet package that picks one value from redundant sensors, clocks or feeds. Your table changes the voting method as sources go stale, disagree or are taken out of service. Each vote gives a value, bounds on the truth, a quality grade, the row that was used, and the reason for every exclusion.
 
 Add it to a program with `stet add PATH/TO/voter acme/voter`, and then:
 
 ```stet
-import acme/voter { Config, Row, Source, Voter }
+import acme/voter { Config, Rate, Row, Source, Voter }
 
 fn main() {
   var pressure = Voter(Config {
     sources: ["a", "b", "c", "d"].map(name => Source { name, tolerance: 5, max_age: 2s }),
     common_causes: [["a", "b"]],  // These two share a power supply.
+    rate: Rate { amount: 150, per: 1s },  // The pressure never moves faster than this.
     rows: [
       Row { min_independent: 3, method: :median },
       Row { min_independent: 2, agreement: :agreeing, method: :average },
@@ -36,7 +37,7 @@ fn main() {
 
 That prints:
 
-    802 by average, degraded (row 1: 2 healthy, 2 independent)
+    802 by average, degraded (row 1: 2 healthy, 2 independent, bounds 795 to 809)
       b: read 802, stale at 3s old (the limit is 2s)
       d: read 950, outvoted by a, c
     802 kPa, degraded
@@ -56,18 +57,21 @@ Values are any `Int`, so pick a unit that's fine enough, such as millivolts. The
 
 | A `Source` has | Meaning |
 |-|-|
-| `tolerance` | How far a correct reading can be from the truth. **Two sources agree if they differ by no more than the sum of their tolerances.** |
+| `tolerance` | How far a correct reading can be from the truth when it's taken. Don't pad it for lag, which the rate covers. |
 | `max_age` | An older reading is stale. |
 | `max_lead`, 0s by default | How far ahead of the vote a reading may be dated. Raise it for a source with a clock of its own. |
 | `probation_readings`, 3 by default | How many good readings in a row it takes to get back in. 0 turns probation off, and then a source's latest reading can be used even if it was outvoted before. |
 
-A `Decision` has the `value` if there is one, the `grade`, the `row` (counted from 0) and its `method`, the `situation` that the row fitted, and `verdicts`. Each source's verdict has its `reading`, `status` and `probation`, and prints as a line of explanation.
+In each vote, a fresh reading's **margin** is its source's tolerance, plus what the quantity could change at the `rate` between its timestamp and the vote, rounded up. That goes for one that's dated ahead, too. **Two readings agree if they differ by no more than the sum of their margins.** The default rate is no change, and then a margin is just the tolerance.
+
+A `Decision` has the `value` if there is one, the `bounds` if any reading was accepted, the `grade`, the `row` (counted from 0) and its `method`, the `situation` that the row fitted, and `verdicts`. Each source's verdict has its `reading`, `status` and `probation`, and its `margin` if the reading is fresh and the source is in service. It prints as a line of explanation.
 
 ## How a vote goes
 1. **Sources are set aside** if they're `out_of_service`, `stale`, `future_dated` or `on_probation`, or have `no_reading`.
 2. **The rest are compared.** Sources with a common cause form one group. A majority is readings that agree and come from more than half of the groups, and at least two. If there is one, a reading that agrees with no member of the largest majority, or of one that ties with it, is `outvoted`. Those left are `accepted`, or healthy.
-3. **The first row that fits chooses the method.** A row can ask for at least `min_independent` groups and `min_healthy` sources, and that they're `agreeing` (every pair) or `disagreeing`. The table has to end with `Row { method: :no_answer }`. It's refused if that row is repeated, or if any other would answer with no sources or is left nothing to fit by the rows before it.
-4. **The method is applied** within each group and then across the groups, so each group has the same weight. It's `median`, `average`, `no_answer`, or the cautious extreme that suits your quantity, `lowest` or `highest`.
+3. **The accepted readings give the bounds.** Each reaches its margin either side of its number, and a group reaches as far as any of its readings. With k as half of the groups, rounded up, `low` is the k-th lowest of their lows, and `high` is the k-th highest of their highs. A margin or a bound stops at the end of the range of `Int`.
+4. **The first row that fits chooses the method.** A row can ask for at least `min_independent` groups and `min_healthy` sources, that they're `agreeing` (every pair) or `disagreeing`, and that the high bound minus the low is at most `max_width`. A row with that limit never fits without bounds, so it needn't ask for a number of sources. The table has to end with `Row { method: :no_answer }`. It's refused if that row is repeated, or if any other would answer with no sources or is left nothing to fit by the rows before it. An earlier row only counts for that if it has no limit, or both have one and its own is at least as large.
+5. **The method is applied** to the numbers as reported, within each group and then across the groups, so each group has the same weight. It's `median`, `average`, `no_answer`, or the cautious extreme that suits your quantity, `lowest` or `highest`. The value isn't moved to fit the bounds, so it can be outside them.
 
 | Grade | Meaning |
 |-|-|
@@ -77,31 +81,64 @@ A `Decision` has the `value` if there is one, the `grade`, the `row` (counted fr
 | `disputed` | The accepted readings don't all agree. |
 | `unavailable` | The row gave no answer. |
 
-**Probation** follows being outvoted, stale, future-dated or out of service, and another such setback starts it again. A new reading passes if it's fresh and no majority outvotes it. After being outvoted, it also has to agree with an accepted source from another group, or the count goes back to 0. If none is left to confirm a source that you've repaired, take it out of service and return it. A source is used again from the vote after its last pass. Only a reading that a vote sees can pass or fail, so vote at least as often as your sources report.
+**Probation** follows being outvoted, stale, future-dated or out of service, and another such setback starts it again. A new reading passes if it's fresh and no majority outvotes it. After being outvoted, it also has to be confirmed by an accepted source from another group, or the count goes back to 0. The two may differ by its own margin plus the other's tolerance, so that a reading can't vouch for more just by being old. If none is left to confirm a source that you've repaired, take it out of service and return it. A source is used again from the vote after its last pass. Only a reading that a vote sees can pass or fail, so vote at least as often as your sources report.
 
 **A return to service** withdraws the source's reading, whether it was reported before or while the source was out, so a test signal is neither used nor held against it. Until the source reports a later one, it has `no_reading`, and its probation stays at `out_of_service` with none passed. A report that's dated at or before the withdrawn reading is ignored, since it may have been sent twice. But if a vote finds the withdrawn reading more than `max_lead` ahead, it still says `no_reading`, and after it the next report is taken whatever its timestamp, even if it's that same reading again.
 
 [NOTES.md](NOTES.md) has the finer points, and the choices that were made where the spec is silent.
 
-## Two things to watch for
+## Choosing a rate
+Give the fastest that the quantity can really change, even in an upset, and not how fast it usually does. Take it from the physics if you can, such as a pump's top flow. Otherwise find the steepest slope in your fastest source's logs, and add some to spare. It's a whole amount in any length of time, so half a unit per second is `Rate { amount: 1, per: 2s }`.
+
+Then set each tolerance to the instrument's own accuracy, and date each reading by when it was measured. At 150 per second, a gauge with a tolerance of 5 has a margin of 5 as it reports, 20 after 0.1 seconds, and 155 after a second. So a slow gauge isn't blamed for its lag, and one that reads 120 high is still caught by a vote that comes as it reports.
+
+- **If the rate is too low,** healthy slow sources are outvoted while the quantity moves, and the bounds may miss the truth.
+- **If it's too high,** the bounds are wider than they need be, and a larger fault can hide in a margin.
+
+`full` only says that the readings agree, which old ones easily do. If the value has to be close, give its row a limit, as in `Row { min_independent: 2, max_width: 50, method: :median }`, and put what to do otherwise in the rows below. That limits the bounds. Methods such as `average` and `highest` can still follow an old reading to outside them.
+
+## Voting on clocks
+A time of day never stands still, so report each clock's **offset from the local clock,** dated by the local clock. That only moves as the local clock drifts, so **the drift is the rate.** In microseconds, 100 parts per million is `Rate { amount: 100, per: 1s }`. A tolerance covers that clock's own error, and half of the round trip to it.
+
+```stet
+// `theirs` is what the clock said when the local one said `local`.
+clocks.report("gps", (theirs - local).micros(), local)
+
+now = Clock.now()
+if clocks.vote(now).bounds is some(offset) {
+  Console.print("it's between {now + offset.low * 1us} and {now + offset.high * 1us}")
+}
+```
+
+The bounds widen while no clock answers. Setting the local clock makes every offset jump, which no drift covers, so add the offset to its time instead, or start a new `Voter` when it's set. [demo/clocks.stet](demo/clocks.stet) is a whole program.
+
+## Three things to watch for
 **Two stuck sources can keep out any number of good ones.** Sources on probation have no say in the value, the row or the grade. So two accepted sources that are stuck on one number outvote every good one that's on probation, and the grade is only `degraded`. To get out of that, take the stuck ones out of service, and take out and return the good ones, so that they no longer need confirming.
 
-**A coarse source can keep a wild reading in.** A reading only has to agree with one member of the majority. If three gauges and a coarse one read 100, and a fifth reads 900 but is within the coarse one's tolerance, all five are accepted. Any value is then graded `disputed`, and an average would be 260. So a row that averages should ask for `agreeing`.
+**A coarse source can keep a wild reading in.** A reading only has to agree with one member of the majority. If three gauges and a coarse one read 100, and a fifth reads 900 but is within the coarse one's tolerance, all five are accepted. Any value is then graded `disputed`, and an average would be 260. So a row that averages should ask for `agreeing`. With a rate, an old reading is coarse in the same way.
+
+**A fast source that was outvoted may stay out while the quantity moves.** A slower source only confirms it if the quantity has hardly moved since that one's reading, and a vote that doesn't confirm it starts the count again. It gets back in once the quantity settles, or if you take it out of service and return it, so that it no longer needs confirming.
 
 ## What's proved
-These hold for any number of sources, and any values, tolerances and times.
+These hold for any number of sources, and any values, tolerances, rates and times.
 
 **The value**
 - It's the row's method, applied to the accepted readings within each group and then across the groups. Each method gives exactly its number, and the value lies between the lowest and highest accepted reading.
-- A source that's set aside in step 1 can't change it, even by changing who else is accepted.
-- Nor can one that's outvoted. Give any of the excluded sources other numbers, silence them or take them out of service, and as long as they're still left out, that vote has the same value, row and grade.
-- The row is the first whose conditions all hold, and there's a value unless it says `no_answer`. The grade is the one in the table above.
+- A source that's set aside in step 1 can't change it or the bounds, even by changing who else is accepted.
+- Nor can one that's outvoted. Give any of the excluded sources other numbers, silence them or take them out of service, and as long as they're still left out, that vote has the same value, bounds, row and grade.
+- The row is the first whose conditions all hold, including its limit, and there's a value unless it says `no_answer`. The grade is the one in the table above.
+
+**Margins and bounds**
+- A verdict has a margin just when its reading is fresh and its source is in service, and it's exactly as described above. With no rate, it's the tolerance.
+- There are bounds just when a reading was accepted, and they're exactly those of step 3. The low one is never above the high one.
+- The truth lies within the bounds, as long as at least half of the groups with an accepted reading have one that's within its margin of the truth. That's for a truth that an `Int` can hold.
 
 **Who is accepted**
 - An accepted source is in service, has a fresh reading, and owes no probation. Any other is given the first reason that applies.
 - A fresh source is outvoted exactly when step 2 says so. Its verdict names every source that's in a largest majority, and no others.
 - When only two sources remain, both are accepted. So are all the sources of the last two groups, unless a group disagrees within itself.
-- In step 2, a reading that's within its tolerance of the truth is accepted, as long as that's true of every reading in at least half of the groups that step 1 left. Of three independent sources, one that disagrees with two that agree is left out.
+- In step 2, a reading that's within its margin of the truth is accepted, as long as that's true of every reading in at least half of the groups that step 1 left. Of three independent sources, one that disagrees with two that agree is left out.
+- If the quantity keeps to its rate, and no margin is cut short at the largest `Int`, a reading that was within its tolerance when taken is never outvoted while that's true of every reading in at least half of the groups that step 1 left. That goes for a source on probation, too.
 - Two sources are in one group exactly when a chain of common causes links them. The count of independent sources is the number of groups with an accepted reading.
 
 **Service and probation**
@@ -112,17 +149,18 @@ These hold for any number of sources, and any values, tolerances and times.
 - Probation ends. If each vote is at the time of a newer reading from the source, it's accepted in the vote after its last pass, unless it's outvoted or lacks a confirmation that it needs.
 - After a source is returned, whatever is called and whatever its probation, each of its verdicts is about a reading that was reported since, or about none.
 - That reading is later than the withdrawn one. Until a later one is reported, the source has `no_reading` or is out of service again, and its probation stays at `out_of_service` with none passed. This holds up to the first vote that finds the withdrawn reading future-dated, or the next return that withdraws another.
+- So the promise about returns has one limit. Once a vote has dropped a test signal as future-dated, before the return or after it, a second copy of that signal, or an earlier one, counts as newly reported. With probation off, it can become the value.
 - A returned source needs no confirming, however many votes come before its next reading. If each vote after those is at the time of a newer reading from it, and none outvotes it, it's on probation for exactly `probation_readings` votes, and accepted from then on.
 
 **Setting up**
-- A configuration is refused exactly when it repeats a source's name, a cause names an unknown source, or the table has one of the faults in step 3. Every source starts in service, with no reading and no probation.
-- No sum overflows and no index is out of range.
+- A configuration is refused exactly when it repeats a source's name, a cause names an unknown source, or the table has one of the faults in step 4. Every source starts in service, with no reading and no probation.
+- Nothing overflows, and no index is out of range.
 
-The rules about whole histories are in [proved.stet](proved.stet), and those that compare two votes are in [voter_laws.stet](voter_laws.stet). The proofs take your tolerances, common causes and timestamps as true, and don't cover running out of memory. No rule is left to a check at run time.
+The rules about whole histories are in [proved.stet](proved.stet), those that compare two votes are in [voter_laws.stet](voter_laws.stet), and those about the real quantity are in [truth_laws.stet](truth_laws.stet). The proofs take your tolerances, rate, common causes and timestamps as true, and don't cover running out of memory. The types refuse a negative tolerance, amount or limit, and a `per` that isn't more than zero. No other rule is left to a check at run time.
 
 ## What's only tested
-- The defaults of a `Source` and a `Row`.
+- The defaults of a `Config`, a `Source` and a `Row`.
 - Which error a refusal gives, and the name or row in it.
-- The wording of explanations and errors, and the order of the names in an outvoted verdict.
+- The wording of decisions, explanations and errors, and the order of the names in an outvoted verdict.
 
-Generated histories of up to eight sources, under generated tables, are also compared with a plain model that shares none of the package's code. The timings above were measured by hand, and no test checks them.
+Generated histories of up to eight sources, under generated tables and rates, are also compared with a plain model that shares none of the package's code. The timings above were measured by hand, and no test checks them.

@@ -239,3 +239,22 @@ test "an old reading can keep a wild one in, and the grade and the bounds say so
   expect decision.situation.healthy == 3 and decision.grade == :disputed
   expect decision.value == 100 and decision.bounds == Bounds { low: 95, high: 205 }
 }
+
+test "with probation off, an outvoted reading is accepted once the margins have grown enough" {
+  sources = moving().sources.map(source => Source { ..source, probation_readings: 0 })
+  var voter = Voter(Config { ..moving(), sources })
+  report_all(edit voter, [("a", 100, 10s), ("b", 100, 10s), ("c", 200, 10s)])
+  expect statuses(voter.vote(at(10.44s)))[2] == :outvoted(["a", "b"])
+  expect statuses(voter.vote(at(10.45s)))[2] == :accepted
+}
+
+test "a fast gauge that's taken out and returned gets back in while the pressure moves" {
+  var voter = with_c_outvoted()
+  voter.take_out_of_service("c")
+  voter.return_to_service("c")
+  report_all(edit voter, [("a", 100, 11s), ("b", 100, 11s)])
+  for n in 0..=3 {
+    voter.report("c", 100 + 10 * n, at(11s + n * 100ms))
+    expect (voter.vote(at(11s + n * 100ms)).grade == :full) == (n == 3)
+  }
+}
