@@ -103,10 +103,4 @@ proof fn is_still_right(
   require channel.is_fresh(now) and channel.has_margin(margin, now, rate)
   require keeps_to(rate, channel, earlier, truth, now) and was_right(channel, earlier)
   claim channel.latest is some(reading) and (reading.value - truth).abs() <= margin
-
-  if channel.latest is some(reading) {
-    rates.a_margin_covers_the_change(
-      margin, rate, channel.source.tolerance, earlier, truth, reading.at, now,
-    )
-  }
 }

@@ -1,7 +1,7 @@
 // Works out where the truth can be, from the accepted readings and their margins.
 
 import ./ballots { Ballot }
-import ./methods { has_rank, ranks_of_sorted }
+import ./methods { has_rank }
 
 part bound_laws
 
@@ -69,7 +69,6 @@ fn at_rank(take values: List<Int>, rank: Size) -> Int {
   claim has_rank(result, rank, old values)
 
   values.sort()
-  proof ranks_of_sorted(values, rank)
   values[rank]
 }
 

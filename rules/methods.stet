@@ -111,7 +111,7 @@ pub spec fn has_rank(value: Int, rank: Int, values: [Int]) -> Bool {
   values.count(other => other < value) <= rank < values.count(other => other <= value)
 }
 
-pub proof fn ranks_of_sorted(sorted: [Int], at: Int) {
+proof fn ranks_of_sorted(sorted: [Int], at: Int) {
   require sorted.sorted((a, b) => a < b) and 0 <= at < sorted.size
   claim has_rank(sorted[at], at, sorted)
 }

@@ -40,18 +40,3 @@ pub spec fn Rate.allows(self, before: Int, after: Int, taken: Moment, now: Momen
 pub spec fn Rate.cuts_short(self, tolerance: Int, taken: Moment, now: Moment) -> Bool {
   not @stays_within(Int.max_value() - tolerance, taken, now)
 }
-
-pub proof fn a_margin_covers_the_change(
-  margin: Int,
-  rate: Rate,
-  tolerance: Int,
-  before: Int,
-  after: Int,
-  taken: Moment,
-  now: Moment,
-) {
-  require is_margin(margin, rate, tolerance, taken, now)
-    and not rate.cuts_short(tolerance, taken, now)
-  require rate.allows(before, after, taken, now)
-  claim tolerance + (after - before).abs() <= margin
-}
