@@ -1,13 +1,13 @@
 # Notes
 
 ## Open questions
-- **Should a vote that can't confirm a source only pause its probation?** While the quantity moves, a healthy fast source that was outvoted is only confirmed just after a slower one reports. Each vote in between puts its count back to 0, as an unconfirmed vote always has, so it can stay out until the quantity settles. Keeping the count while the two still agree within their margins would let it back in sooner, and an old reading would still earn it no pass.
+- **Should one of the last two ever be named as likely at fault?** Going by distance from the value, a `highest` row would name the lower of two that disagree, and a `lowest` row the higher, whichever is wrong. Rule 4 forbids that, so none is named. As in outvoting, that covers two sources, and two groups that each agree within themselves. If a group disagrees within itself, one of its sources can be named.
 
 ## Rules that must always hold
 1. A stale or excluded source affects neither the value nor the bounds.
 2. The value lies within the range of the accepted readings.
 3. Sources that share a common cause count once toward independence.
-4. When only two remain and disagree, neither is singled out as faulty.
+4. When only two remain and disagree, neither is singled out as faulty, by being outvoted or by being named as likely at fault.
 5. If the quantity keeps to its rate, and no margin is cut short, a reading that was right when taken is never outvoted while that's true of every reading in at least half of the groups in the vote. Sources that are set aside, as on probation, aren't in it.
 6. A source that dropped out isn't used again until it has served its whole probation.
 7. The first row of the table that fits decides, and every source that's left out has a reason.
@@ -15,10 +15,15 @@
 9. A returned source that goes on giving good, newer readings gets back in after exactly its probation.
 10. The truth lies within the bounds, as long as at least half of the groups with an accepted reading have one that's within its margin of the truth.
 11. Nothing overflows. A margin or a bound stops at the end of the range of values.
+12. A source that's named as likely at fault is accepted, and disagrees with another that's accepted.
+13. A source that's left out has no say in which is named.
+14. Naming a source changes no value, bound, grade, row, status or probation.
 
 ## Other rules
 - A fresh reading's margin is its source's tolerance, plus what the quantity could change between its timestamp and the vote, in either direction, rounded up. Two readings agree if they differ by no more than the sum of their margins.
 - To confirm a source that was outvoted, the two readings may differ by no more than its margin plus the confirming source's tolerance.
+- A vote that can't confirm a source that was outvoted puts its count back to 0, since a pause would let a faulty source back in more easily. So while the quantity moves, a healthy fast source that only slower ones could confirm may stay out until it settles.
+- If the accepted readings disagree, the source that's named as likely at fault is the one that disagrees with accepted readings from the most groups, including its own. Of several, it's the one that's furthest from the value. If that's a tie too, or there's no value to break the tie, or rule 4 applies, none is named. Each vote names afresh.
 - Any decision with an accepted reading has bounds. With k as half of the groups that have one, rounded up, they're the k-th lowest of the groups' lowest reaches, and the k-th highest of their highest. The value isn't moved to fit them.
 - A row with a limit on the bounds' width never fits without bounds, and can't be the last. The width is that of the bounds as they're given, even if one stopped at the end of the range.
 - Two sources with a common cause can't outvote a third. They count once, so only two remain, and nobody is blamed. Nor can sources that all share one cause outvote each other.
