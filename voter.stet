@@ -11,6 +11,7 @@ import ./rules/bounds
 import ./rules/causes { assign_groups }
 import ./rules/channels { Channel }
 import ./rules/decisions { decide }
+import ./rules/dissenters
 import ./rules/methods
 import ./rules/rates
 import ./rules/rows { Table }
@@ -34,6 +35,7 @@ pub type HiddenRow = rows.HiddenRow
 
 pub type Decision = decisions.Decision
 pub type Bounds = bounds.Bounds
+pub type Dissenter = dissenters.Dissenter
 pub type Grade = decisions.Grade
 pub type Situation = rows.Situation
 pub type Verdict = channels.Verdict

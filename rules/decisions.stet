@@ -1,8 +1,10 @@
-// Turns the verdicts of a vote into its value, its bounds, its grade and the row that was used.
+// Turns the verdicts of a vote into its value, its bounds, its grade, the row that was used and
+// the source that's likely at fault.
 
 import ./ballots { Ballot, all_agree, grouped }
 import ./bounds { Bounds, find_bounds }
 import ./channels { Verdict, accepted_ballot }
+import ./dissenters { Dissenter, find_dissenter }
 import ./methods { Method, combine_groups }
 import ./rows { Situation, Table }
 
@@ -25,6 +27,8 @@ pub data Decision {
   situation: Situation,
   // One for each source, in the order that they were given.
   verdicts: List<Verdict>,
+  // Where to look first, if the accepted readings disagree and one of them stands out.
+  likely_at_fault: Dissenter?,
 }
 
 // A line for the outcome, and then one for each source that was left out.
@@ -87,7 +91,8 @@ pub fn decide(rows: Table, take verdicts: List<Verdict>) -> Decision {
     situation.independent,
     accepted.size == verdicts.size,
   )
-  Decision { value, bounds: range, grade, row, method, situation, verdicts }
+  likely_at_fault = if situation.is_agreed { none } else { find_dissenter(accepted, groups, value) }
+  Decision { value, bounds: range, grade, row, method, situation, verdicts, likely_at_fault }
 }
 
 pub fn accepted_ballots(verdicts: [Verdict]) -> List<Ballot> {

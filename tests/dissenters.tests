@@ -1,0 +1,151 @@
+// Which source a decision names as likely at fault.
+
+import ../voter { Config, Decision, Dissenter, Method, Rate, Row, Source, Voter }
+import ./helpers { round, second, statuses, triplex }
+
+const names: List<Text> = ["a", "b", "c", "d", "e"]
+
+// A source for each tolerance, named from "a" on, under the table in README.md.
+fn gauges(tolerances: [Size]) -> Config {
+  Config {
+    sources: List.filled_by(tolerances.size, at => Source {
+      name: names[at],
+      tolerance: tolerances[at],
+      max_age: 2s,
+    }),
+    rows: triplex().rows[..3] + [Row { method: :no_answer }],
+  }
+}
+
+fn always_by(method: Method) -> List<Row> {
+  [Row { min_healthy: 1, method }, Row { method: :no_answer }]
+}
+
+// Reports the values to a new Voter, and votes, all at 10 seconds.
+fn vote_on(config: Config, values: [Int]) -> Decision {
+  var voter = Voter(config)
+  for at, value in values { voter.report(names[at], value, second(10)) }
+  voter.vote(second(10))
+}
+
+test "a gauge that drifts is named but still accepted, and each vote names afresh" {
+  var voter = Voter(gauges([5, 5, 5]))
+  drifting = round(edit voter, 10, 100, 103, 112)
+  expect drifting.likely_at_fault == Dissenter { source: "c", disagrees_with: ["a"] }
+  expect statuses(drifting)[2] == :accepted and drifting.verdicts[2].probation is none
+
+  settled = round(edit voter, 11, 100, 103, 105)
+  expect settled.value == 103 and settled.grade == :full and settled.likely_at_fault is none
+}
+
+test "none is named when two are equally far from the value" {
+  decision = vote_on(gauges([5, 5, 5]), [100, 108, 116])
+  expect decision.value == 108 and decision.grade == :disputed and decision.likely_at_fault is none
+}
+
+test "a source that's outvoted isn't named" {
+  decision = vote_on(gauges([5, 5, 5]), [100, 103, 130])
+  expect statuses(decision)[2] == :outvoted(["a", "b"])
+  expect decision.value == 102 and decision.grade == :degraded and decision.likely_at_fault is none
+}
+
+test "the source that disagrees with the most groups is named, even if it gave the value" {
+  var config = gauges([5, 5, 5, 1000, 5])
+  config.rows[0].method = :highest
+  decision = vote_on(config, [100, 100, 100, 100, 900])
+  expect decision.value == 900 and decision.grade == :disputed
+  expect decision.likely_at_fault == Dissenter { source: "e", disagrees_with: ["a", "b", "c"] }
+}
+
+test "with no value, a source can be named, but a tie isn't broken" {
+  rows: List<Row> = [
+    Row { min_independent: 2, agreement: :agreeing, method: :average },
+    Row { method: :no_answer },
+  ]
+
+  wild = vote_on(Config { ..gauges([5, 5, 5, 1000, 5]), rows }, [100, 100, 100, 100, 900])
+  expect wild.value is none and wild.grade == :unavailable and wild.likely_at_fault?.source == "e"
+
+  tied = vote_on(Config { ..gauges([5, 5, 5]), rows }, [100, 103, 112])
+  expect tied.value is none and tied.likely_at_fault is none
+}
+
+test "sources that share a cause count once against another" {
+  config = Config { ..gauges([5, 5, 5, 15]), common_causes: [["a", "b"]] }
+  decision = vote_on(config, [100, 101, 120, 112])
+  expect decision.situation.healthy == 4 and decision.value == 112 and decision.grade == :disputed
+  expect decision.likely_at_fault == Dissenter { source: "a", disagrees_with: ["c"] }
+}
+
+test "a source's own group counts like any other" {
+  config = Config {
+    ..gauges([5, 5, 5, 1000]),
+    common_causes: [["a", "b"]],
+    rows: always_by(:highest),
+  }
+
+  decision = vote_on(config, [100, 200, 100, 100])
+  expect decision.value == 200
+  expect decision.likely_at_fault == Dissenter { source: "b", disagrees_with: ["a", "c"] }
+}
+
+test "a wild reading that an old one keeps in is named" {
+  var voter = Voter(Config { ..gauges([5, 5, 5]), rate: Rate { amount: 100, per: 1s } })
+  voter.report("b", 102, second(9))
+  decision = round(edit voter, 10, 100, none, 200)
+  expect decision.value == 102 and decision.grade == :disputed
+  expect decision.likely_at_fault == Dissenter { source: "c", disagrees_with: ["a"] }
+}
+
+test "sources that are left out aren't named or listed" {
+  var voter = Voter(gauges([5, 5, 5, 5, 5]))
+  voter.take_out_of_service("a")
+  voter.report("d", 100, second(10))
+  voter.report("e", 700, second(7))
+  decision = round(edit voter, 10, 500, 112, 103)
+  expect decision.value == 103 and decision.grade == :disputed
+  expect decision.likely_at_fault == Dissenter { source: "b", disagrees_with: ["d"] }
+}
+
+test "distances at the ends of the range are compared exactly" {
+  var config = gauges([5, 5, 5])
+  config.sources[1].tolerance = Int.max_value()
+  values = [Int.min_value(), 0, Int.max_value()]
+  decision = vote_on(config, values)
+  expect decision.value == 0 and decision.grade == :disputed
+  expect decision.likely_at_fault == Dissenter { source: "a", disagrees_with: ["c"] }
+  expect vote_on(Config { ..config, rows: always_by(:lowest) }, values).likely_at_fault?.source
+    == "c"
+}
+
+test "neither of the last two sources is named, whatever the method" {
+  var config = Config { ..gauges([5, 5, 5]), rows: always_by(each(Method.all)) }
+  if each(false, true) { config.common_causes = [["a", "b"]] }
+
+  // An average of these is rounded, so it's nearer to one of them too.
+  decision = vote_on(config, [100, 501])
+  expect not decision.situation.is_agreed and decision.likely_at_fault is none
+}
+
+test "nor is a source in the last two groups, if each agrees within itself" {
+  rows = always_by(each(Method.all))
+  config = Config { ..gauges([5, 5, 5]), common_causes: [["a", "b"]], rows }
+  decision = vote_on(config, [100, 104, each(112, 501)])
+  expect decision.situation.healthy == 3 and not decision.situation.is_agreed
+  expect decision.likely_at_fault is none
+}
+
+test "a source that disagrees with its own group can be named, however few groups are left" {
+  two = vote_on(Config { ..gauges([5, 5, 5]), common_causes: [["a", "b"]] }, [100, 112, 104])
+  expect two.situation.independent == 2 and two.value == 112
+  expect two.likely_at_fault == Dissenter { source: "a", disagrees_with: ["b"] }
+
+  config = Config {
+    ..gauges([5, 5, 5]),
+    common_causes: [["a", "b", "c"]],
+    rows: always_by(:median),
+  }
+
+  one = vote_on(config, [100, 101, 500])
+  expect one.likely_at_fault == Dissenter { source: "c", disagrees_with: ["a", "b"] }
+}
