@@ -31,7 +31,7 @@ pub data Decision {
   likely_at_fault: Dissenter?,
 }
 
-// A line for the outcome, and then one for each source that was left out.
+// A line for the outcome, and then one for each source that was left out or is likely at fault.
 pub Decision is Shown {
   fn text(self) -> Text {
     outcome = if @value is some(value) { "{value} by {@method.name}" } else { "no answer" }
@@ -39,7 +39,11 @@ pub Decision is Shown {
     range = if @bounds is some(known) { ", bounds {known.low} to {known.high}" } else { "" }
     var text = "{outcome}, {@grade.name} (row {@row}: {counts}{range})"
     for verdict in @verdicts {
-      if verdict.status is not :accepted { text.add("\n  {verdict}") }
+      if verdict.status is not :accepted {
+        text.add("\n  {verdict}")
+      } else if @likely_at_fault is some(named) and named.source == verdict.source.name {
+        text.add("\n  {verdict.as_likely_at_fault(named.disagrees_with)}")
+      }
     }
 
     text

@@ -6,8 +6,17 @@ pub Verdict is Shown {
   fn text(self) -> Text { "{@source.name}: {@reason()}" }
 }
 
+// The line for the source that a decision names, which disagrees with these others.
+internal fn Verdict.as_likely_at_fault(self, others: [Text]) -> Text {
+  "{@source.name}: {@reading_text()}, likely at fault, disagrees with {others.join(", ")}"
+}
+
+fn Verdict.reading_text(self) -> Text {
+  if @reading is some(reading) { "read {reading.value}" } else { "has no reading" }
+}
+
 fn Verdict.reason(self) -> Text {
-  read = if @reading is some(reading) { "read {reading.value}" } else { "has no reading" }
+  read = @reading_text()
   match @status {
     :accepted => "{read}, accepted"
     :out_of_service => "out of service"

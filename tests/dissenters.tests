@@ -33,6 +33,12 @@ test "a gauge that drifts is named but still accepted, and each vote names afres
   drifting = round(edit voter, 10, 100, 103, 112)
   expect drifting.likely_at_fault == Dissenter { source: "c", disagrees_with: ["a"] }
   expect statuses(drifting)[2] == :accepted and drifting.verdicts[2].probation is none
+  expect "{drifting}" == """
+    103 by median, disputed (row 0: 3 healthy, 3 independent, bounds 98 to 108)
+      c: read 112, likely at fault, disagrees with a
+    """
+
+  expect "{drifting.verdicts[2]}" == "c: read 112, accepted"
 
   settled = round(edit voter, 11, 100, 103, 105)
   expect settled.value == 103 and settled.grade == :full and settled.likely_at_fault is none
@@ -41,6 +47,7 @@ test "a gauge that drifts is named but still accepted, and each vote names afres
 test "none is named when two are equally far from the value" {
   decision = vote_on(gauges([5, 5, 5]), [100, 108, 116])
   expect decision.value == 108 and decision.grade == :disputed and decision.likely_at_fault is none
+  expect "{decision}".lines().size == 1
 }
 
 test "a source that's outvoted isn't named" {
@@ -55,6 +62,7 @@ test "the source that disagrees with the most groups is named, even if it gave t
   decision = vote_on(config, [100, 100, 100, 100, 900])
   expect decision.value == 900 and decision.grade == :disputed
   expect decision.likely_at_fault == Dissenter { source: "e", disagrees_with: ["a", "b", "c"] }
+  expect "{decision}".lines()[1] == "  e: read 900, likely at fault, disagrees with a, b, c"
 }
 
 test "with no value, a source can be named, but a tie isn't broken" {
@@ -97,7 +105,7 @@ test "a wild reading that an old one keeps in is named" {
   expect decision.likely_at_fault == Dissenter { source: "c", disagrees_with: ["a"] }
 }
 
-test "sources that are left out aren't named or listed" {
+test "sources that are left out aren't named or listed, and every line is in its source's place" {
   var voter = Voter(gauges([5, 5, 5, 5, 5]))
   voter.take_out_of_service("a")
   voter.report("d", 100, second(10))
@@ -105,6 +113,12 @@ test "sources that are left out aren't named or listed" {
   decision = round(edit voter, 10, 500, 112, 103)
   expect decision.value == 103 and decision.grade == :disputed
   expect decision.likely_at_fault == Dissenter { source: "b", disagrees_with: ["d"] }
+  expect "{decision}" == """
+    103 by median, disputed (row 0: 3 healthy, 3 independent, bounds 98 to 108)
+      a: out of service
+      b: read 112, likely at fault, disagrees with d
+      e: read 700, stale at 3s old (the limit is 2s)
+    """
 }
 
 test "distances at the ends of the range are compared exactly" {

@@ -1,7 +1,7 @@
 import ../voter { Voter }
 import ./helpers { round, second, triplex }
 
-test "a decision lists only the sources that were left out" {
+test "a decision that names no source lists only those that were left out" {
   var voter = Voter(triplex())
   full = round(edit voter, 0, 100, 101, 108)
   expect "{full}" == "101 by median, full (row 0: 3 healthy, 3 independent, bounds 96 to 106)"
