@@ -2,7 +2,7 @@
 // in whole seconds, and finds majorities by trying every value that the truth could have.
 
 import ../voter {
-  Agreement, Bounds, Config, Grade, Method, Rate, Row, Source, Status, TableError, Voter,
+  Agreement, Bounds, Config, Dissenter, Grade, Method, Rate, Row, Source, Status, TableError, Voter,
   WidthLimit,
 }
 import ./helpers { second }
@@ -266,6 +266,36 @@ fn plain_outcome(accepted: [Plain], total: Int, rows: [Row]) -> (Int, Int?, Grad
   (row, plain_combine(method, voices), grade)
 }
 
+fn opponents(source: Plain, accepted: [Plain]) -> List<Plain> {
+  accepted.filter(other => not agree(source, other))
+}
+
+// Two sources remain, or two groups whose only disagreements are with each other.
+fn are_the_last_two(accepted: [Plain]) -> Bool {
+  is_any_group_split =
+    accepted.any(a => opponents(a, accepted).any(b => a.plan.group == b.plan.group))
+
+  accepted.size == 2 or (group_count(accepted) == 2 and not is_any_group_split)
+}
+
+// Narrows the sources down one test at a time, and names one if it's all that's left.
+fn plain_dissenter(accepted: [Plain], value: Int?) -> Dissenter? {
+  if are_the_last_two(accepted) { return none }
+  var left = accepted.filter(source => opponents(source, accepted).size > 0)
+  most = try left.map(source => group_count(opponents(source, accepted))).max()
+  left.retain(source => group_count(opponents(source, accepted)) == most)
+  if value is some(number) {
+    furthest = left.map(source => (source.value - number).abs()).max()
+    left.retain(source => (source.value - number).abs() == furthest)
+  }
+
+  [named] = left else return none
+  Dissenter {
+    source: named.name,
+    disagrees_with: opponents(named, accepted).map(other => other.name),
+  }
+}
+
 fn config_of(plans: [Plan], rows: [Row]) -> Config {
   var sources = List<Source>(), common_causes = List.filled(8, List<Text>())
   for at, plan in plans {
@@ -362,6 +392,7 @@ test "a Voter agrees with the plain version" (
     expect decision.verdicts.map(verdict => word_for(verdict.status)) == words
     expect decision.row == row and decision.value == value and decision.grade == grade
     expect decision.bounds == plain_bounds(accepted)
+    expect decision.likely_at_fault == plain_dissenter(accepted, value)
     for at, verdict in decision.verdicts {
       passed = verdict.probation?.passed else plans[at].probation
       expect plans[at].probation - passed == model[at].owes
@@ -370,6 +401,34 @@ test "a Voter agrees with the plain version" (
       expect verdict.margin == if is_fresh { some(model[at].margin) } else { none }
     }
   }
+}
+
+// In a history, most sources are soon on probation. Here they all start in the vote.
+test "a first vote names the same source as the plain version, and prints its line" (
+  all_plans: [Plan; 8],
+  values: [Value; 8],
+  method: Method,
+  unused: Pick,
+) {
+  groups = each(1, 2, 3, 8)
+  plans = all_plans[unused..].map(plan => Plan { ..plan, group: plan.group % groups })
+  rows: List<Row> = [Row { min_healthy: 1, method }, Row { method: :no_answer }]
+  var voter = Voter(config_of(plans, rows))
+  var model = List.filled_by(plans.size, at => Plain { name: names[at], plan: plans[at] })
+  for at, value in values[..plans.size] {
+    voter.report(names[at], value, second(0))
+    model[at].hear(value, 0)
+  }
+
+  decision = voter.vote(second(0))
+  (_, accepted) = plain_vote(edit model, 0, RatePlan { amount: 0, seconds: 1 })
+  (_, value, _) = plain_outcome(accepted, plans.size, rows)
+  expected = plain_dissenter(accepted, value)
+  expect decision.likely_at_fault == expected
+
+  lines = "{decision}".lines().filter(line => line.contains("likely at fault"))
+  expect lines.size == Int(expected is not none)
+  if expected is some(named) { expect lines[0].starts_with("  {named.source}: read ") }
 }
 
 test "a row is refused just when the plain version refuses it" (plans: List<RowPlan>) {
@@ -405,6 +464,7 @@ test "one outvoted number is as good as another" (
   b = changed.vote(second(0))
   if a.verdicts[at].status is :outvoted(_) and b.verdicts[at].status is :outvoted(_) {
     expect a.value == b.value and a.grade == b.grade and a.row == b.row and a.bounds == b.bounds
+    expect a.likely_at_fault == b.likely_at_fault
   }
 }
 
@@ -435,6 +495,7 @@ test "a vote goes the same way without any of the sources that it leaves out" (
     var fewer = copy voter
     b = fewer.vote(second(0))
     expect a.value == b.value and a.grade == b.grade and a.row == b.row and a.bounds == b.bounds
+    expect a.likely_at_fault == b.likely_at_fault
     for at, verdict in b.verdicts {
       expect verdict.status is :out_of_service or verdict == a.verdicts[at]
     }
