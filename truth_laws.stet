@@ -104,3 +104,14 @@ proof fn is_still_right(
   require keeps_to(rate, channel, earlier, truth, now) and was_right(channel, earlier)
   claim channel.latest is some(reading) and (reading.value - truth).abs() <= margin
 }
+
+// Nobody is sent to check a source while every accepted reading is within its margin of the truth.
+pub proof fn none_is_named_while_all_are_right(voter: Voter, now: Moment, truth: Int) {
+  spec decision = voter.decision(now)
+
+  require every ballot in decisions.accepted_ballots(decision.verdicts) {
+    ballots.is_right(ballot, truth)
+  }
+
+  claim decision.likely_at_fault is none
+}

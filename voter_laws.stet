@@ -3,7 +3,7 @@
 
 part of voter
 
-// The value and the bounds depend on the accepted readings alone.
+// The value, the bounds and the source that's named depend on the accepted readings alone.
 pub proof fn only_the_accepted_matter(first: Voter, second: Voter, now: Moment) {
   spec a = first.decision(now)
   spec b = second.decision(now)
@@ -16,12 +16,14 @@ pub proof fn only_the_accepted_matter(first: Voter, second: Voter, now: Moment) 
 
   claim a.value == b.value and a.row == b.row
   claim a.bounds == b.bounds
+  claim a.likely_at_fault == b.likely_at_fault
 
   same_results(a.verdicts, b.verdicts, verdict => channels.accepted_ballot(verdict))
 }
 
 // A source that's stale, future-dated, out of service or on probation has no say in who's accepted
-// either. Replace it with any other such source, and the value and bounds are the same.
+// either. Replace it with any other such source, and the value, the bounds and the source that's
+// named are the same.
 pub proof fn sidelined_sources_have_no_say(first: Voter, second: Voter, now: Moment) {
   require first.table.rows == second.table.rows and first.channels.size == second.channels.size
   require first.rate == second.rate
@@ -32,6 +34,7 @@ pub proof fn sidelined_sources_have_no_say(first: Voter, second: Voter, now: Mom
 
   claim first.decision(now).value == second.decision(now).value
   claim first.decision(now).bounds == second.decision(now).bounds
+  claim first.decision(now).likely_at_fault == second.decision(now).likely_at_fault
 
   same_results(first.channels, second.channels, channel => channel.candidate(now, first.rate))
   same_results(
@@ -51,6 +54,7 @@ pub proof fn excluded_sources_have_no_say(first: Voter, second: Voter, now: Mome
 
   claim a.value == b.value and a.row == b.row and a.grade == b.grade
   claim a.bounds == b.bounds
+  claim a.likely_at_fault == b.likely_at_fault
 
   keeps_its_accepted_ballots(first, a, second, b, now)
   keeps_its_accepted_ballots(second, b, first, a, now)
@@ -144,6 +148,85 @@ pub proof fn the_last_two_are_accepted(voter: Voter, now: Moment, at: Size) {
   if voter.channels[at].candidate(now, voter.rate) is some(ballot) {
     ballots.two_sources_blame_nobody(voter.candidates(now), ballot)
   }
+}
+
+// Nor is either of the last two named as likely at fault. Nor is anyone in the last two groups,
+// however large, unless a group is split within itself.
+pub proof fn the_last_two_are_not_named(voter: Voter, now: Moment) {
+  spec decision = voter.decision(now)
+
+  claim if decision.situation.healthy <= 2 { decision.likely_at_fault is none }
+  claim if decision.situation.independent <= 2 and decision.likely_at_fault is not none {
+    any a in decision.verdicts {
+      any b in decision.verdicts { a.group == b.group and are_accepted_and_disagree(a, b) }
+    }
+  }
+
+  accepted = decisions.accepted_ballots(decision.verdicts)
+  if decision.situation.independent > 2 or decision.likely_at_fault is none { return }
+  prove any a in accepted {
+    any b in accepted { a.group == b.group and not a.agrees_with(b) }
+  }
+
+  prove every ballot in accepted {
+    any verdict in decision.verdicts { channels.accepted_ballot(verdict) == ballot }
+  }
+}
+
+// A source that's named as likely at fault is accepted. So is each source that it's said to
+// disagree with, of which there's at least one, and they do disagree.
+pub proof fn the_named_is_accepted_and_contradicted(voter: Voter, now: Moment) {
+  spec decision = voter.decision(now)
+
+  claim if decision.likely_at_fault is some(named) {
+    not named.disagrees_with.is_empty() and any verdict in decision.verdicts {
+      verdict.source.name == named.source and every name in named.disagrees_with {
+        any other in decision.verdicts {
+          other.source.name == name and are_accepted_and_disagree(verdict, other)
+        }
+      }
+    }
+  }
+
+  named = decision.likely_at_fault else return
+  accepted = decisions.accepted_ballots(decision.verdicts)
+  prove every ballot in accepted {
+    any verdict in decision.verdicts { channels.accepted_ballot(verdict) == ballot }
+  }
+
+  ballot = dissenters.ballot_of(named, accepted, decision.value)
+  own = decision.verdicts.first_where(each => channels.accepted_ballot(each) == ballot) else {
+    prove false
+    return
+  }
+
+  prove every name in named.disagrees_with {
+    any other in decision.verdicts {
+      other.source.name == name and are_accepted_and_disagree(own, other)
+    }
+  }
+}
+
+// So the names in a decision are enough to tell which sources it means.
+pub proof fn no_two_verdicts_share_a_name(voter: Voter, now: Moment, i: Size, j: Size) {
+  spec verdicts = voter.decision(now).verdicts
+
+  require i < j < verdicts.size
+
+  claim verdicts[i].source.name != verdicts[j].source.name
+
+  prove verdicts[i].source == voter.channels[i].source
+    and verdicts[j].source == voter.channels[j].source
+}
+
+spec fn are_accepted_and_disagree(a: Verdict, b: Verdict) -> Bool {
+  a.status is :accepted
+    and b.status is :accepted
+    and a.reading is some(first)
+    and b.reading is some(second)
+    and a.margin is some(first_margin)
+    and b.margin is some(second_margin)
+    and (first.value - second.value).abs() > first_margin + second_margin
 }
 
 proof fn same_results<T: Exact>(a: [T], b: [T], f: fn(T) -> Ballot?) {

@@ -59,6 +59,7 @@ pub fn decide(rows: Table, take verdicts: List<Verdict>) -> Decision {
   claim has_the_right_grade(result)
   claim has_the_methods_value(result)
   claim has_the_right_bounds(result)
+  claim names_the_right_source(result)
 
   accepted = accepted_ballots(verdicts)
   groups = grouped(accepted)
@@ -167,6 +168,14 @@ pub spec fn has_the_right_bounds(decision: Decision) -> Bool {
       and decision.situation.width is some(width)
       and width == range.high - range.low
   }
+}
+
+pub spec fn names_the_right_source(decision: Decision) -> Bool {
+  dissenters.is_the_dissenter(
+    decision.likely_at_fault,
+    accepted_ballots(decision.verdicts),
+    decision.value,
+  )
 }
 
 pub spec fn counts_each_group_once(decision: Decision) -> Bool {
