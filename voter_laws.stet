@@ -214,9 +214,6 @@ pub proof fn no_two_verdicts_share_a_name(voter: Voter, now: Moment, i: Size, j:
   require i < j < verdicts.size
 
   claim verdicts[i].source.name != verdicts[j].source.name
-
-  prove verdicts[i].source == voter.channels[i].source
-    and verdicts[j].source == voter.channels[j].source
 }
 
 spec fn are_accepted_and_disagree(a: Verdict, b: Verdict) -> Bool {
