@@ -24,6 +24,7 @@
 - To confirm a source that was outvoted, the two readings may differ by no more than its margin plus the confirming source's tolerance.
 - A vote that can't confirm a source that was outvoted puts its count back to 0, since a pause would let a faulty source back in more easily. So while the quantity moves, a healthy fast source that only slower ones could confirm may stay out until it settles.
 - If the accepted readings disagree, the source that's named as likely at fault is the one that disagrees with accepted readings from the most groups, including its own. Of several, it's the one that's furthest from the value. If that's a tie too, or there's no value to break the tie, or rule 4 applies, none is named. Each vote names afresh.
+- Only the printed decision says that a source is likely at fault. Its verdict, printed alone, says that it's accepted.
 - Any decision with an accepted reading has bounds. With k as half of the groups that have one, rounded up, they're the k-th lowest of the groups' lowest reaches, and the k-th highest of their highest. The value isn't moved to fit them.
 - A row with a limit on the bounds' width never fits without bounds, and can't be the last. The width is that of the bounds as they're given, even if one stopped at the end of the range.
 - Two sources with a common cause can't outvote a third. They count once, so only two remain, and nobody is blamed. Nor can sources that all share one cause outvote each other.

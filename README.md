@@ -1,5 +1,5 @@
 # voter
-A Stet package that picks one value from redundant sensors, clocks or feeds. Your table changes the voting method as sources go stale, disagree or are taken out of service. Each vote gives a value, bounds on the truth, a quality grade, the row that was used, and the reason for every exclusion.
+A Stet package that picks one value from redundant sensors, clocks or feeds. Your table changes the voting method as sources go stale, disagree or are taken out of service. Each vote gives a value, bounds on the truth, a quality grade, the row that was used, and the reason for every exclusion. If the readings disagree, it can also say which source to check first.
 
 Add it to a program with `stet add PATH/TO/voter acme/voter`, and then:
 
@@ -53,7 +53,7 @@ That prints:
 | `take_out_of_service(source)` | Leaves a source out, whatever it reports. |
 | `return_to_service(source)` | Withdraws the reading that it holds, and starts its probation. It does nothing to a source that's in service. |
 
-Values are any `Int`, so pick a unit that's fine enough, such as millivolts. The package reads no clock. A vote's time and memory grow with the square of the number of sources. Three take under a microsecond, and a thousand about 3 ms.
+Values are any `Int`, so pick a unit that's fine enough, such as millivolts. The package reads no clock. A vote's time and memory grow with the square of the number of sources. Three take under a microsecond, and a thousand about 3 ms, or 5 ms if they disagree.
 
 | A `Source` has | Meaning |
 |-|-|
@@ -64,7 +64,7 @@ Values are any `Int`, so pick a unit that's fine enough, such as millivolts. The
 
 In each vote, a fresh reading's **margin** is its source's tolerance, plus what the quantity could change at the `rate` between its timestamp and the vote, rounded up. That goes for one that's dated ahead, too. **Two readings agree if they differ by no more than the sum of their margins.** The default rate is no change, and then a margin is just the tolerance.
 
-A `Decision` has the `value` if there is one, the `bounds` if any reading was accepted, the `grade`, the `row` (counted from 0) and its `method`, the `situation` that the row fitted, and `verdicts`. Each source's verdict has its `reading`, `status` and `probation`, and its `margin` if the reading is fresh and the source is in service. It prints as a line of explanation.
+A `Decision` has the `value` if there is one, the `bounds` if any reading was accepted, the `grade`, the `row` (counted from 0) and its `method`, the `situation` that the row fitted, `verdicts`, and `likely_at_fault` if it names a source. Each source's verdict has its `reading`, `status` and `probation`, and its `margin` if the reading is fresh and the source is in service. It prints as a line of explanation.
 
 ## How a vote goes
 1. **Sources are set aside** if they're `out_of_service`, `stale`, `future_dated` or `on_probation`, or have `no_reading`.
@@ -86,6 +86,27 @@ A `Decision` has the `value` if there is one, the `bounds` if any reading was ac
 **A return to service** withdraws the source's reading, whether it was reported before or while the source was out, so a test signal is neither used nor held against it. Until the source reports a later one, it has `no_reading`, and its probation stays at `out_of_service` with none passed. A report that's dated at or before the withdrawn reading is ignored, since it may have been sent twice. But if a vote finds the withdrawn reading more than `max_lead` ahead, it still says `no_reading`, and after it the next report is taken whatever its timestamp, even if it's that same reading again.
 
 [NOTES.md](NOTES.md) has the finer points, and the choices that were made where the spec is silent.
+
+## Which source to check
+A gauge that starts to drift makes votes `disputed` before it's outvoted. So when the accepted readings disagree, a decision may name one source as **likely at fault**:
+
+    103 by median, disputed (row 0: 3 healthy, 3 independent, bounds 98 to 108)
+      c: read 112, likely at fault, disagrees with a
+
+**It's a hint of where to look first, and it may be wrong.** Here a read 100 and b 103, and it could be those two that have drifted. The named source is still accepted and starts no probation, and each vote names afresh.
+
+```stet
+if decision.likely_at_fault is some(named) {
+  Console.print("check {named.source} against {named.disagrees_with.join(", ")}")
+}
+```
+
+That's a `Dissenter`, whose `disagrees_with` has every accepted source that it disagrees with, in the order that the sources were given.
+
+- It's the accepted source that disagrees with accepted readings from the most groups, counting its own group like any other.
+- Of several, it's the one whose reading is furthest from the value. So the row's method matters: under `highest`, the readings above would name a.
+- If that's a tie too, or there's no value to break the tie, none is named.
+- Nor is any when only two sources are accepted, or only two groups that each agree within themselves, since nothing says which of the two is wrong.
 
 ## Choosing a rate
 Give the fastest that the quantity can really change, even in an upset, and not how fast it usually does. Take it from the physics if you can, such as a pump's top flow. Otherwise find the steepest slope in your fastest source's logs, and add some to spare. It's a whole amount in any length of time, so half a unit per second is `Rate { amount: 1, per: 2s }`.
@@ -115,7 +136,7 @@ The bounds widen while no clock answers. Setting the local clock makes every off
 ## Three things to watch for
 **Two stuck sources can keep out any number of good ones.** Sources on probation have no say in the value, the row or the grade. So two accepted sources that are stuck on one number outvote every good one that's on probation, and the grade is only `degraded`. To get out of that, take the stuck ones out of service, and take out and return the good ones, so that they no longer need confirming.
 
-**A coarse source can keep a wild reading in.** A reading only has to agree with one member of the majority. If three gauges and a coarse one read 100, and a fifth reads 900 but is within the coarse one's tolerance, all five are accepted. Any value is then graded `disputed`, and an average would be 260. So a row that averages should ask for `agreeing`. With a rate, an old reading is coarse in the same way.
+**A coarse source can keep a wild reading in.** A reading only has to agree with one member of the majority. If three gauges and a coarse one read 100, and a fifth reads 900 but is within the coarse one's tolerance, all five are accepted. Any value is then graded `disputed`, the fifth is named as likely at fault, and an average would be 260. So a row that averages should ask for `agreeing`. With a rate, an old reading is coarse in the same way.
 
 **A fast source that was outvoted may stay out while the quantity moves.** A slower source only confirms it if the quantity has hardly moved since that one's reading, and a vote that doesn't confirm it starts the count again. It gets back in once the quantity settles, or if you take it out of service and return it, so that it no longer needs confirming.
 
@@ -141,6 +162,12 @@ These hold for any number of sources, and any values, tolerances, rates and time
 - If the quantity keeps to its rate, and no margin is cut short at the largest `Int`, a reading that was within its tolerance when taken is never outvoted while that's true of every reading in at least half of the groups that step 1 left. That goes for a source on probation, too.
 - Two sources are in one group exactly when a chain of common causes links them. The count of independent sources is the number of groups with an accepted reading.
 
+**The source that's likely at fault**
+- A source is named exactly when "Which source to check" says so, and it comes with just the accepted sources that it disagrees with, in order.
+- It's accepted, and disagrees with at least one other that's accepted. So none is named while every accepted reading is within its margin of the truth. Nothing promises that it's the one that's wrong.
+- A source that's left out has no say in which is named, or in who it's said to disagree with, in the same sense as for the value.
+- None is named when only two sources are accepted, or only two groups, unless a group disagrees within itself.
+
 **Service and probation**
 - A report or a change of service reaches the source with exactly that name, and changes no other. It fails just when there's no such source, and then changes nothing. The reading that's kept is the one with the latest timestamp, until a vote drops it as future-dated or a return withdraws it.
 - A source that's taken out of service stays out, through any other calls, until it's returned.
@@ -161,6 +188,6 @@ The rules about whole histories are in [proved.stet](proved.stet), those that co
 ## What's only tested
 - The defaults of a `Config`, a `Source` and a `Row`.
 - Which error a refusal gives, and the name or row in it.
-- The wording of decisions, explanations and errors, and the order of the names in an outvoted verdict.
+- The wording of decisions, explanations and errors, which lines a decision prints and in what order, and the order of the names in an outvoted verdict.
 
 Generated histories of up to eight sources, under generated tables and rates, are also compared with a plain model that shares none of the package's code. The timings above were measured by hand, and no test checks them.

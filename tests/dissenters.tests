@@ -50,6 +50,11 @@ test "none is named when two are equally far from the value" {
   expect "{decision}".lines().size == 1
 }
 
+test "the row's method decides which of two is further from the value" {
+  decision = vote_on(Config { ..gauges([5, 5, 5]), rows: always_by(:highest) }, [100, 103, 112])
+  expect decision.likely_at_fault == Dissenter { source: "a", disagrees_with: ["c"] }
+}
+
 test "a source that's outvoted isn't named" {
   decision = vote_on(gauges([5, 5, 5]), [100, 103, 130])
   expect statuses(decision)[2] == :outvoted(["a", "b"])

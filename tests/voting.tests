@@ -120,6 +120,7 @@ test "a row that asks for agreement doesn't average in what a coarse source kept
   decision = round(edit voter, 0, 100, 100, 100)
   expect decision.grade == :disputed
   expect decision.value == if agreement == :agreeing { 100 } else { 260 }
+  expect decision.likely_at_fault?.source == "d"
 }
 
 test "when two remain and disagree, neither is blamed" {
