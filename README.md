@@ -141,12 +141,11 @@ The bounds widen while no clock answers. Setting the local clock makes every off
 **A fast source that was outvoted may stay out while the quantity moves.** A slower source only confirms it if the quantity has hardly moved since that one's reading, and a vote that doesn't confirm it starts the count again. It gets back in once the quantity settles, or if you take it out of service and return it, so that it no longer needs confirming.
 
 ## What's proved
-These hold for any number of sources, and any values, tolerances, rates and times.
+These hold for any number of sources, and any values, tolerances, rates and times. The steps are those of "How a vote goes".
 
 **The value**
 - It's the row's method, applied to the accepted readings within each group and then across the groups. Each method gives exactly its number, and the value lies between the lowest and highest accepted reading.
-- A source that's set aside in step 1 can't change it or the bounds, even by changing who else is accepted.
-- Nor can one that's outvoted. Give any of the excluded sources other numbers, silence them or take them out of service, and as long as they're still left out, that vote has the same value, bounds, row and grade.
+- A source that's left out, for any reason, has no say. Give it another number, silence it or take it out of service, and as long as it's still left out, that vote has the same value, bounds, row and grade. That goes for several at once, too.
 - The row is the first whose conditions all hold, including its limit, and there's a value unless it says `no_answer`. The grade is the one in the table above.
 
 **Margins and bounds**
@@ -157,37 +156,42 @@ These hold for any number of sources, and any values, tolerances, rates and time
 **Who is accepted**
 - An accepted source is in service, has a fresh reading, and owes no probation. Any other is given the first reason that applies.
 - A fresh source is outvoted exactly when step 2 says so. Its verdict names every source that's in a largest majority, and no others.
-- When only two sources remain, both are accepted. So are all the sources of the last two groups, unless a group disagrees within itself.
-- In step 2, a reading that's within its margin of the truth is accepted, as long as that's true of every reading in at least half of the groups that step 1 left. Of three independent sources, one that disagrees with two that agree is left out.
-- If the quantity keeps to its rate, and no margin is cut short at the largest `Int`, a reading that was within its tolerance when taken is never outvoted while that's true of every reading in at least half of the groups that step 1 left. That goes for a source on probation, too.
+- When step 1 leaves only two sources, both are accepted. So are all the sources of the last two groups, unless a group disagrees within itself.
+- When step 1 leaves three independent sources, one that disagrees with two that agree is outvoted.
+- A right reading is never outvoted, even on probation, as long as at least half of the groups that step 1 left have only right readings. A reading is right if it's within its margin of the truth. One that was within its tolerance when taken stays right, if the quantity keeps to its rate and the margin fits in an `Int`.
 - Two sources are in one group exactly when a chain of common causes links them. The count of independent sources is the number of groups with an accepted reading.
 
 **The source that's likely at fault**
-- A source is named exactly when "Which source to check" says so, and it comes with just the accepted sources that it disagrees with, in order.
+- A source is named exactly when "Which source to check" says so, and it comes with just the accepted sources that it disagrees with. Their order is only tested.
 - It's accepted, and disagrees with at least one other that's accepted. So none is named while every accepted reading is within its margin of the truth. Nothing promises that it's the one that's wrong.
 - A source that's left out has no say in which is named, or in who it's said to disagree with, in the same sense as for the value.
-- None is named when only two sources are accepted, or only two groups, unless a group disagrees within itself.
+- None is named when only two sources are accepted, or only two groups that each agree within themselves.
 
 **Service and probation**
 - A report or a change of service reaches the source with exactly that name, and changes no other. It fails just when there's no such source, and then changes nothing. The reading that's kept is the one with the latest timestamp, until a vote drops it as future-dated or a return withdraws it.
 - A source that's taken out of service stays out, through any other calls, until it's returned.
-- After that or any other setback, whatever is called, it isn't accepted until it has passed `probation_readings` readings in a row, of those that a vote saw, each later than the last and reported while it was in service. With `probation_readings` at 0 that promises nothing, and a later vote may accept a reading that was outvoted.
+- After that or any other setback, it isn't accepted until `probation_readings` readings in a row have passed. Each has to be reported while the source is in service, be later than the last, and be seen by a vote. With `probation_readings` at 0 that promises nothing, and a later vote may accept a reading that was outvoted.
 - Each vote moves a probation exactly as described above, including when it needs a confirming source.
 - Probation ends. If each vote is at the time of a newer reading from the source, it's accepted in the vote after its last pass, unless it's outvoted or lacks a confirmation that it needs.
-- After a source is returned, whatever is called and whatever its probation, each of its verdicts is about a reading that was reported since, or about none.
-- That reading is later than the withdrawn one. Until a later one is reported, the source has `no_reading` or is out of service again, and its probation stays at `out_of_service` with none passed. This holds up to the first vote that finds the withdrawn reading future-dated, or the next return that withdraws another.
-- So the promise about returns has one limit. Once a vote has dropped a test signal as future-dated, before the return or after it, a second copy of that signal, or an earlier one, counts as newly reported. With probation off, it can become the value.
-- A returned source needs no confirming, however many votes come before its next reading. If each vote after those is at the time of a newer reading from it, and none outvotes it, it's on probation for exactly `probation_readings` votes, and accepted from then on.
+
+**A return to service**
+- Every later verdict is about a reading that was reported after the return, or about none, even with probation off.
+- A report that's dated at or before the withdrawn reading is ignored. Until a later one comes, the source isn't judged, and its probation doesn't move. That lasts until a vote finds the withdrawn reading future-dated, or another return withdraws a later one.
+- The source needs no confirming, however many votes come before its next reading. If each vote from then on is at the time of a newer reading from it, and none outvotes it, it's on probation for exactly `probation_readings` votes, and then accepted.
+
+So a test signal can still count as a new reading in two ways, and with probation off it can become the value. It may arrive after the return, dated later than the withdrawn reading. Or a vote may drop it as future-dated, before the return or after it, and then it's sent again, or an earlier one is.
 
 **Setting up**
 - A configuration is refused exactly when it repeats a source's name, a cause names an unknown source, or the table has one of the faults in step 4. Every source starts in service, with no reading and no probation.
 - Nothing overflows, and no index is out of range.
 
-The rules about whole histories are in [proved.stet](proved.stet), those that compare two votes are in [voter_laws.stet](voter_laws.stet), and those about the real quantity are in [truth_laws.stet](truth_laws.stet). The proofs take your tolerances, rate, common causes and timestamps as true, and don't cover running out of memory. The types refuse a negative tolerance, amount or limit, and a `per` that isn't more than zero. No other rule is left to a check at run time.
+The rules about whole histories are in [proved.stet](proved.stet), those that compare two votes are in [voter_laws.stet](voter_laws.stet), and those about the real quantity are in [truth_laws.stet](truth_laws.stet). The proofs take your tolerances, rate, common causes and timestamps as true, and don't cover running out of memory.
+
+The ranges of the settings are checked at run time. A negative tolerance, amount, limit or count, or a `per` that isn't more than zero, panics where your code builds it, so check any that you read from outside.
 
 ## What's only tested
 - The defaults of a `Config`, a `Source` and a `Row`.
 - Which error a refusal gives, and the name or row in it.
-- The wording of decisions, explanations and errors, which lines a decision prints and in what order, and the order of the names in an outvoted verdict.
+- The wording of decisions, explanations and errors, which lines a decision prints and in what order, and the order of the names in an outvoted verdict and in `disagrees_with`.
 
 Generated histories of up to eight sources, under generated tables and rates, are also compared with a plain model that shares none of the package's code. The timings above were measured by hand, and no test checks them.
