@@ -1,0 +1,67 @@
+// How a source that was outvoted is confirmed when the sources report in turn.
+
+import ../voter { Bounds, Config, Decision, Probation, Rate, Row, Source, Voter }
+import ./helpers { second, statuses, triplex }
+
+fn has_passed(decision: Decision, at: Size, passed: Size) -> Bool {
+  verdict = decision.verdicts[at]
+  verdict.status == :on_probation and verdict.probation == Probation { cause: :outvoted, passed }
+}
+
+// The three clocks report in turn, and the vote is at `time`, as gps reports.
+fn hear_the_clocks(edit voter: Voter, time: Int, gps_error: Int = 0) -> Decision {
+  voter.report("internet", 20_000 + 80 * (time - 64), second(time - 64))
+  voter.report("office", 20_000 + 80 * (time - 16), second(time - 16))
+  voter.report("gps", 20_000 + 80 * time + gps_error, second(time))
+  voter.vote(second(time))
+}
+
+test "an exact clock gets back in after one spike, though its offset drifts" {
+  var voter = Voter(Config {
+    sources: [
+      Source { name: "gps", tolerance: 50, max_age: 5m },
+      Source { name: "office", tolerance: 500, max_age: 5m },
+      Source { name: "internet", tolerance: 2000, max_age: 5m },
+    ],
+    rate: Rate { amount: 100, per: 1s },
+    rows: [
+      Row { min_independent: 2, agreement: :agreeing, max_width: 10_000, method: :median },
+      Row { method: :no_answer },
+    ],
+  })
+
+  expect hear_the_clocks(edit voter, 64).grade == :full
+  expect statuses(hear_the_clocks(edit voter, 128, 1_000_000))[0] is :outvoted(_)
+  for passed in 1..=3 {
+    expect has_passed(hear_the_clocks(edit voter, 128 + 64 * passed), 0, passed)
+  }
+
+  back = hear_the_clocks(edit voter, 384)
+  expect back.value == 49_440 and back.grade == :full
+  expect back.bounds == Bounds { low: 47_340, high: 51_540 }
+}
+
+fn moving() -> Config { Config { ..triplex(), rate: Rate { amount: 100, per: 1s } } }
+
+// At 10 seconds, c reads 900 and the others 100.
+fn with_c_outvoted(config: Config = moving()) -> Voter {
+  var voter = Voter(config)
+  for source in config.sources {
+    voter.report(source.name, if source.name == "c" { 900 } else { 100 }, second(10))
+  }
+
+  if statuses(voter.vote(second(10)))[2] is not :outvoted(_) { panic("c should be outvoted") }
+  voter
+}
+
+type Lack = nothing | a_later_reading | agreement_with_all | two_groups
+
+test "agreeing by margins confirms a source, given two other groups and a later reading" {
+  var voter = with_c_outvoted()
+  lack = each(Lack.all)
+  if lack != :a_later_reading { voter.report("b", 100, second(10) + 0.3s) }
+  if lack == :agreement_with_all { voter.report("a", 100, second(11)) }
+  if lack == :two_groups { voter.take_out_of_service("a") }
+  voter.report("c", 170, second(11))
+  expect has_passed(voter.vote(second(11)), 2, if lack == :nothing { 1 } else { 0 })
+}
