@@ -65,3 +65,61 @@ test "agreeing by margins confirms a source, given two other groups and a later 
   voter.report("c", 170, second(11))
   expect has_passed(voter.vote(second(11)), 2, if lack == :nothing { 1 } else { 0 })
 }
+
+type Percent = Int where -100 <= it <= 100
+type Gap = Int where 1 <= it <= 60
+type Other = Int where 0 <= it <= 2
+type Accuracy = Int where 0 <= it <= 500
+type Length = Int where 1 <= it <= 4
+
+// Some seconds in which the quantity moves by `slope` in each, and then a reading that's off by
+// this much of its source's tolerance.
+data Turn { gap: Gap, slope: Percent, error: Percent }
+
+// Another source reports, and then c, and then any of the others.
+data Lap { first: (Other, Turn), own: Turn, rest: List<(Other, Turn)> }
+
+data Plant { voter: Voter, now: Int = 10, truth: Int = 100 }
+
+fn Plant.read(edit self, source: Source, turn: Turn) {
+  @now += turn.gap
+  @truth += turn.gap * turn.slope
+  @voter.report(source.name, @truth + source.tolerance * turn.error / 100, second(@now))
+}
+
+fn Plant.vote(edit self) -> Decision { @voter.vote(second(@now)) }
+
+test "a good source is back after exactly its probation, in whatever turns the sources report" (
+  tolerances: [Accuracy; 4],
+  length: Length,
+  laps: [Lap; 5],
+) {
+  sources = List.filled_by(4, at => Source {
+    name: ["a", "b", "c", "d"][at],
+    tolerance: tolerances[at],
+    max_age: 10_000h,
+    probation_readings: length,
+  })
+
+  var config = Config { ..moving(), sources }
+  if each(false, true) { config.common_causes = [["a", "d"]] }
+  var plant = Plant { voter: Voter(config) }
+  for source in sources {
+    plant.voter.report(source.name, if source.name == "c" { 9000 } else { 100 }, second(10))
+  }
+
+  expect statuses(plant.vote())[2] is :outvoted(_)
+
+  others = [sources[0], sources[1], sources[3]]
+  for done, lap in laps {
+    plant.read(others[lap.first.0], lap.first.1)
+    plant.read(sources[2], lap.own)
+    own = plant.vote()
+    expect if done < length { has_passed(own, 2, done + 1) } else { own.grade == :full }
+    for (other, turn) in lap.rest {
+      plant.read(others[other], turn)
+      later = plant.vote()
+      expect if done + 1 < length { has_passed(later, 2, done + 1) } else { later.grade == :full }
+    }
+  }
+}
