@@ -18,11 +18,12 @@
 12. A source that's named as likely at fault is accepted, and disagrees with another that's accepted.
 13. A source that's left out has no say in which is named.
 14. Naming a source changes no value, bound, grade, row, status or probation.
+15. An outvoted source is back after exactly its probation, if it goes on giving fresh, newer readings, all readings are within their margins of the truth, and each vote accepts two other groups, with a reading later than its previous one.
 
 ## Other rules
 - A fresh reading's margin is its source's tolerance, plus what the quantity could change between its timestamp and the vote, in either direction, rounded up. Two readings agree if they differ by no more than the sum of their margins.
-- To confirm a source that was outvoted, the two readings may differ by no more than its margin plus the confirming source's tolerance.
-- A vote that can't confirm a source that was outvoted puts its count back to 0, since a pause would let a faulty source back in more easily. So while the quantity moves, a healthy fast source that only slower ones could confirm may stay out until it settles.
+- In confirming a source, its previous reading is the last one before the held one, in the order that they came, that some vote saw and didn't drop. It stays that even if our clock is then set back past it. A correction doesn't make the reading that it replaces the previous one.
+- A vote that confirms a source in neither way puts its count back to 0, since a pause would let a faulty source back in more easily.
 - If the accepted readings disagree, the source that's named as likely at fault is the one that disagrees with accepted readings from the most groups, including its own. Of several, it's the one that's furthest from the value. If that's a tie too, or there's no value to break the tie, or rule 4 applies, none is named. Each vote names afresh.
 - Only the printed decision says that a source is likely at fault. Its verdict, printed alone, says that it's accepted.
 - Any decision with an accepted reading has bounds. With k as half of the groups that have one, rounded up, they're the k-th lowest of the groups' lowest reaches, and the k-th highest of their highest. The value isn't moved to fit them.

@@ -81,7 +81,13 @@ A `Decision` has the `value` if there is one, the `bounds` if any reading was ac
 | `disputed` | The accepted readings don't all agree. |
 | `unavailable` | The row gave no answer. |
 
-**Probation** follows being outvoted, stale, future-dated or out of service, and another such setback starts it again. A new reading passes if it's fresh and no majority outvotes it. After being outvoted, it also has to be confirmed by an accepted source from another group, or the count goes back to 0. The two may differ by its own margin plus the other's tolerance, so that a reading can't vouch for more just by being old. If none is left to confirm a source that you've repaired, take it out of service and return it. A source is used again from the vote after its last pass. Only a reading that a vote sees can pass or fail, so vote at least as often as your sources report.
+**Probation** follows being outvoted, stale, future-dated or out of service, and another such setback starts it again. A new reading passes if it's fresh and no majority outvotes it. A source is used again from the vote after its last pass. Only a reading that a vote sees can pass or fail, so vote at least as often as your sources report.
+
+**A source that was outvoted also has to be confirmed** in each vote, in one of two ways, or its count goes back to 0:
+- **By one source.** An accepted reading from another group differs from it by no more than its own margin plus the other's tolerance.
+- **By all of the others.** Readings from at least two other groups are accepted, it agrees with every accepted reading from another group, and one of those is dated later than its previous reading. That's the last earlier one that a vote saw and didn't drop.
+
+If none is left to confirm a source that you've repaired, take it out of service and return it.
 
 **A return to service** withdraws the source's reading, whether it was reported before or while the source was out, so a test signal is neither used nor held against it. Until the source reports a later one, it has `no_reading`, and its probation stays at `out_of_service` with none passed. A report that's dated at or before the withdrawn reading is ignored, since it may have been sent twice. But if a vote finds the withdrawn reading more than `max_lead` ahead, it still says `no_reading`, and after it the next report is taken whatever its timestamp, even if it's that same reading again.
 
@@ -133,12 +139,14 @@ if clocks.vote(now).bounds is some(offset) {
 
 The bounds widen while no clock answers. Setting the local clock makes every offset jump, which no drift covers, so add the offset to its time instead, or start a new `Voter` when it's set. [demo/clocks.stet](demo/clocks.stet) is a whole program.
 
-## Three things to watch for
+## Things to watch for
 **Two stuck sources can keep out any number of good ones.** Sources on probation have no say in the value, the row or the grade. So two accepted sources that are stuck on one number outvote every good one that's on probation, and the grade is only `degraded`. To get out of that, take the stuck ones out of service, and take out and return the good ones, so that they no longer need confirming.
 
 **A coarse source can keep a wild reading in.** A reading only has to agree with one member of the majority. If three gauges and a coarse one read 100, and a fifth reads 900 but is within the coarse one's tolerance, all five are accepted. Any value is then graded `disputed`, the fifth is named as likely at fault, and an average would be 260. So a row that averages should ask for `agreeing`. With a rate, an old reading is coarse in the same way.
 
-**A fast source that was outvoted may stay out while the quantity moves.** A slower source only confirms it if the quantity has hardly moved since that one's reading, and a vote that doesn't confirm it starts the count again. It gets back in once the quantity settles, or if you take it out of service and return it, so that it no longer needs confirming.
+**A good source that was outvoted can still stay out while the quantity moves.** One other source only confirms it if the quantity has hardly moved since that one's reading. All of the others can't confirm it if only one other group is accepted, if an accepted reading from another group disagrees with it, or if none of theirs is later than its previous one, as happens to a fast source among slow ones. A vote that confirms it in neither way starts the count again. It gets back in once the quantity settles, which a clock's offset may never do, or if you take it out of service and return it, so that it no longer needs confirming.
+
+**A small fault can hide in the margins.** When all of the others confirm a source, their margins count in full. So a source that's still wrong, by less than its own margin plus each of theirs, can serve its probation and be used again. The older their readings and the higher the rate, the larger that fault can be.
 
 ## What's proved
 These hold for any number of sources, and any values, tolerances, rates and times. The steps are those of "How a vote goes".

@@ -212,7 +212,7 @@ pub data Round { others: List<(Text, Reading)>, reading: Reading }
 
 // Probation ends. After `probation_readings` rounds that each bring a later reading, the source is
 // accepted in the next one. The only exceptions are that it's outvoted, or that it was outvoted
-// before and a round doesn't confirm it.
+// before and in some round no one source confirms it.
 pub fn gets_back_in(
   take voter: Voter,
   at: Size,
@@ -324,6 +324,7 @@ fn is_confirmed(verdict: Verdict, reading: Reading, verdicts: [Verdict]) -> Bool
     source: "",
     group: verdict.group,
     value: reading.value,
+    at: reading.at,
     tolerance: verdict.source.tolerance,
     margin: verdict.source.tolerance,
   }

@@ -67,7 +67,15 @@ pub proof fn the_right_when_taken_are_not_outvoted(
   channel = voter.channels[at]
   if voter.decision(now).verdicts[at].margin is some(margin) and channel.latest is some(reading) {
     is_still_right(voter.rate, channel, earlier[at], truth, now, margin)
-    own = Ballot { source: "", group: 0, value: reading.value, tolerance: 0, margin }
+    own = Ballot {
+      source: "",
+      group: 0,
+      value: reading.value,
+      at: reading.at,
+      tolerance: 0,
+      margin,
+    }
+
     ballots.the_right_are_not_outvoted(voter.candidates(now), truth, own)
   }
 }

@@ -10,7 +10,7 @@ import ./rules/ballots { Ballot, find_consensus }
 import ./rules/bounds
 import ./rules/causes { assign_groups }
 import ./rules/channels { Channel }
-import ./rules/decisions { decide }
+import ./rules/decisions { accepted_ballots, decide }
 import ./rules/dissenters
 import ./rules/methods
 import ./rules/rates
@@ -201,8 +201,7 @@ pub fn Voter.vote(edit self, now: Moment) -> Decision {
   }
 
   claim every at, channel in old @channels {
-    verdict = result.verdicts[at]
-    channels.moves_probation(verdict, channel, verdict.is_confirmed_by(result.verdicts))
+    channels.moves_probation(result.verdicts[at], channel, accepted_ballots(result.verdicts))
   }
 
   claim every at, channel in @channels {
@@ -226,8 +225,7 @@ pub fn Voter.vote(edit self, now: Moment) -> Decision {
 
 fn Voter.decision(self, now: Moment) -> Decision {
   claim result.verdicts.size == @channels.size and every at, channel in @channels {
-    verdict = result.verdicts[at]
-    channels.moves_probation(verdict, channel, verdict.is_confirmed_by(result.verdicts))
+    channels.moves_probation(result.verdicts[at], channel, accepted_ballots(result.verdicts))
   }
 
   candidates = @candidates(now)

@@ -4,9 +4,16 @@ part ballot_laws, outvoted_laws
 
 pub type Tolerance = Int where it >= 0
 
-// A source's statement that the truth was within `tolerance` of `value` when it was read, and so is
+// A source's statement that the truth was within `tolerance` of `value` at the time `at`, and so is
 // within `margin` of it now. Sources that share a cause of failure have the same `group`.
-pub data Ballot { source: Text, group: Int, value: Int, tolerance: Tolerance, margin: Tolerance }
+pub data Ballot {
+  source: Text,
+  group: Int,
+  value: Int,
+  at: Moment,
+  tolerance: Tolerance,
+  margin: Tolerance,
+}
 
 // The ends are wider than an Int, so that no value or margin is too large.
 fn Ballot.low(self) -> i128 { i128(@value) - @margin }
@@ -24,6 +31,16 @@ pub fn Ballot.agrees_with(self, other: Ballot) -> Bool {
 pub fn Ballot.confirms(self, suspect: Ballot) -> Bool {
   @group != suspect.group
     and (i128(@value) - suspect.value).abs() <= i128(@tolerance) + suspect.margin
+}
+
+// Sources that report in turn are seldom that close while the quantity moves. Their margins count
+// if two other groups are there and none objects, and they aren't all as old as the suspect's
+// `previous` reading, so that the same old readings can't vouch for a whole probation.
+pub fn confirm_together(accepted: [Ballot], suspect: Ballot, previous: Moment) -> Bool {
+  first = accepted.first_where(other => other.group != suspect.group) else return false
+  accepted.any(other => other.group != suspect.group and other.group != first.group)
+    and accepted.all(other => other.group == suspect.group or other.agrees_with(suspect))
+    and accepted.any(other => other.group != suspect.group and other.at > previous)
 }
 
 pub fn all_agree(ballots: [Ballot]) -> Bool { ballots.all(a => ballots.all(b => a.agrees_with(b))) }

@@ -1,7 +1,14 @@
 // Each pair is a group and a value, and each margin is 5. Returns the values that are outvoted.
 fn outvoted(readings: [(Int, Int)]) -> List<Int> {
-  ballots =
-    readings.map(((group, value)) => Ballot { source: "", group, value, tolerance: 5, margin: 5 })
+  ballots = readings.map(((group, value)) => Ballot {
+    source: "",
+    group,
+    value,
+    at: Moment.epoch(),
+    tolerance: 5,
+    margin: 5,
+  })
+
   consensus = find_consensus(ballots)
   ballots.filter(ballot => ballot.is_outvoted_by(consensus)).map(ballot => ballot.value)
 }
@@ -45,7 +52,7 @@ test "a faulty source at the edge of a majority can't push out a good one" {
 
 test "each source has its own margin, of any size" {
   top = Int.max_value()
-  exact = Ballot { source: "", group: 0, value: 0, tolerance: 0, margin: 0 }
+  exact = Ballot { source: "", group: 0, value: 0, at: Moment.epoch(), tolerance: 0, margin: 0 }
   expect exact.agrees_with(Ballot { ..exact, value: top, margin: top })
   expect not exact.agrees_with(Ballot { ..exact, value: Int.min_value(), margin: top })
   expect not all_agree([exact, exact, Ballot { ..exact, value: 1 }])

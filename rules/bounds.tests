@@ -4,6 +4,7 @@ fn bounds_of(groups: [List<(Int, Size)>]) -> Bounds? {
     source: "",
     group: 0,
     value,
+    at: Moment.epoch(),
     tolerance: 0,
     margin,
   })))

@@ -1,6 +1,6 @@
 // What's remembered about one source, and whether a vote may use its reading.
 
-import ./ballots { Ballot, Tolerance }
+import ./ballots { Ballot, Tolerance, confirm_together }
 import ./rates { Rate }
 
 part explanations
@@ -65,7 +65,14 @@ pub fn accepted_ballot(verdict: Verdict) -> Ballot? {
 fn Source.ballot(self, group: Int, reading: Reading, margin: Tolerance) -> Ballot {
   claim result.group == group and result.value == reading.value and result.tolerance == @tolerance
 
-  Ballot { source: @name, group, value: reading.value, tolerance: @tolerance, margin }
+  Ballot {
+    source: @name,
+    group,
+    value: reading.value,
+    at: reading.at,
+    tolerance: @tolerance,
+    margin,
+  }
 }
 
 pub type Channel {
@@ -75,6 +82,8 @@ pub type Channel {
   pub readonly latest: Reading? = none,
   // No vote has seen `latest` yet. A reading counts toward probation only once.
   pub readonly is_new: Bool = false,
+  // The time of the last reading before `latest` that a vote saw and didn't drop.
+  pub readonly previous_at: Moment? = none,
   // The time of the reading that was last withdrawn. It's kept even once there's a later reading,
   // since a vote may drop that one, and the old one may then be sent again.
   pub readonly withdrawn_at: Moment? = none,
@@ -92,8 +101,18 @@ pub fn Channel.report(edit self, reading: Reading) {
 
   if @withdrawn_at is some(withdrawn) and reading.at <= withdrawn { return }
   if @latest is some(held) and reading.at < held.at { return }
-  if not (@latest is some(held) and reading.at == held.at) { @is_new = true }
+  if not (@latest is some(held) and reading.at == held.at) {
+    @let_go()
+    @is_new = true
+  }
+
   @latest = reading
+}
+
+// Gives up the reading that's held, which becomes the previous one if a vote has seen it.
+fn Channel.let_go(edit self) {
+  if @latest.take() is some(held) and not @is_new { @previous_at = held.at }
+  @is_new = false
 }
 
 // This replaces any earlier probation, so a repaired source needs no witness to get back in.
@@ -112,8 +131,8 @@ pub fn Channel.return_to_service(edit self) {
   claim @is_new == (old @is_new and old @is_in_service)
 
   if @is_in_service { return }
-  if @latest.take() is some(held) { @withdrawn_at = held.at }
-  @is_new = false
+  if @latest is some(held) { @withdrawn_at = held.at }
+  @let_go()
   @is_in_service = true
 }
 
@@ -163,7 +182,7 @@ pub fn Channel.judge(
   claim has_the_right_margin(result, self, now, rate)
   claim gives_the_first_reason(result, self, now, consensus)
   claim keeps_probation(result, self)
-  claim moves_probation(result, self, any other in accepted { result.has_as_witness(other) })
+  claim moves_probation(result, self, accepted)
 
   screening = @screen(now, rate)
   margin = if screening is :fresh(ballot) { some(ballot.margin) } else { none }
@@ -204,7 +223,8 @@ fn Channel.probation_after(
     :stale(_) => @restarted(:stale)
     :future_dated(_) => @restarted(:future_dated)
     :outvoted(_) => @restarted(:outvoted)
-    :on_probation if @is_suspect() and not screening.has_witness(accepted) => @restarted(:outvoted)
+    :on_probation if @is_suspect() and not @is_confirmed(screening, accepted) =>
+      @restarted(:outvoted)
     :on_probation =>
       @probation.map(so_far => Probation { ..so_far, passed: so_far.passed + Int(@is_new) })
   }
@@ -219,8 +239,10 @@ fn Channel.restarted(self, cause: Setback) -> Probation {
 // Otherwise one that's known to be wrong would get back in as soon as the others went quiet.
 pub fn Channel.is_suspect(self) -> Bool { @readings_owed() > 0 and @probation?.cause == :outvoted }
 
-fn Screening.has_witness(self, accepted: [Ballot]) -> Bool {
-  self is :fresh(ballot) and accepted.any(other => other.confirms(ballot))
+fn Channel.is_confirmed(self, screening: Screening, accepted: [Ballot]) -> Bool {
+  :fresh(ballot) = screening else return false
+  accepted.any(other => other.confirms(ballot))
+    or (@previous_at is some(previous) and confirm_together(accepted, ballot, previous))
 }
 
 // Ends a vote. A reading from the future is dropped, or it would block every real one until its
@@ -231,8 +253,8 @@ pub fn Channel.settle(edit self, now: Moment, verdict: Verdict) {
   claim self == (old self).after_vote(now, verdict)
 
   @probation = verdict.probation
+  if @latest is some(reading) and @source.is_ahead(reading.at, now) { @let_go() }
   @is_new = false
-  if @latest is some(reading) and @source.is_ahead(reading.at, now) { @latest = none }
   if @withdrawn_at is some(at) and @source.is_ahead(at, now) { @withdrawn_at = none }
 }
 
@@ -241,6 +263,7 @@ spec fn speaks_for(ballot: Ballot, source: Source, group: Int, reading: Reading?
     and ballot.tolerance == source.tolerance
     and ballot.group == group
     and ballot.value == reading?.value
+    and ballot.at == reading?.at
 }
 
 // A reading is later than both the one that's held and the one that was withdrawn.
@@ -255,8 +278,13 @@ pub spec fn Channel.after_report(self, reading: Reading) -> Channel {
   match @latest {
     some(held) if reading.at < held.at => self
     some(held) if reading.at == held.at => Channel { ..self, latest: reading }
-    else => Channel { ..self, latest: reading, is_new: true }
+    else => Channel { ..self, latest: reading, is_new: true, previous_at: @last_seen_at() }
   }
+}
+
+// The time of the last reading that a vote saw and didn't drop.
+pub spec fn Channel.last_seen_at(self) -> Moment? {
+  if @latest is some(held) and not @is_new { held.at } else { @previous_at }
 }
 
 pub spec fn Channel.after_removal(self) -> Channel {
@@ -270,16 +298,19 @@ pub spec fn Channel.after_return(self) -> Channel {
     is_in_service: true,
     latest: none,
     is_new: false,
+    previous_at: @last_seen_at(),
     withdrawn_at: @latest?.at else @withdrawn_at,
   }
 }
 
 pub spec fn Channel.after_vote(self, now: Moment, verdict: Verdict) -> Channel {
   limit = now.micros() + @source.max_lead.micros()
+  is_dropped = @latest is some(reading) and reading.at.micros() > limit
   Channel {
     ..self,
-    latest: if @latest is some(reading) and reading.at.micros() > limit { none } else { @latest },
+    latest: if is_dropped { none } else { @latest },
     is_new: false,
+    previous_at: if is_dropped { @last_seen_at() } else { @previous_at },
     withdrawn_at: if @withdrawn_at is some(at) and at.micros() > limit {
       none
     } else {
@@ -359,9 +390,11 @@ pub spec fn keeps_probation(verdict: Verdict, before: Channel) -> Bool {
   }
 }
 
-// Exactly where a vote leaves a probation. `is_confirmed` says that an accepted source from another
-// group is within this one's margin plus its own tolerance.
-pub spec fn moves_probation(verdict: Verdict, before: Channel, is_confirmed: Bool) -> Bool {
+// Exactly where a vote that accepts these ballots leaves a probation.
+pub spec fn moves_probation(verdict: Verdict, before: Channel, accepted: [Ballot]) -> Bool {
+  is_confirmed = (any other in accepted { verdict.has_as_witness(other) })
+    or (before.previous_at is some(previous) and verdict.is_borne_out(accepted, previous))
+
   needs_confirming = before.probation is some(earlier)
     and earlier.cause == :outvoted
     and earlier.passed < before.source.probation_readings
@@ -383,10 +416,16 @@ pub spec fn moves_probation(verdict: Verdict, before: Channel, is_confirmed: Boo
   }
 }
 
-pub spec fn Verdict.is_confirmed_by(self, verdicts: [Verdict]) -> Bool {
-  any verdict in verdicts {
-    accepted_ballot(verdict) is some(other) and @has_as_witness(other)
-  }
+// Two other groups are accepted, it agrees with all of their readings, and one of those is later
+// than its previous one.
+spec fn Verdict.is_borne_out(self, accepted: [Ballot], previous: Moment) -> Bool {
+  (any a in accepted {
+    any b in accepted {
+      a.group != @group and b.group != @group and a.group != b.group
+    }
+  })
+    and (every other in accepted { other.group == @group or @is_near(other) })
+    and any other in accepted { other.group != @group and other.at > previous }
 }
 
 spec fn Verdict.has_as_witness(self, other: Ballot) -> Bool {

@@ -43,7 +43,7 @@ test "a source that's out of service has no ballot" {
 }
 
 test "an outvoted source is told who contradicts it" {
-  b = Ballot { source: "b", group: 1, value: 50, tolerance: 5, margin: 5 }
+  b = Ballot { source: "b", group: 1, value: 50, at: Moment.epoch(), tolerance: 5, margin: 5 }
   c = Ballot { ..b, source: "c", group: 2 }
   expect channel_with(7, 100s).status_at(at(100s), [b, c]) == :outvoted(["b", "c"])
   expect channel_with(40, 100s).status_at(at(100s), [b, c]) == :accepted

@@ -66,6 +66,62 @@ test "agreeing by margins confirms a source, given two other groups and a later 
   expect has_passed(voter.vote(second(11)), 2, if lack == :nothing { 1 } else { 0 })
 }
 
+test "the previous reading is the last one that a vote saw, and a correction doesn't move it" {
+  var voter = with_c_outvoted()
+  voter.report("b", 100, second(10) + 0.3s)
+  voter.report("c", 150, second(10) + 0.8s)
+  voter.report("c", 170, second(11))
+  expect has_passed(voter.vote(second(11)), 2, 1)
+
+  voter.report("c", 171, second(11))
+  expect has_passed(voter.vote(second(11)), 2, 1)
+
+  // The others have said nothing since the reading that passed.
+  voter.report("c", 175, second(11) + 0.1s)
+  expect has_passed(voter.vote(second(11) + 0.1s), 2, 0)
+}
+
+test "a reading that's dropped as soon as it's seen isn't the previous one" {
+  var voter = with_c_outvoted()
+  voter.report("c", 100, second(99))
+  _ = voter.vote(second(10))
+  voter.report("b", 100, second(10) + 0.3s)
+  voter.report("c", 170, second(11))
+  expect has_passed(voter.vote(second(11)), 2, 1)
+}
+
+test "a reading is still the previous one after our clock is set back past it" {
+  var voter = Voter(moving())
+  for name in ["a", "b"] { voter.report(name, 100, second(9)) }
+  voter.report("c", 900, second(10))
+  _ = voter.vote(second(10))
+  expect statuses(voter.vote(second(10) - 1ms))[2] == :future_dated(1ms)
+
+  later = each(0s, 1us)
+  voter.report("b", 100, second(10) + later)
+  voter.report("c", 170, second(11))
+  expect has_passed(voter.vote(second(11)), 2, if later > 0s { 1 } else { 0 })
+}
+
+test "twins count as one of the two groups, and a source's own twin counts for nothing" {
+  d = Source { name: "d", tolerance: 5, max_age: 2s }
+  config = Config { ..moving(), sources: moving().sources + [d] }
+
+  var one_group = with_c_outvoted(Config { ..config, common_causes: [["a", "b"]] })
+  one_group.take_out_of_service("d")
+  one_group.report("b", 100, second(10) + 0.3s)
+  one_group.report("c", 170, second(11))
+  expect has_passed(one_group.vote(second(11)), 2, 0)
+
+  // d disagrees with c, and may be the only one with a later reading.
+  var twinned = with_c_outvoted(Config { ..config, common_causes: [["c", "d"]] })
+  has_b_reported = each(false, true)
+  if has_b_reported { twinned.report("b", 100, second(10) + 0.3s) }
+  twinned.report("d", 100, second(11))
+  twinned.report("c", 170, second(11))
+  expect has_passed(twinned.vote(second(11)), 2, Int(has_b_reported))
+}
+
 type Percent = Int where -100 <= it <= 100
 type Gap = Int where 1 <= it <= 60
 type Other = Int where 0 <= it <= 2

@@ -41,6 +41,8 @@ data Plain {
   // As of the latest vote, and only if that found the reading fresh.
   margin: Int = 0,
   withdrawn_time: Int? = none,
+  // The time of each reading that a vote saw and didn't drop, in the order that they came.
+  kept_times: List<Int> = [],
   is_counted: Bool = true,
   owes: Int = 0,
   was_outvoted: Bool = false,
@@ -69,6 +71,21 @@ fn Plain.margin_at(self, now: Int, rate: RatePlan) -> Int {
   var change = 0
   while change * rate.seconds < rate.amount * (now - time).abs() { change += 1 }
   @plan.tolerance + change
+}
+
+// The reading that's held is on the list too, once a vote has seen it.
+fn Plain.previous_time(self) -> Int? { @kept_times.get(@kept_times.size - 1 - Int(@is_counted)) }
+
+fn Plain.is_confirmed(self, accepted: [Plain]) -> Bool {
+  others = accepted.filter(other => other.plan.group != @plan.group)
+  if others.any(other => (other.value - @value).abs() <= @margin + other.plan.tolerance) {
+    return true
+  }
+
+  previous = @previous_time() else return false
+  group_count(others) >= 2
+    and others.all(other => agree(self, other))
+    and others.any(other => other.time is some(time) and time > previous)
 }
 
 fn agree(a: Plain, b: Plain) -> Bool { (a.value - b.value).abs() <= a.margin + b.margin }
@@ -120,14 +137,9 @@ fn plain_vote(edit sources: List<Plain>, now: Int, rate: RatePlan) -> (List<Text
   for at, edit source in sources {
     is_outvoted = words[at].starts_with("outvoted")
     if is_outvoted { source.was_outvoted = true }
-    is_confirmed = accepted.any(
-      other => other.plan.group != source.plan.group
-        and (other.value - source.value).abs() <= source.margin + other.plan.tolerance
-    )
-
     if is_outvoted
         or words[at] is "stale" | "early"
-        or (words[at] == "waiting" and source.was_outvoted and not is_confirmed) {
+        or (words[at] == "waiting" and source.was_outvoted and not source.is_confirmed(accepted)) {
       source.owes = source.plan.probation
     } else if words[at] == "waiting" and not source.is_counted {
       source.owes -= 1
@@ -135,6 +147,7 @@ fn plain_vote(edit sources: List<Plain>, now: Int, rate: RatePlan) -> (List<Text
 
     if source.owes == 0 { source.was_outvoted = false }
     if source.time is some(time) and time > now + source.plan.max_lead { source.time = none }
+    if source.time is some(time) and not source.is_counted { source.kept_times.push(time) }
     if source.withdrawn_time is some(time) and time > now + source.plan.max_lead {
       source.withdrawn_time = none
     }

@@ -83,11 +83,19 @@ test "an old reading doesn't vouch for a source that was outvoted" {
   expect margins(next) == [5, 205, 25] and c_has_passed(next, 1)
 }
 
-test "a source is confirmed within its own margin plus the other's tolerance, and no further" {
+test "one source confirms another within that one's margin plus its own tolerance, and no further" {
   var voter = with_c_outvoted()
+  voter.take_out_of_service("b")
   c = each(69, 70, 130, 131)
   report_all(edit voter, [("a", 100, 11s), ("c", c, 11.8s)])
   expect c_has_passed(voter.vote(at(12s)), if c is 70 | 130 { 1 } else { 0 })
+}
+
+test "all of the others confirm a source within both margins, so a small fault can hide there" {
+  var voter = with_c_outvoted()
+  c = each(-31, -30, 69, 131, 230, 231)
+  report_all(edit voter, [("a", 100, 11s), ("c", c, 11.8s)])
+  expect c_has_passed(voter.vote(at(12s)), if c is -31 | 231 { 0 } else { 1 })
 }
 
 test "two readings that their margins don't reconcile are both accepted, and disputed" {
