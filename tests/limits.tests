@@ -1,0 +1,40 @@
+// What a row's limit promises about its value.
+
+import ../voter { Bounds, Config, HiddenRow, Method, Rate, Row, TableError, Voter }
+import ./helpers { round, second, triplex }
+
+test "a row with a limit doesn't follow an old reading to beyond it" {
+  var voter = Voter(Config {
+    ..triplex(),
+    rate: Rate { amount: 150, per: 1s },
+    rows: [
+      Row { min_independent: 2, agreement: :agreeing, max_width: 50, method: :average },
+      Row { min_independent: 2, max_width: 50, method: :median },
+      Row { method: :no_answer },
+    ],
+  })
+
+  (c, value, row) = each((400, 100, 1), (238, 100, 1), (235, 145, 0))
+  voter.report("c", c, second(8))
+  decision = round(edit voter, 10, 100, 100, none)
+  expect decision.value == value and decision.row == row and decision.grade == :full
+  expect decision.bounds == Bounds { low: 95, high: 105 } and decision.situation.width == 10
+}
+
+fn within_80_then_50(first: Method, next: Method) -> Config {
+  Config {
+    ..triplex(),
+    rows: [
+      Row { max_width: 80, method: first },
+      Row { max_width: 50, method: next },
+      Row { method: :no_answer },
+    ],
+  }
+}
+
+test "a larger limit only hides a row if its method is median, no_answer or that row's" {
+  expect Voter(within_80_then_50(:highest, :median)) succeeds
+
+  config = within_80_then_50(each(:highest, :median, :no_answer), :highest)
+  expect Voter(config) fails TableError.hidden(HiddenRow { row: 1, behind: 0 })
+}
