@@ -19,6 +19,18 @@ pub proof fn the_bounds_hold_the_truth(voter: Voter, now: Moment, truth: Int) {
   }
 }
 
+// A value from a row with a limit is within that limit of the truth, whenever the truth is within
+// the bounds.
+pub proof fn a_limit_keeps_the_value_close(voter: Voter, now: Moment, truth: Int) {
+  spec decision = voter.decision(now)
+
+  claim if voter.table.rows[decision.row].max_width is some(limit)
+      and decision.value is some(value) {
+    decision.bounds is some(range)
+      and if range.low <= truth <= range.high { (value - truth).abs() <= limit }
+  }
+}
+
 // If the quantity keeps to its rate, and no margin is cut short, a reading that was right when
 // taken is never outvoted while that's true of every reading in at least half of the groups in the
 // vote. The quantity is `truth` at the vote, and was `earlier[i]` when source i's reading was

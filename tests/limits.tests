@@ -38,3 +38,29 @@ test "a larger limit only hides a row if its method is median, no_answer or that
   config = within_80_then_50(each(:highest, :median, :no_answer), :highest)
   expect Voter(config) fails TableError.hidden(HiddenRow { row: 1, behind: 0 })
 }
+
+type Value = Int where 0 <= it <= 400
+type Age = Int where 0 <= it <= 2
+
+test "a value is within its row's limit of every point in the bounds" (
+  readings: [(Value, Age); 3],
+  method: Method,
+  limit: Value,
+) {
+  var config = Config {
+    ..triplex(),
+    rate: Rate { amount: 150, per: 1s },
+    rows: [Row { max_width: limit, method }, Row { method: :no_answer }],
+  }
+
+  if each(false, true) { config.common_causes = [["a", "b"]] }
+  var voter = Voter(config)
+  for at, (value, age) in readings {
+    voter.report(config.sources[at].name, value, second(10 - age))
+  }
+
+  decision = voter.vote(second(10))
+  if decision.value is some(value) and decision.bounds is some(range) {
+    expect (value - range.low).abs() <= limit and (value - range.high).abs() <= limit
+  }
+}
