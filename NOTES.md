@@ -19,6 +19,7 @@
 13. A source that's left out has no say in which is named.
 14. Naming a source changes no value, bound, grade, row, status or probation.
 15. An outvoted source is back after exactly its probation, if it goes on giving fresh, newer readings, all readings are within their margins of the truth, and each vote accepts two other groups, with a reading later than its previous one.
+16. A value from a row with a limit is within that limit of the truth, whenever the truth is within the bounds.
 
 ## Other rules
 - A fresh reading's margin is its source's tolerance, plus what the quantity could change between its timestamp and the vote, in either direction, rounded up. Two readings agree if they differ by no more than the sum of their margins.
@@ -27,7 +28,7 @@
 - If the accepted readings disagree, the source that's named as likely at fault is the one that disagrees with accepted readings from the most groups, including its own. Of several, it's the one that's furthest from the value. If that's a tie too, or there's no value to break the tie, or rule 4 applies, none is named. Each vote names afresh.
 - Only the printed decision says that a source is likely at fault. Its verdict, printed alone, says that it's accepted.
 - Any decision with an accepted reading has bounds. With k as half of the groups that have one, rounded up, they're the k-th lowest of the groups' lowest reaches, and the k-th highest of their highest. The value isn't moved to fit them.
-- A row with a limit on the bounds' width never fits without bounds, and can't be the last. The width is that of the bounds as they're given, even if one stopped at the end of the range.
+- A row with a limit on the bounds' width never fits without bounds, and can't be the last. The bounds that are stretched for it are those that are given, even if one stopped at the end of the range.
 - Two sources with a common cause can't outvote a third. They count once, so only two remain, and nobody is blamed. Nor can sources that all share one cause outvote each other.
 - Overlapping causes make one group. If A shares power with B, and B shares a cable with C, they're a group of three, even while B is out.
 - With no majority left, only a source that was outvoted needs confirming. Any other comes back on fresh readings alone, even if it disagrees with the one that's left.
@@ -35,7 +36,7 @@
 - Sources on probation have no say in the value, the row or the grade, however many they are.
 - Agreeing with one member of the majority is enough to be accepted, so a coarse source, or an old reading with a wide margin, can keep a wild reading in.
 - A source's name has to match exactly, so "a" and "A" are different sources.
-- A row is hidden if, wherever it could fit, some earlier row does. That allows for what its conditions imply: a healthy source is in some group, it takes two to disagree, and it takes one to have bounds. An earlier row counts only if it has no limit, or both have one and the earlier row's is at least as large. It doesn't allow for how many sources there are, or their tolerances. The last row is let off, unless it's a repeat.
+- A row is hidden if, wherever it could fit, some earlier row does. That allows for what its conditions imply: a healthy source is in some group, it takes two to disagree, and it takes one to have bounds. An earlier row counts only if it has no limit, or both have one, the earlier row's is at least as large, and its method is `median`, `no_answer` or the later row's. It doesn't allow for how many sources there are, or their tolerances. The last row is let off, unless it's a repeat.
 - A vote sees only each source's latest reading. One that's replaced before a vote is never judged, and a gap that no vote falls in isn't noticed.
 - Every vote judges the latest reading again, so one that has passed can still restart a probation if the others move away from it.
 - A second reading with the same timestamp replaces the first, unless that was withdrawn, and doesn't count again toward probation.

@@ -70,7 +70,7 @@ A `Decision` has the `value` if there is one, the `bounds` if any reading was ac
 1. **Sources are set aside** if they're `out_of_service`, `stale`, `future_dated` or `on_probation`, or have `no_reading`.
 2. **The rest are compared.** Sources with a common cause form one group. A majority is readings that agree and come from more than half of the groups, and at least two. If there is one, a reading that agrees with no member of the largest majority, or of one that ties with it, is `outvoted`. Those left are `accepted`, or healthy.
 3. **The accepted readings give the bounds.** Each reaches its margin either side of its number, and a group reaches as far as any of its readings. With k as half of the groups, rounded up, `low` is the k-th lowest of their lows, and `high` is the k-th highest of their highs. A margin or a bound stops at the end of the range of `Int`.
-4. **The first row that fits chooses the method.** A row can ask for at least `min_independent` groups and `min_healthy` sources, that they're `agreeing` (every pair) or `disagreeing`, and that the high bound minus the low is at most `max_width`. A row with that limit never fits without bounds, so it needn't ask for a number of sources. The table has to end with `Row { method: :no_answer }`. It's refused if that row is repeated, or if any other would answer with no sources or is left nothing to fit by the rows before it. An earlier row only counts for that if it has no limit, or both have one and its own is at least as large.
+4. **The first row that fits chooses the method.** A row can ask for at least `min_independent` groups and `min_healthy` sources, that they're `agreeing` (every pair) or `disagreeing`, and that the high bound minus the low is at most `max_width`, once they're stretched to take in the value that the row's own method would give. That changes nothing for `median`, which stays within the bounds, or for `no_answer`, and the decision's `bounds` and the situation's `width` aren't stretched. A row with that limit never fits without bounds, so it needn't ask for a number of sources. The table has to end with `Row { method: :no_answer }`. It's refused if that row is repeated, or if any other would answer with no sources or is left nothing to fit by the rows before it. An earlier row only counts for that if it has no limit, or both have one, its own is at least as large, and its method is `median`, `no_answer` or the later row's.
 5. **The method is applied** to the numbers as reported, within each group and then across the groups, so each group has the same weight. It's `median`, `average`, `no_answer`, or the cautious extreme that suits your quantity, `lowest` or `highest`. The value isn't moved to fit the bounds, so it can be outside them.
 
 | Grade | Meaning |
@@ -122,7 +122,7 @@ Then set each tolerance to the instrument's own accuracy, and date each reading 
 - **If the rate is too low,** healthy slow sources are outvoted while the quantity moves, and the bounds may miss the truth.
 - **If it's too high,** the bounds are wider than they need be, and a larger fault can hide in a margin.
 
-`full` only says that the readings agree, which old ones easily do. If the value has to be close, give its row a limit, as in `Row { min_independent: 2, max_width: 50, method: :median }`, and put what to do otherwise in the rows below. That limits the bounds. Methods such as `average` and `highest` can still follow an old reading to outside them.
+`full` only says that the readings agree, which old ones easily do. If the value has to be close, give its row a limit, as in `Row { min_independent: 2, max_width: 50, method: :median }`, and put what to do otherwise in the rows below. Its value is then within that limit of the truth, whenever the truth is within the bounds. With no limit, methods such as `average` and `highest` can follow an old reading to far outside them.
 
 ## Voting on clocks
 A time of day never stands still, so report each clock's **offset from the local clock,** dated by the local clock. That only moves as the local clock drifts, so **the drift is the rate.** In microseconds, 100 parts per million is `Rate { amount: 100, per: 1s }`. A tolerance covers that clock's own error, and half of the round trip to it.

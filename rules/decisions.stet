@@ -6,7 +6,7 @@ import ./bounds { Bounds, find_bounds }
 import ./channels { Verdict, accepted_ballot }
 import ./dissenters { Dissenter, find_dissenter }
 import ./methods { Method, combine_groups }
-import ./rows { Situation, Table }
+import ./rows { Overshoot, Row, Situation, Table }
 
 // From best to worst.
 pub type Grade =
@@ -77,11 +77,17 @@ pub fn decide(rows: Table, take verdicts: List<Verdict>) -> Decision {
     width: range?.width(),
   }
 
-  row = rows.choose(situation)
+  values = values_of(groups)
+  row = rows.choose(situation, Overshoot {
+    average: overshoot_of(:average, rows, values, range),
+    lowest: overshoot_of(:lowest, rows, values, range),
+    highest: overshoot_of(:highest, rows, values, range),
+  })
+
   method = rows.rows[row].method
-  value = combine_groups(method, values_of(groups))
-  prove every values in values_of(groups) {
-    every each in values {
+  value = combine_groups(method, values)
+  prove every group in values {
+    every each in group {
       any ballot in accepted { ballot.value == each }
     }
   }
@@ -122,6 +128,17 @@ fn values_of(groups: [List<Ballot>]) -> List<List<Int>> {
   groups.map(group => group.map(ballot => ballot.value))
 }
 
+// It's only worked out if some row's limit depends on it.
+fn overshoot_of(method: Method, rows: Table, values: [List<Int>], range: Bounds?) -> u64 {
+  if rows.has_a_limit_on(method)
+      and range is some(known)
+      and combine_groups(method, values) is some(value) {
+    known.distance_to(value)
+  } else {
+    0
+  }
+}
+
 table grade_of(has_value: Bool, is_agreed: Bool, independent: Size, is_everyone: Bool) -> Grade {
   false | _     | _     | _     => :unavailable
   _     | false | _     | _     => :disputed
@@ -133,15 +150,28 @@ table grade_of(has_value: Bool, is_agreed: Bool, independent: Size, is_everyone:
 // The first row that fits is used, and there's a value unless that row says otherwise.
 pub spec fn follows(decision: Decision, rows: Table) -> Bool {
   decision.row < rows.rows.size
-    and rows.rows[decision.row].fits(decision.situation)
-    and (every earlier in rows.rows[..decision.row] { not earlier.fits(decision.situation) })
+    and is_fitting(rows.rows[decision.row], decision)
+    and (every earlier in rows.rows[..decision.row] { not is_fitting(earlier, decision) })
     and decision.method == rows.rows[decision.row].method
     and (decision.value is none) == (decision.method == :no_answer)
 }
 
+// The row's conditions hold, and any limit covers the bounds and its own method's value together.
+spec fn is_fitting(row: Row, decision: Decision) -> Bool {
+  row.fits(decision.situation)
+    and if row.max_width is some(limit)
+        and decision.bounds is some(range)
+        and value_by(row.method, decision) is some(value) {
+          max(range.high, value) - min(range.low, value) <= limit
+        }
+}
+
+spec fn value_by(method: Method, decision: Decision) -> Int? {
+  combine_groups(method, values_of(grouped(accepted_ballots(decision.verdicts))))
+}
+
 pub spec fn has_the_methods_value(decision: Decision) -> Bool {
-  decision.value
-    == combine_groups(decision.method, values_of(grouped(accepted_ballots(decision.verdicts))))
+  decision.value == value_by(decision.method, decision)
 }
 
 pub spec fn is_in_accepted_range(decision: Decision) -> Bool {
@@ -157,8 +187,7 @@ pub spec fn is_in_accepted_range(decision: Decision) -> Bool {
   }
 }
 
-// There are bounds just when a reading was accepted, and their width is what the rows were tried
-// on.
+// There are bounds just when a reading was accepted, and neither they nor the width are stretched.
 pub spec fn has_the_right_bounds(decision: Decision) -> Bool {
   accepted = accepted_ballots(decision.verdicts)
   match decision.bounds {

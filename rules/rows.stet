@@ -7,6 +7,18 @@ import ./methods { Method }
 // minus the low, if there are bounds.
 pub data Situation { healthy: Size, independent: Size, is_agreed: Bool, width: u64? = none }
 
+// How far outside the bounds each method's value would be. A median never is.
+pub data Overshoot { average: u64 = 0, lowest: u64 = 0, highest: u64 = 0 }
+
+fn Overshoot.by(self, method: Method) -> u64 {
+  match method {
+    :average => @average
+    :lowest => @lowest
+    :highest => @highest
+    :median | :no_answer => 0
+  }
+}
+
 pub type Agreement = agreeing | disagreeing | either
 
 pub type WidthLimit = Int where it >= 0
@@ -17,11 +29,13 @@ pub data Row {
   min_independent: Size = 0,
   min_healthy: Size = 0,
   agreement: Agreement = :either,
-  // The most that the high bound may be above the low. With no bounds, such a row doesn't fit.
+  // The most that the high bound may be above the low, once they're stretched to take in the value
+  // that this row would give. With no bounds, such a row doesn't fit.
   max_width: WidthLimit? = none,
   method: Method,
 }
 
+// A situation has no value in it, so this tries any limit on the bounds before they're stretched.
 pub fn Row.fits(self, situation: Situation) -> Bool {
   claim result
     == not (situation.independent < @min_independent
@@ -44,6 +58,13 @@ fn Row.allows_width(self, width: u64?) -> Bool {
   width is some(known) and known <= u64(limit)
 }
 
+internal fn Row.fits_stretched(self, situation: Situation, overshoot: Overshoot) -> Bool {
+  @fits(situation) and match (@max_width, situation.width) {
+    (some(limit), some(width)) => i128(width) + overshoot.by(@method) <= limit
+    else => true
+  }
+}
+
 // If the earlier rows leave this one no situation, returns the position by which they've taken all.
 fn Row.hidden_behind(self, earlier: [Row]) -> Size? {
   claim (result is none) == can_be_chosen(self, earlier)
@@ -52,13 +73,27 @@ fn Row.hidden_behind(self, earlier: [Row]) -> Size? {
   // need trying.
   agreed = @least_situation(true)
   disputed = @least_situation(false)
+  overshoot = @worst_for_other_methods()
   var behind = 0
-  if @fits(agreed) { behind = try earlier.find_where(row => row.fits(agreed)) }
-  if @fits(disputed) {
-    behind = max(behind, try earlier.find_where(row => row.fits(disputed)))
+  if @fits_stretched(agreed, overshoot) {
+    behind = try earlier.find_where(row => row.fits_stretched(agreed, overshoot))
+  }
+
+  if @fits_stretched(disputed, overshoot) {
+    behind = max(behind, try earlier.find_where(row => row.fits_stretched(disputed, overshoot)))
   }
 
   behind
+}
+
+// This row's value is within the bounds, and every other that can be is beyond any limit.
+fn Row.worst_for_other_methods(self) -> Overshoot {
+  far = u64.max_value()
+  Overshoot {
+    average: if @method == :average { 0 } else { far },
+    lowest: if @method == :lowest { 0 } else { far },
+    highest: if @method == :highest { 0 } else { far },
+  }
 }
 
 // The fewest sources and groups that this row can be chosen for, which may be more than it asks
@@ -116,13 +151,18 @@ pub fn Table.new(rows: [Row]) -> Table fails TableError {
   Table { rows: copy rows }
 }
 
-// Returns the position of the first row that fits.
-pub fn Table.choose(self, situation: Situation) -> Size {
-  claim never panics
-  claim result < @rows.size and @rows[result].fits(situation)
-  claim every row in @rows[..result] { not row.fits(situation) }
+pub fn Table.has_a_limit_on(self, method: Method) -> Bool {
+  @rows.any(row => row.method == method and row.max_width is not none)
+}
 
-  @rows.find_where(row => row.fits(situation)) else panic("the last row always fits")
+// Returns the position of the first row that fits.
+pub fn Table.choose(self, situation: Situation, overshoot: Overshoot) -> Size {
+  claim never panics
+  claim result < @rows.size and @rows[result].fits_stretched(situation, overshoot)
+  claim every row in @rows[..result] { not row.fits_stretched(situation, overshoot) }
+
+  @rows.find_where(row => row.fits_stretched(situation, overshoot))
+    else panic("the last row always fits")
 }
 
 // Each group has a source, each source has a group, it takes two to disagree, and it takes one to
@@ -136,9 +176,11 @@ pub spec fn Situation.is_possible(self) -> Bool {
 
 spec fn can_be_chosen(row: Row, earlier: [Row]) -> Bool {
   any situation: Situation {
-    situation.is_possible()
-      and row.fits(situation)
-      and every other in earlier { not other.fits(situation) }
+    any overshoot: Overshoot {
+      situation.is_possible()
+        and row.fits_stretched(situation, overshoot)
+        and every other in earlier { not other.fits_stretched(situation, overshoot) }
+    }
   }
 }
 

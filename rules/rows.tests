@@ -1,3 +1,5 @@
+const in_bounds = Overshoot {}
+
 test "the first row that fits is chosen" {
   rows = Table([
     Row { min_independent: 3, method: :median },
@@ -6,12 +8,12 @@ test "the first row that fits is chosen" {
     last_resort,
   ])
 
-  expect rows.choose(Situation { healthy: 4, independent: 4, is_agreed: true }) == 0
-  expect rows.choose(Situation { healthy: 3, independent: 3, is_agreed: false }) == 0
-  expect rows.choose(Situation { healthy: 3, independent: 2, is_agreed: true }) == 1
-  expect rows.choose(Situation { healthy: 2, independent: 1, is_agreed: false }) == 2
-  expect rows.choose(Situation { healthy: 2, independent: 1, is_agreed: true }) == 3
-  expect rows.choose(nothing_left) == 3
+  expect rows.choose(Situation { healthy: 4, independent: 4, is_agreed: true }, in_bounds) == 0
+  expect rows.choose(Situation { healthy: 3, independent: 3, is_agreed: false }, in_bounds) == 0
+  expect rows.choose(Situation { healthy: 3, independent: 2, is_agreed: true }, in_bounds) == 1
+  expect rows.choose(Situation { healthy: 2, independent: 1, is_agreed: false }, in_bounds) == 2
+  expect rows.choose(Situation { healthy: 2, independent: 1, is_agreed: true }, in_bounds) == 3
+  expect rows.choose(nothing_left, in_bounds) == 3
 }
 
 test "a row with several conditions needs every one" {
@@ -80,12 +82,25 @@ test "a row with a limit fits up to that width, and never without bounds" {
   expect WidthLimit.of(-1) is none
 }
 
+test "a limit counts the overshoot of the row's own method, and nothing overflows" {
+  one = Situation { healthy: 1, independent: 1, is_agreed: true, width: 10 }
+  (method, limit) =
+    each((Method.average, 11), (:lowest, 12), (:highest, 13), (:median, 10), (:no_answer, 10))
+  overshoot = Overshoot { average: 1, lowest: 2, highest: 3 }
+  expect Row { max_width: limit, method }.fits_stretched(one, overshoot)
+  expect not Row { max_width: limit - 1, method }.fits_stretched(one, overshoot)
+
+  far = Overshoot { highest: u64.max_value() }
+  expect not Row { max_width: Int.max_value(), method: :highest }.fits_stretched(one, far)
+  expect Row { method: :highest }.fits_stretched(one, far)
+}
+
 test "a row with a limit needn't ask for a source, and is hidden by a limit that's no smaller" {
   narrow = Row { max_width: 50, method: :median }
   wide = Row { max_width: 80, method: :highest }
   hidden = HiddenRow { row: 1, behind: 0 }
   expect Table([narrow, wide, last_resort]).rows.size == 3
-  expect Table([wide, narrow, last_resort]) fails :hidden(hidden)
+  expect Table([wide, Row { ..narrow, method: :highest }, last_resort]) fails :hidden(hidden)
   expect Table([narrow, Row { ..wide, max_width: 50 }, last_resort]) fails :hidden(hidden)
 }
 
@@ -96,16 +111,17 @@ test "a row with no limit can hide one that has a limit, but not the other way r
   expect Table([Row { ..one, max_width: Int.max_value() }, one, last_resort]).rows.size == 3
 }
 
-test "of two rows that would hide another between them, each needs a large enough limit" {
-  agreed = Row { agreement: :agreeing, max_width: 80, method: :average }
+test "of two rows that would hide another between them, each needs a limit and a method that do" {
+  agreed = Row { agreement: :agreeing, max_width: 80, method: :median }
   disputed = Row { agreement: :disagreeing, max_width: 50, method: :highest }
-  either = Row { max_width: 50, method: :median }
+  either = Row { max_width: 50, method: :highest }
   expect Table([agreed, disputed, either, last_resort]) fails :hidden(HiddenRow {
     row: 2,
     behind: 1,
   })
 
   expect Table([agreed, disputed, Row { ..either, max_width: 51 }, last_resort]).rows.size == 4
+  expect Table([Row { ..agreed, method: :average }, disputed, either, last_resort]).rows.size == 4
 }
 
 test "the last row can't have a limit" {
@@ -117,12 +133,15 @@ test "a row is only called hidden if it could never be chosen" (
   later: Row,
   drawn: Situation,
   width: u64,
+  overshoot: Overshoot,
 ) {
   situation = Situation { ..drawn, width: if drawn.healthy > 0 { width } else { none } }
   can_happen = min(situation.healthy, 1) <= situation.independent <= situation.healthy
     and (situation.is_agreed or situation.healthy >= 2)
 
-  if can_happen and later.hidden_behind(earlier) is some(behind) and later.fits(situation) {
-    expect earlier[..behind + 1].any(row => row.fits(situation))
+  if can_happen
+      and later.hidden_behind(earlier) is some(behind)
+      and later.fits_stretched(situation, overshoot) {
+    expect earlier[..behind + 1].any(row => row.fits_stretched(situation, overshoot))
   }
 }

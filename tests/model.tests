@@ -178,16 +178,30 @@ fn plain_fits(row: Row, sources: Int, groups: Int, is_agreed: Bool) -> Bool {
   sources >= row.min_healthy and groups >= row.min_independent and row.agreement != ruled_out
 }
 
-fn is_narrow_enough(row: Row, bounds: Bounds?) -> Bool {
+fn plain_value(method: Method, accepted: [Plain]) -> Int {
+  var voices = List<Int>()
+  for group in 0..8 {
+    values = accepted.filter(source => source.plan.group == group).map(source => source.value)
+    if values.size > 0 { voices.push(plain_combine(method, values)) }
+  }
+
+  plain_combine(method, voices)
+}
+
+fn is_narrow_enough(row: Row, accepted: [Plain]) -> Bool {
   limit = row.max_width else return true
-  bounds is some(known) and known.high - known.low <= limit
+  bounds = plain_bounds(accepted) else return false
+  var ends: List<Int> = [bounds.low, bounds.high]
+  if row.method != :no_answer { ends.push(plain_value(row.method, accepted)) }
+  ends.all(a => ends.all(b => a - b <= limit))
 }
 
 // Tries every situation that has a source in it.
 fn plain_hides(all_earlier: [Row], later: Row) -> Bool {
   earlier = all_earlier.filter(row => match (row.max_width, later.max_width) {
     (none, _) => true
-    (some(first), some(second_limit)) => first >= second_limit
+    (some(first), some(second_limit)) =>
+      first >= second_limit and (row.method is :median | :no_answer or row.method == later.method)
     else => false
   })
 
@@ -253,18 +267,11 @@ fn plain_bounds(accepted: [Plain]) -> Bounds? {
 fn plain_outcome(accepted: [Plain], total: Int, rows: [Row]) -> (Int, Int?, Grade) {
   groups = group_count(accepted)
   is_agreed = accepted.all(a => accepted.all(b => agree(a, b)))
-  bounds = plain_bounds(accepted)
   row = rows.find_where(
-    each => plain_fits(each, accepted.size, groups, is_agreed) and is_narrow_enough(each, bounds)
+    each => plain_fits(each, accepted.size, groups, is_agreed) and is_narrow_enough(each, accepted)
   ) else panic("the last row always fits")
   method = rows[row].method
   if method == :no_answer { return (row, none, :unavailable) }
-
-  var voices = List<Int>()
-  for group in 0..8 {
-    values = accepted.filter(source => source.plan.group == group).map(source => source.value)
-    if values.size > 0 { voices.push(plain_combine(method, values)) }
-  }
 
   grade: Grade = if not is_agreed {
     :disputed
@@ -276,7 +283,7 @@ fn plain_outcome(accepted: [Plain], total: Int, rows: [Row]) -> (Int, Int?, Grad
     :full
   }
 
-  (row, plain_combine(method, voices), grade)
+  (row, plain_value(method, accepted), grade)
 }
 
 fn opponents(source: Plain, accepted: [Plain]) -> List<Plain> {
@@ -445,9 +452,17 @@ test "a first vote names the same source as the plain version, and prints its li
 }
 
 test "a row is refused just when the plain version refuses it" (plans: List<RowPlan>) {
+  is_one_method = each(false, true)
   var rows = List<Row>()
   for plan in plans {
-    row = Row { ..row_of(plan), method: :median }
+    // The plain version only knows the rule for a no_answer row that needs a source.
+    drawn = row_of(plan)
+    row = if not is_one_method and plain_allows([], drawn) {
+      drawn
+    } else {
+      Row { ..drawn, method: :median }
+    }
+
     config = config_of([], rows + [row, Row { method: :no_answer }])
     if plain_allows(rows, row) {
       _ = Voter(config)
