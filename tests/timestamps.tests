@@ -1,0 +1,50 @@
+// Readings with a bad date, and what they do to the good ones.
+
+import ../voter { Config, Decision, Probation, Row, Source, Voter }
+import ./helpers { round, second, statuses }
+
+// A lone source whose 200, dated 2, was followed by a report with a bad date, which was dropped.
+fn after_a_drop() -> Voter {
+  var voter = Voter(Config {
+    sources: [Source { name: "a", tolerance: 5, max_age: 5s, probation_readings: 1 }],
+    rows: [Row { min_healthy: 1, method: :median }, Row { method: :no_answer }],
+  })
+
+  voter.report("a", 100, second(1))
+  if round(edit voter, 2, 200, none, none).value != 200 { panic("a should give the value") }
+  voter.report("a", 200, second(99))
+  if statuses(voter.vote(second(2))) != [:future_dated(97s)] { panic("it should be dropped") }
+  voter
+}
+
+fn passed(decision: Decision) -> Int? { decision.verdicts[0].probation?.passed }
+
+test "after a drop, an old reading that's sent again neither passes nor becomes the value" {
+  var voter = after_a_drop()
+  (value, time) = each((100, 1), (200, 2))
+  voter.report("a", value, second(time))
+  for _ in 0..2 {
+    decision = voter.vote(second(2))
+    expect decision.value is none and statuses(decision) == [:no_reading] and passed(decision) == 0
+  }
+
+  expect round(edit voter, 3, 210, none, none).value is none
+  expect voter.vote(second(3)).value == 210
+}
+
+test "an earlier reading is taken once our clock is set back past the last good one" {
+  var voter = after_a_drop()
+  _ = voter.vote(second(1))
+  expect passed(round(edit voter, 1, 100, none, none)) == 1
+}
+
+test "a bad date that was withdrawn lets no old reading in either" {
+  var voter = after_a_drop()
+  _ = round(edit voter, 3, 210, none, none)
+  voter.take_out_of_service("a")
+  voter.report("a", 900, second(99))
+  voter.return_to_service("a")
+  _ = voter.vote(second(3))
+  expect statuses(round(edit voter, 3, 210, none, none)) == [:no_reading]
+  expect passed(round(edit voter, 4, 220, none, none)) == 1
+}
