@@ -207,6 +207,55 @@ pub fn ignores_what_is_sent_again(
   true
 }
 
+// Once a vote has seen a reading and not dropped it, no verdict is about an older one, and it never
+// passes again, whatever is called. That lasts until a vote finds the latest such reading
+// future-dated.
+pub fn never_goes_back(take voter: Voter, at: Size, source: Source, calls: [Call]) -> Bool {
+  proved require voter.channel(at)?.source == source
+  claim result
+
+  var kept_at: Moment? = none, passed = 0
+  for call in calls {
+    invariant voter.channel(at) is some(channel)
+      and channel.source == source
+      and passed >= 0
+      and if kept_at is some(kept) {
+        (channel.probation?.passed else 0) <= passed
+          and if channel.latest is some(held) {
+            held.at > kept or (held.at == kept and not channel.is_new)
+          }
+      }
+
+    now = make_unless_a_vote(edit voter, call) else continue
+    verdict = voter.vote(now).verdicts[at]
+    has_passed = (verdict.probation?.passed else 0) > passed
+    passed = verdict.probation?.passed else 0
+    if kept_at is some(kept) and verdict.reading is some(reading) {
+      if reading.at < kept or (reading.at == kept and has_passed) { return false }
+    }
+
+    if verdict.reading is some(reading) and reading.at - now <= source.max_lead {
+      kept_at = reading.at
+    }
+
+    if kept_at is some(kept) and kept - now > source.max_lead { kept_at = none }
+  }
+
+  true
+}
+
+// Returns the time of a vote, for the caller to make and watch.
+fn make_unless_a_vote(edit voter: Voter, call: Call) -> Moment? {
+  match call {
+    :report(name, reading) => voter.report(name, reading.value, reading.at) catch _ {}
+    :take_out(name) => voter.take_out_of_service(name) catch _ {}
+    :put_back(name) => voter.return_to_service(name) catch _ {}
+    :vote(now) => return now
+  }
+
+  none
+}
+
 // Some reports from the other sources, and then one from the watched source and a vote at its time.
 pub data Round { others: List<(Text, Reading)>, reading: Reading }
 
