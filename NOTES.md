@@ -11,7 +11,7 @@
 5. If the quantity keeps to its rate, and no margin is cut short, a reading that was right when taken is never outvoted while that's true of every reading in at least half of the groups in the vote. Sources that are set aside, as on probation, aren't in it.
 6. A source that dropped out isn't used again until it has served its whole probation.
 7. The first row of the table that fits decides, and every source that's left out has a reason.
-8. Nothing that a source reported before its return to service is judged or used after it, whatever its probation. The one limit is that once a vote has dropped a reading as future-dated, a second copy of it, or an earlier one, counts as a new report.
+8. Nothing that a source reported before its return to service is judged or used after it, whatever its probation. The one limit is that once a vote has dropped a reading as future-dated, a second copy of it, or an earlier one, counts as a new report, unless rule 17 keeps it out.
 9. A returned source that goes on giving good, newer readings gets back in after exactly its probation.
 10. The truth lies within the bounds, as long as at least half of the groups with an accepted reading have one that's within its margin of the truth.
 11. Nothing overflows. A margin or a bound stops at the end of the range of values.
@@ -20,6 +20,7 @@
 14. Naming a source changes no value, bound, grade, row, status or probation.
 15. An outvoted source is back after exactly its probation, if it goes on giving fresh, newer readings, all readings are within their margins of the truth, and each vote accepts two other groups, with a reading later than its previous one.
 16. A value from a row with a limit is within that limit of the truth, whenever the truth is within the bounds.
+17. Once a vote has seen a reading and not dropped it, no older one is judged, and it never passes again. That ends if a vote finds the latest such reading more than `max_lead` ahead.
 
 ## Other rules
 - A fresh reading's margin is its source's tolerance, plus what the quantity could change between its timestamp and the vote, in either direction, rounded up. Two readings agree if they differ by no more than the sum of their margins.
@@ -41,8 +42,9 @@
 - Every vote judges the latest reading again, so one that has passed can still restart a probation if the others move away from it.
 - A second reading with the same timestamp replaces the first, unless that was withdrawn, and doesn't count again toward probation.
 - A reading that's exactly `max_age` old, or exactly `max_lead` ahead, is fresh.
-- A future-dated reading hides the source's other readings until the next vote, which drops it, or takes it as fresh if its time has come by then. A held reading is dropped too if the caller's clock jumps back past it. After a drop, the source's next reading is taken whatever its timestamp, unless it's no later than a withdrawn one.
-- That goes for a future-dated test signal too, whether it was dropped after it was withdrawn or while the source was still out. If it's sent again after the return, it's taken, and with probation off it can become the value.
+- A future-dated reading hides the source's other readings until the next vote, which drops it, or takes it as fresh if its time has come by then. A held reading is dropped too if the caller's clock jumps back past it. After a drop, the source's next reading is taken if it's later than any withdrawn one, and than the latest that a vote saw and didn't drop, even a vote while it was out of service. That next one can be corrected like any other.
+- Once a vote finds that latest reading itself ahead, no reading from before it takes its place in keeping reports out.
+- A future-dated test signal is dropped in the same way, whether that's after it was withdrawn or while the source was still out. If it's sent again after the return, it's taken, and with probation off it can become the value.
 - A withdrawn reading keeps out reports that are no later than it, even through another spell out of service, or after a later reading was dropped. That ends when a vote finds the withdrawn reading itself more than `max_lead` ahead, or another return withdraws a later one.
 - A new Voter trusts every source, so a first reading needs no probation.
 - One outvoted reading is enough to start a probation.

@@ -48,7 +48,7 @@ That prints:
 | Call | What it does |
 |-|-|
 | `Voter(config)` | Fails on a repeated or unknown source name, or a faulty table. |
-| `report(source, value, at)` | Records a reading, unless the source has reported a later one, or it's no later than one that was withdrawn. |
+| `report(source, value, at)` | Records a reading, unless the source has reported a later one, or it's no later than one that was withdrawn, or it's an old one that's sent again after a drop. |
 | `vote(now)` | Returns a `Decision`, and moves each probation along. |
 | `take_out_of_service(source)` | Leaves a source out, whatever it reports. |
 | `return_to_service(source)` | Withdraws the reading that it holds, and starts its probation. It does nothing to a source that's in service. |
@@ -89,7 +89,9 @@ A `Decision` has the `value` if there is one, the `bounds` if any reading was ac
 
 If none is left to confirm a source that you've repaired, take it out of service and return it.
 
-**A return to service** withdraws the source's reading, whether it was reported before or while the source was out, so a test signal is neither used nor held against it. Until the source reports a later one, it has `no_reading`, and its probation stays at `out_of_service` with none passed. A report that's dated at or before the withdrawn reading is ignored, since it may have been sent twice. But if a vote finds the withdrawn reading more than `max_lead` ahead, it still says `no_reading`, and after it the next report is taken whatever its timestamp, even if it's that same reading again.
+**A future-dated reading is dropped** by the vote that finds it. After that, a report is ignored if it's dated at or before the source's latest reading that a vote saw and didn't drop, so an old one can't be sent again to serve the probation. That ends if a vote finds that reading itself more than `max_lead` ahead, as when your clock is set back.
+
+**A return to service** withdraws the source's reading, whether it was reported before or while the source was out, so a test signal is neither used nor held against it. Until the source reports a later one, it has `no_reading`, and its probation stays at `out_of_service` with none passed. A report that's dated at or before the withdrawn reading is ignored, since it may have been sent twice. But if a vote finds the withdrawn reading more than `max_lead` ahead, it still says `no_reading`, and drops it like any other. So the next report may be an earlier one, or that same reading again.
 
 [NOTES.md](NOTES.md) has the finer points, and the choices that were made where the spec is silent.
 

@@ -220,7 +220,8 @@ pub fn never_goes_back(take voter: Voter, at: Size, source: Source, calls: [Call
       and channel.source == source
       and passed >= 0
       and if kept_at is some(kept) {
-        (channel.probation?.passed else 0) <= passed
+        channel.kept_at == kept
+          and (channel.probation?.passed else 0) <= passed
           and if channel.latest is some(held) {
             held.at > kept or (held.at == kept and not channel.is_new)
           }
@@ -303,8 +304,8 @@ pub fn gets_back_in(
 
 // A returned source gets back in after exactly its probation, whatever it held, however many votes
 // come before its next reading, and with nobody to confirm it. Its readings only have to be newer
-// than the one that it held, unless one of those votes finds that future-dated, and not be
-// outvoted.
+// than the one that it held and the latest that a vote kept, unless one of those votes finds that
+// one future-dated, and not be outvoted.
 pub fn returns_after_exactly_its_probation(
   take voter: Voter,
   at: Size,
@@ -315,8 +316,8 @@ pub fn returns_after_exactly_its_probation(
   proved require voter.channel(at) is some(channel)
     and channel.source == source
     and not channel.is_in_service
-    and (is_ever_ahead(channel, early_votes)
-      or every round in rounds { channel.is_news(round.reading) })
+    and blocks_none(channel.latest?.at else channel.withdrawn_at, source, early_votes, rounds)
+    and blocks_none(channel.kept_at, source, early_votes, rounds)
 
   proved require every i in 0..rounds.size {
     every j in 0..i { rounds[j].reading.at < rounds[i].reading.at }
@@ -331,8 +332,8 @@ pub fn returns_after_exactly_its_probation(
       and channel.is_in_service
       and channel.latest is none
       and channel.probation == Probation { cause: :out_of_service }
-      and (is_ever_ahead(channel, early_votes[done..])
-        or every round in rounds { channel.is_news(round.reading) })
+      and blocks_none(channel.withdrawn_at, source, early_votes[done..], rounds)
+      and blocks_none(channel.kept_at, source, early_votes[done..], rounds)
 
     _ = voter.vote(now)
   }
@@ -381,7 +382,10 @@ fn is_confirmed(verdict: Verdict, reading: Reading, verdicts: [Verdict]) -> Bool
   verdicts.any(each => channels.accepted_ballot(each) is some(other) and other.confirms(own))
 }
 
-spec fn is_ever_ahead(channel: Channel, votes: [Moment]) -> Bool {
-  (channel.latest?.at else channel.withdrawn_at) is some(at)
-    and any now in votes { at - now > channel.source.max_lead }
+// One of the votes finds an earlier reading future-dated, or else every round's is newer.
+spec fn blocks_none(earlier: Moment?, source: Source, votes: [Moment], rounds: [Round]) -> Bool {
+  if earlier is some(at) {
+    (any now in votes { at - now > source.max_lead })
+      or every round in rounds { round.reading.at > at }
+  }
 }

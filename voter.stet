@@ -106,6 +106,8 @@ pub fn Voter.new(config: Config) -> Voter fails DuplicateSource | UnknownSource 
     every channel in result.channels {
       channel.is_in_service
         and channel.latest is none
+        and channel.previous_at is none
+        and channel.kept_at is none
         and channel.withdrawn_at is none
         and channel.probation is none
     }
@@ -150,7 +152,8 @@ pub fn Voter.new(config: Config) -> Voter fails DuplicateSource | UnknownSource 
 }
 
 // Records a reading that was taken at `at`. It's ignored if the source has reported a later one, or
-// if it's no later than one that was withdrawn.
+// if it's no later than one that was withdrawn. After a vote drops a reading as future-dated, it's
+// ignored if it's no later than the latest that a vote saw and didn't drop.
 pub fn Voter.report(edit self, source: Str, value: Int, at: Moment) fails UnknownSource {
   claim fails == not @has_source(source)
   claim @channels.size == old @channels.size and every i, channel in @channels {

@@ -84,6 +84,9 @@ pub type Channel {
   pub readonly is_new: Bool = false,
   // The time of the last reading before `latest` that a vote saw and didn't drop.
   pub readonly previous_at: Moment? = none,
+  // The time of the latest reading that a vote saw and didn't drop, until one finds it ahead. It
+  // keeps out old readings that are sent again once a later one has been dropped.
+  pub readonly kept_at: Moment? = none,
   // The time of the reading that was last withdrawn. It's kept even once there's a later reading,
   // since a vote may drop that one, and the old one may then be sent again.
   pub readonly withdrawn_at: Moment? = none,
@@ -102,6 +105,7 @@ pub fn Channel.report(edit self, reading: Reading) {
   if @withdrawn_at is some(withdrawn) and reading.at <= withdrawn { return }
   if @latest is some(held) and reading.at < held.at { return }
   if not (@latest is some(held) and reading.at == held.at) {
+    if @kept_at is some(kept) and reading.at <= kept { return }
     @let_go()
     @is_new = true
   }
@@ -246,7 +250,7 @@ fn Channel.is_confirmed(self, screening: Screening, accepted: [Ballot]) -> Bool 
 }
 
 // Ends a vote. A reading from the future is dropped, or it would block every real one until its
-// time came, and then be taken as fresh. One that was withdrawn would block them too.
+// time came, and then be taken as fresh. One that was kept or withdrawn would block them too.
 pub fn Channel.settle(edit self, now: Moment, verdict: Verdict) {
   claim @source == old @source and @group == old @group
   claim @probation == verdict.probation and not @is_new
@@ -255,6 +259,8 @@ pub fn Channel.settle(edit self, now: Moment, verdict: Verdict) {
   @probation = verdict.probation
   if @latest is some(reading) and @source.is_ahead(reading.at, now) { @let_go() }
   @is_new = false
+  @kept_at = @latest?.at else @kept_at
+  if @kept_at is some(at) and @source.is_ahead(at, now) { @kept_at = none }
   if @withdrawn_at is some(at) and @source.is_ahead(at, now) { @withdrawn_at = none }
 }
 
@@ -266,9 +272,10 @@ spec fn speaks_for(ballot: Ballot, source: Source, group: Int, reading: Reading?
     and ballot.at == reading?.at
 }
 
-// A reading is later than both the one that's held and the one that was withdrawn.
+// A reading is later than the ones that are held, were kept and were withdrawn.
 pub spec fn Channel.is_news(self, reading: Reading) -> Bool {
   not (@latest is some(held) and reading.at <= held.at)
+    and not (@kept_at is some(kept) and reading.at <= kept)
     and not (@withdrawn_at is some(withdrawn) and reading.at <= withdrawn)
 }
 
@@ -278,6 +285,7 @@ pub spec fn Channel.after_report(self, reading: Reading) -> Channel {
   match @latest {
     some(held) if reading.at < held.at => self
     some(held) if reading.at == held.at => Channel { ..self, latest: reading }
+    _ if @kept_at is some(kept) and reading.at <= kept => self
     else => Channel { ..self, latest: reading, is_new: true, previous_at: @last_seen_at() }
   }
 }
@@ -311,13 +319,14 @@ pub spec fn Channel.after_vote(self, now: Moment, verdict: Verdict) -> Channel {
     latest: if is_dropped { none } else { @latest },
     is_new: false,
     previous_at: if is_dropped { @last_seen_at() } else { @previous_at },
-    withdrawn_at: if @withdrawn_at is some(at) and at.micros() > limit {
-      none
-    } else {
-      @withdrawn_at
-    },
+    kept_at: unless_after(limit, @latest?.at) else unless_after(limit, @kept_at),
+    withdrawn_at: unless_after(limit, @withdrawn_at),
     probation: verdict.probation,
   }
+}
+
+spec fn unless_after(micros: Int, time: Moment?) -> Moment? {
+  if time is some(at) and at.micros() > micros { none } else { time }
 }
 
 // A verdict is about the source's own latest reading, and the reason that it gives is a real one.

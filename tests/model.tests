@@ -43,6 +43,10 @@ data Plain {
   withdrawn_time: Int? = none,
   // The time of each reading that a vote saw and didn't drop, in the order that they came.
   kept_times: List<Int> = [],
+  // Whether a vote has found the last of those ahead.
+  is_set_back: Bool = false,
+  // After a drop, reports up to this time are ignored, until a later one is taken.
+  ignores_until: Int? = none,
   is_counted: Bool = true,
   owes: Int = 0,
   was_outvoted: Bool = false,
@@ -50,12 +54,30 @@ data Plain {
 
 fn Plain.hear(edit self, value: Int, time: Int) {
   if @withdrawn_time is some(withdrawn) and time <= withdrawn { return }
+  if @ignores_until is some(last) and time <= last { return }
+  @ignores_until = none
   before = @time else -1_000_000
   if time > before { @is_counted = false }
   if time >= before {
     @value = value
     @time = time
   }
+}
+
+// Ends a vote, which forgets whatever is dated after `limit`.
+fn Plain.drop_after(edit self, limit: Int) {
+  is_held_ahead = @time is some(time) and time > limit
+  is_withdrawn_ahead = @withdrawn_time is some(time) and time > limit
+  if is_held_ahead { @time = none }
+  if is_withdrawn_ahead { @withdrawn_time = none }
+  if @time is some(time) and not @is_counted {
+    @kept_times.push(time)
+    @is_set_back = false
+  }
+
+  if is_held_ahead or is_withdrawn_ahead { @ignores_until = @kept_times.last() }
+  if @kept_times.last() is some(time) and time > limit { @is_set_back = true }
+  if @is_set_back { @ignores_until = none }
 }
 
 fn Plain.problem(self, now: Int) -> Text? {
@@ -146,12 +168,7 @@ fn plain_vote(edit sources: List<Plain>, now: Int, rate: RatePlan) -> (List<Text
     }
 
     if source.owes == 0 { source.was_outvoted = false }
-    if source.time is some(time) and time > now + source.plan.max_lead { source.time = none }
-    if source.time is some(time) and not source.is_counted { source.kept_times.push(time) }
-    if source.withdrawn_time is some(time) and time > now + source.plan.max_lead {
-      source.withdrawn_time = none
-    }
-
+    source.drop_after(now + source.plan.max_lead)
     source.is_counted = true
   }
 

@@ -240,11 +240,12 @@ test "a reading that has passed can still fail a later vote" {
     == Probation { cause: :outvoted }
 }
 
-test "once a future-dated reading is dropped, an earlier one than before can pass" {
+test "once a future-dated reading is dropped, only a later one than before can pass" {
   var voter = Voter(triplex())
   _ = round(edit voter, 0, 100, 100, 100)
   voter.report("c", 100, second(99))
   _ = voter.vote(second(0))
   voter.report("c", 100, second(-1))
-  expect c_waits(voter.vote(second(0)), :future_dated, 1)
+  expect statuses(voter.vote(second(0)))[2] == :no_reading
+  expect c_waits(round(edit voter, 1, 100, 100, 100), :future_dated, 1)
 }

@@ -48,3 +48,20 @@ test "a bad date that was withdrawn lets no old reading in either" {
   expect statuses(round(edit voter, 3, 210, none, none)) == [:no_reading]
   expect passed(round(edit voter, 4, 220, none, none)) == 1
 }
+
+test "the reading that follows a drop can be corrected like any other" {
+  var voter = after_a_drop()
+  _ = round(edit voter, 3, 210, none, none)
+  expect round(edit voter, 3, 215, none, none).value == 215
+}
+
+test "a withdrawn reading still keeps reports out when our clock is set back past a later one" {
+  var voter = after_a_drop()
+  voter.take_out_of_service("a")
+  voter.report("a", 900, second(3))
+  voter.return_to_service("a")
+  _ = round(edit voter, 5, 210, none, none)
+  _ = voter.vote(second(4))
+  expect statuses(round(edit voter, 3, 900, none, none)) == [:no_reading]
+  expect passed(round(edit voter, 4, 210, none, none)) == 1
+}
