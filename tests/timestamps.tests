@@ -1,7 +1,7 @@
 // Readings with a bad date, and what they do to the good ones.
 
 import ../voter { Config, Decision, Probation, Row, Source, Voter }
-import ./helpers { round, second, statuses }
+import ./helpers { round, second, statuses, triplex }
 
 // A lone source whose 200, dated 2, was followed by a report with a bad date, which was dropped.
 fn after_a_drop() -> Voter {
@@ -64,4 +64,34 @@ test "a withdrawn reading still keeps reports out when our clock is set back pas
   _ = voter.vote(second(4))
   expect statuses(round(edit voter, 3, 900, none, none)) == [:no_reading]
   expect passed(round(edit voter, 4, 210, none, none)) == 1
+}
+
+fn with_a_minutes_lead() -> Voter {
+  sources = triplex().sources.map(source => Source { ..source, max_lead: 60s })
+  Voter(Config { ..triplex(), sources })
+}
+
+fn report_all(edit voter: Voter, value: Int, time: Int) {
+  for name in ["a", "b", "c"] { voter.report(name, value, second(time)) }
+}
+
+test "a reading from a fast clock goes stale max_age after the first vote that saw it" {
+  var voter = with_a_minutes_lead()
+  report_all(edit voter, 100, 70)
+  first = voter.vote(second(10))
+  expect first.value == 100 and first.grade == :full
+
+  // The sources' clock is corrected.
+  report_all(edit voter, 500, 11)
+  last = voter.vote(second(12))
+  expect last.value == 100 and last.grade == :full
+
+  voter.report("a", 100, second(70))
+  stale = voter.vote(second(13))
+  expect stale.value is none and statuses(stale) == [:stale(3s), :stale(3s), :stale(3s)]
+
+  voter.report("a", 500, second(74))
+  next = voter.vote(second(14))
+  expect statuses(next)[0] == :on_probation and passed(next) == 1
+  expect statuses(voter.vote(second(69))) == [:stale(55s), :stale(59s), :stale(59s)]
 }
