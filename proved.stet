@@ -245,6 +245,44 @@ pub fn never_goes_back(take voter: Voter, at: Size, source: Source, calls: [Call
   true
 }
 
+// No reading is used more than `max_age` after the first vote that saw it, whatever is called, and
+// even if it's corrected or sent again. It isn't accepted, and doesn't count toward probation. That
+// lasts until a vote drops it, or finds a later one that was kept future-dated.
+pub fn uses_no_reading_for_too_long(
+  take voter: Voter,
+  at: Size,
+  source: Source,
+  reading: Reading,
+  first_vote: Moment,
+  calls: [Call],
+) -> Bool {
+  proved require voter.channel(at) is some(channel)
+    and channel.source == source
+    and channel.is_news(reading)
+
+  claim result
+
+  voter.report(source.name, reading.value, reading.at) catch _ { return false }
+  if voter.vote(first_vote).verdicts[at].reading != reading { return false }
+  var kept_at = reading.at, last_vote = first_vote
+  for call in calls {
+    invariant voter.channel(at) is some(channel) and channel.source == source
+
+    if kept_at - last_vote > source.max_lead { return true }
+    last_vote = make_unless_a_vote(edit voter, call) else continue
+    verdict = voter.vote(last_vote).verdicts[at]
+    held = verdict.reading else continue
+    is_used = verdict.status is :accepted | :on_probation
+    if held.at == reading.at and is_used and last_vote - first_vote > source.max_age {
+      return false
+    }
+
+    if held.at - last_vote <= source.max_lead { kept_at = held.at }
+  }
+
+  true
+}
+
 // Returns the time of a vote, for the caller to make and watch.
 fn make_unless_a_vote(edit voter: Voter, call: Call) -> Moment? {
   match call {
