@@ -21,6 +21,7 @@
 15. An outvoted source is back after exactly its probation, if it goes on giving fresh, newer readings, all readings are within their margins of the truth, and each vote accepts two other groups, with a reading later than its previous one.
 16. A value from a row with a limit is within that limit of the truth, whenever the truth is within the bounds.
 17. Once a vote has seen a reading and not dropped it, no older one is judged, and it never passes again. That ends if a vote finds the latest such reading more than `max_lead` ahead.
+18. No reading is used more than `max_age` after the first vote that saw it. As in rule 8, a copy of one that was dropped counts as a new reading, and so does any that's taken once rule 17 has ended.
 
 ## Other rules
 - A fresh reading's margin is its source's tolerance, plus what the quantity could change between its timestamp and the vote, in either direction, rounded up. Two readings agree if they differ by no more than the sum of their margins.
@@ -40,8 +41,8 @@
 - A row is hidden if, wherever it could fit, some earlier row does. That allows for what its conditions imply: a healthy source is in some group, it takes two to disagree, and it takes one to have bounds. An earlier row counts only if it has no limit, or both have one, the earlier row's is at least as large, and its method is `median`, `no_answer` or the later row's. It doesn't allow for how many sources there are, or their tolerances. The last row is let off, unless it's a repeat.
 - A vote sees only each source's latest reading. One that's replaced before a vote is never judged, and a gap that no vote falls in isn't noticed.
 - Every vote judges the latest reading again, so one that has passed can still restart a probation if the others move away from it.
-- A second reading with the same timestamp replaces the first, unless that was withdrawn, and doesn't count again toward probation.
-- A reading that's exactly `max_age` old, or exactly `max_lead` ahead, is fresh.
+- A second reading with the same timestamp replaces the first, unless that was withdrawn, and neither counts again toward probation nor restarts its age.
+- A reading that's exactly `max_age` old, or exactly `max_lead` ahead, is fresh. A stale verdict gives the age that made it stale, which may count from the first vote that saw it.
 - A future-dated reading hides the source's other readings until the next vote, which drops it, or takes it as fresh if its time has come by then. A held reading is dropped too if the caller's clock jumps back past it. After a drop, the source's next reading is taken if it's later than any withdrawn one, and than the latest that a vote saw and didn't drop, even a vote while it was out of service. That next one can be corrected like any other.
 - Once a vote finds that latest reading itself ahead, no reading from before it takes its place in keeping reports out.
 - A future-dated test signal is dropped in the same way, whether that's after it was withdrawn or while the source was still out. If it's sent again after the return, it's taken, and with probation off it can become the value.

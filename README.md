@@ -58,7 +58,7 @@ Values are any `Int`, so pick a unit that's fine enough, such as millivolts. The
 | A `Source` has | Meaning |
 |-|-|
 | `tolerance` | How far a correct reading can be from the truth when it's taken. Don't pad it for lag, which the rate covers. |
-| `max_age` | An older reading is stale. |
+| `max_age` | An older reading is stale. Its age counts from its timestamp, or from the first vote that saw it if that's earlier, and another report with the same timestamp doesn't restart it. |
 | `max_lead`, 0s by default | How far ahead of the vote a reading may be dated. Raise it for a source with a clock of its own. |
 | `probation_readings`, 3 by default | How many good readings in a row it takes to get back in. 0 turns probation off, and then a source's latest reading can be used even if it was outvoted before. |
 
@@ -149,6 +149,8 @@ The bounds widen while no clock answers. Setting the local clock makes every off
 **A good source that was outvoted can still stay out while the quantity moves.** One other source only confirms it if the quantity has hardly moved since that one's reading. All of the others can't confirm it if only one other group is accepted, if an accepted reading from another group disagrees with it, or if none of theirs is later than its previous one, as happens to a fast source among slow ones. A vote that confirms it in neither way starts the count again. It gets back in once the quantity settles, which a clock's offset may never do, or if you take it out of service and return it, so that it no longer needs confirming.
 
 **A small fault can hide in the margins.** When all of the others confirm a source, their margins count in full. So a source that's still wrong, by less than its own margin plus each of theirs, can serve its probation and be used again. The older their readings and the higher the rate, the larger that fault can be.
+
+**Correcting a source's fast clock can keep it out until the clock catches up.** If it ran a minute fast, within `max_lead`, its reports for the next minute are dated before the reading that's held, so they're ignored. That reading goes stale `max_age` after the first vote that saw it, and the source then has a probation to serve. Taking it out and returning it doesn't shorten the wait, so keep `max_lead` as small as you can.
 
 ## What's proved
 These hold for any number of sources, and any values, tolerances, rates and times. The steps are those of "How a vote goes".

@@ -95,7 +95,7 @@ spec fn Watch.is_true_of(self, channel: Channel) -> Bool {
   channel.readings_owed() >= @owed
     and not (@is_out and channel.is_in_service)
     and (@is_out or channel.is_in_service or @owed == 0)
-    and (not (channel.is_in_service and channel.is_new)
+    and (not (channel.is_in_service and channel.is_new())
       or @is_a_new_reading(channel.latest)
       or channel.latest is none)
     and if @last_judged is some(last) {
@@ -223,7 +223,7 @@ pub fn never_goes_back(take voter: Voter, at: Size, source: Source, calls: [Call
         channel.kept_at == kept
           and (channel.probation?.passed else 0) <= passed
           and if channel.latest is some(held) {
-            held.at > kept or (held.at == kept and not channel.is_new)
+            held.at > kept or (held.at == kept and not channel.is_new())
           }
       }
 
@@ -266,7 +266,15 @@ pub fn uses_no_reading_for_too_long(
   if voter.vote(first_vote).verdicts[at].reading != reading { return false }
   var kept_at = reading.at, last_vote = first_vote
   for call in calls {
-    invariant voter.channel(at) is some(channel) and channel.source == source
+    invariant voter.channel(at) is some(channel)
+      and channel.source == source
+      and if kept_at - last_vote <= source.max_lead {
+        channel.kept_at == kept_at
+          and kept_at >= reading.at
+          and if channel.latest is some(latest) {
+            latest.at >= kept_at and (latest.at > reading.at or channel.first_seen == first_vote)
+          }
+      }
 
     if kept_at - last_vote > source.max_lead { return true }
     last_vote = make_unless_a_vote(edit voter, call) else continue

@@ -200,7 +200,7 @@ pub fn Voter.vote(edit self, now: Moment) -> Decision {
   }
 
   claim every at, channel in @channels {
-    channel.probation == result.verdicts[at].probation and not channel.is_new
+    channel.probation == result.verdicts[at].probation and not channel.is_new()
   }
 
   claim every at, channel in old @channels {

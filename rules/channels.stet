@@ -11,7 +11,8 @@ pub data Source {
   name: Text,
   // How far a correct reading can be from the truth when it's taken, in either direction.
   tolerance: Tolerance,
-  // A reading that's older than this is stale.
+  // A reading is stale once more than this has passed since its timestamp, or since the first vote
+  // that saw it.
   max_age: TimeLimit,
   // How far the source's clock may run ahead of the time of a vote.
   max_lead: TimeLimit = 0s,
@@ -80,8 +81,8 @@ pub type Channel {
   pub readonly group: Int,
   pub readonly is_in_service: Bool = true,
   pub readonly latest: Reading? = none,
-  // No vote has seen `latest` yet. A reading counts toward probation only once.
-  pub readonly is_new: Bool = false,
+  // The time of the first vote that saw `latest`.
+  pub readonly first_seen: Moment? = none,
   // The time of the last reading before `latest` that a vote saw and didn't drop.
   pub readonly previous_at: Moment? = none,
   // The time of the latest reading that a vote saw and didn't drop, until one finds it ahead. It
@@ -92,22 +93,28 @@ pub type Channel {
   pub readonly withdrawn_at: Moment? = none,
   pub readonly probation: Probation? = none,
 }
+  // The first vote didn't drop the reading, so it's never both stale and future-dated.
+  claim if @first_seen is some(vote) {
+    @latest is some(held) and held.at - vote <= @source.max_lead
+  }
 
 pub fn Channel.new(source: Source, group: Int) -> Channel { Channel { source, group } }
+
+// No vote has seen the reading that's held. A reading counts toward probation only once.
+pub fn Channel.is_new(self) -> Bool { @latest is not none and @first_seen is none }
 
 // Keeps the reading with the latest timestamp. Of two with the same one, the second is taken as a
 // correction, unless the first was withdrawn.
 pub fn Channel.report(edit self, reading: Reading) {
   claim self == (old self).after_report(reading)
   claim @probation == old @probation
-  claim @is_new == (old @is_new or (old self).is_news(reading))
+  claim @is_new() == ((old self).is_new() or (old self).is_news(reading))
 
   if @withdrawn_at is some(withdrawn) and reading.at <= withdrawn { return }
   if @latest is some(held) and reading.at < held.at { return }
   if not (@latest is some(held) and reading.at == held.at) {
     if @kept_at is some(kept) and reading.at <= kept { return }
     @let_go()
-    @is_new = true
   }
 
   @latest = reading
@@ -115,14 +122,14 @@ pub fn Channel.report(edit self, reading: Reading) {
 
 // Gives up the reading that's held, which becomes the previous one if a vote has seen it.
 fn Channel.let_go(edit self) {
-  if @latest.take() is some(held) and not @is_new { @previous_at = held.at }
-  @is_new = false
+  if @first_seen.take() is not none { @previous_at = @latest?.at }
+  @latest = none
 }
 
 // This replaces any earlier probation, so a repaired source needs no witness to get back in.
 pub fn Channel.take_out_of_service(edit self) {
   claim self == (old self).after_removal()
-  claim not @is_in_service and @probation?.passed == 0 and @is_new == old @is_new
+  claim not @is_in_service and @probation?.passed == 0 and @is_new() == (old self).is_new()
 
   @is_in_service = false
   @probation = Probation { cause: :out_of_service }
@@ -132,7 +139,7 @@ pub fn Channel.take_out_of_service(edit self) {
 pub fn Channel.return_to_service(edit self) {
   claim self == (old self).after_return()
   claim @is_in_service and @probation == old @probation
-  claim @is_new == (old @is_new and old @is_in_service)
+  claim @is_new() == ((old self).is_new() and old @is_in_service)
 
   if @is_in_service { return }
   if @latest is some(held) { @withdrawn_at = held.at }
@@ -146,7 +153,10 @@ type Screening = fresh(Ballot) | unusable(Status)
 fn Channel.screen(self, now: Moment, rate: Rate) -> Screening {
   if not @is_in_service { return :unusable(:out_of_service) }
   reading = @latest else return :unusable(:no_reading)
-  if now - reading.at > @source.max_age { return :unusable(:stale(now - reading.at)) }
+
+  // A reading that's dated ahead was still taken before a vote saw it.
+  age = now - min(reading.at, @first_seen else now)
+  if age > @source.max_age { return :unusable(:stale(age)) }
   if @source.is_ahead(reading.at, now) { return :unusable(:future_dated(reading.at - now)) }
   :fresh(@source.ballot(@group, reading, rate.margin(@source.tolerance, reading.at, now)))
 }
@@ -169,6 +179,7 @@ pub spec fn Channel.is_fresh(self, now: Moment) -> Bool {
   @is_in_service
     and @latest is some(reading)
     and -@source.max_lead.micros() <= now.micros() - reading.at.micros() <= @source.max_age.micros()
+    and if @first_seen is some(vote) { now.micros() - vote.micros() <= @source.max_age.micros() }
 }
 
 // `accepted` is the candidates that the consensus doesn't outvote.
@@ -230,7 +241,7 @@ fn Channel.probation_after(
     :on_probation if @is_suspect() and not @is_confirmed(screening, accepted) =>
       @restarted(:outvoted)
     :on_probation =>
-      @probation.map(so_far => Probation { ..so_far, passed: so_far.passed + Int(@is_new) })
+      @probation.map(so_far => Probation { ..so_far, passed: so_far.passed + Int(@is_new()) })
   }
 }
 
@@ -253,13 +264,16 @@ fn Channel.is_confirmed(self, screening: Screening, accepted: [Ballot]) -> Bool 
 // time came, and then be taken as fresh. One that was kept or withdrawn would block them too.
 pub fn Channel.settle(edit self, now: Moment, verdict: Verdict) {
   claim @source == old @source and @group == old @group
-  claim @probation == verdict.probation and not @is_new
+  claim @probation == verdict.probation and not @is_new()
   claim self == (old self).after_vote(now, verdict)
 
   @probation = verdict.probation
   if @latest is some(reading) and @source.is_ahead(reading.at, now) { @let_go() }
-  @is_new = false
-  @kept_at = @latest?.at else @kept_at
+  if @latest is some(reading) {
+    @first_seen = @first_seen else now
+    @kept_at = reading.at
+  }
+
   if @kept_at is some(at) and @source.is_ahead(at, now) { @kept_at = none }
   if @withdrawn_at is some(at) and @source.is_ahead(at, now) { @withdrawn_at = none }
 }
@@ -286,13 +300,13 @@ pub spec fn Channel.after_report(self, reading: Reading) -> Channel {
     some(held) if reading.at < held.at => self
     some(held) if reading.at == held.at => Channel { ..self, latest: reading }
     _ if @kept_at is some(kept) and reading.at <= kept => self
-    else => Channel { ..self, latest: reading, is_new: true, previous_at: @last_seen_at() }
+    else => Channel { ..self, latest: reading, first_seen: none, previous_at: @last_seen_at() }
   }
 }
 
 // The time of the last reading that a vote saw and didn't drop.
 pub spec fn Channel.last_seen_at(self) -> Moment? {
-  if @latest is some(held) and not @is_new { held.at } else { @previous_at }
+  if @latest is some(held) and @first_seen is not none { held.at } else { @previous_at }
 }
 
 pub spec fn Channel.after_removal(self) -> Channel {
@@ -305,7 +319,7 @@ pub spec fn Channel.after_return(self) -> Channel {
     ..self,
     is_in_service: true,
     latest: none,
-    is_new: false,
+    first_seen: none,
     previous_at: @last_seen_at(),
     withdrawn_at: @latest?.at else @withdrawn_at,
   }
@@ -317,7 +331,7 @@ pub spec fn Channel.after_vote(self, now: Moment, verdict: Verdict) -> Channel {
   Channel {
     ..self,
     latest: if is_dropped { none } else { @latest },
-    is_new: false,
+    first_seen: if is_dropped or @latest is none { none } else { some(@first_seen else now) },
     previous_at: if is_dropped { @last_seen_at() } else { @previous_at },
     kept_at: unless_after(limit, @latest?.at) else unless_after(limit, @kept_at),
     withdrawn_at: unless_after(limit, @withdrawn_at),
@@ -339,8 +353,9 @@ pub spec fn is_true_of(verdict: Verdict, channel: Channel, now: Moment) -> Bool 
       :accepted => channel.may_vote(now)
       :out_of_service => not channel.is_in_service
       :no_reading => channel.latest is none
-      :stale(age) =>
-        channel.latest is some(reading) and age == now - reading.at and age > channel.source.max_age
+      :stale(age) => channel.latest is some(reading)
+        and age == max(now - reading.at, now - (channel.first_seen else now))
+        and age > channel.source.max_age
       :future_dated(lead) => channel.latest is some(reading)
         and lead == reading.at - now
         and lead > channel.source.max_lead
@@ -395,7 +410,7 @@ pub spec fn keeps_probation(verdict: Verdict, before: Channel) -> Bool {
     :stale(_) | :future_dated(_) | :outvoted(_) => verdict.probation?.passed == 0
     :on_probation => verdict.probation is some(after)
       and before.probation is some(earlier)
-      and after.passed <= earlier.passed + Int(before.is_new)
+      and after.passed <= earlier.passed + Int(before.is_new())
   }
 }
 
@@ -421,7 +436,7 @@ pub spec fn moves_probation(verdict: Verdict, before: Channel, accepted: [Ballot
     :on_probation => verdict.probation is some(after)
       and before.probation is some(earlier)
       and after.cause == earlier.cause
-      and after.passed == earlier.passed + Int(before.is_new)
+      and after.passed == earlier.passed + Int(before.is_new())
   }
 }
 

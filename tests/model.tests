@@ -38,6 +38,8 @@ data Plain {
   is_out: Bool = false,
   value: Int = 0,
   time: Int? = none,
+  // The time of each vote that has seen the reading.
+  seen_by: List<Int> = [],
   // As of the latest vote, and only if that found the reading fresh.
   margin: Int = 0,
   withdrawn_time: Int? = none,
@@ -57,7 +59,11 @@ fn Plain.hear(edit self, value: Int, time: Int) {
   if @ignores_until is some(last) and time <= last { return }
   @ignores_until = none
   before = @time else -1_000_000
-  if time > before { @is_counted = false }
+  if time > before {
+    @is_counted = false
+    @seen_by.clear()
+  }
+
   if time >= before {
     @value = value
     @time = time
@@ -84,6 +90,7 @@ fn Plain.problem(self, now: Int) -> Text? {
   if @is_out { return "out" }
   time = @time else return "silent"
   if time < now - @plan.max_age { return "stale" }
+  if @seen_by.first() is some(vote) and vote < now - @plan.max_age { return "stale" }
   if time > now + @plan.max_lead { return "early" }
   none
 }
@@ -168,6 +175,7 @@ fn plain_vote(edit sources: List<Plain>, now: Int, rate: RatePlan) -> (List<Text
     }
 
     if source.owes == 0 { source.was_outvoted = false }
+    source.seen_by.push(now)
     source.drop_after(now + source.plan.max_lead)
     source.is_counted = true
   }

@@ -1,6 +1,6 @@
 // Readings with a bad date, and what they do to the good ones.
 
-import ../voter { Config, Decision, Probation, Row, Source, Voter }
+import ../voter { Config, Decision, Rate, Row, Source, Voter }
 import ./helpers { round, second, statuses, triplex }
 
 // A lone source whose 200, dated 2, was followed by a report with a bad date, which was dropped.
@@ -66,9 +66,9 @@ test "a withdrawn reading still keeps reports out when our clock is set back pas
   expect passed(round(edit voter, 4, 210, none, none)) == 1
 }
 
-fn with_a_minutes_lead() -> Voter {
+fn with_a_minutes_lead(rate: Rate = triplex().rate) -> Voter {
   sources = triplex().sources.map(source => Source { ..source, max_lead: 60s })
-  Voter(Config { ..triplex(), sources })
+  Voter(Config { ..triplex(), sources, rate })
 }
 
 fn report_all(edit voter: Voter, value: Int, time: Int) {
@@ -94,4 +94,15 @@ test "a reading from a fast clock goes stale max_age after the first vote that s
   next = voter.vote(second(14))
   expect statuses(next)[0] == :on_probation and passed(next) == 1
   expect statuses(voter.vote(second(69))) == [:stale(55s), :stale(59s), :stale(59s)]
+}
+
+test "a correction doesn't restart a reading's age, and its margin goes by its timestamp" {
+  var voter = with_a_minutes_lead(Rate { amount: 1, per: 1s })
+  report_all(edit voter, 100, 70)
+  expect voter.vote(second(10)).verdicts[0].margin == 65
+
+  report_all(edit voter, 101, 70)
+  corrected = voter.vote(second(12))
+  expect corrected.value == 101 and corrected.verdicts[0].margin == 63
+  expect statuses(voter.vote(second(12) + 1us))[0] == :stale(2s + 1us)
 }
