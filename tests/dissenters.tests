@@ -168,3 +168,30 @@ test "a source that disagrees with its own group can be named, however few group
   one = vote_on(config, [100, 101, 500])
   expect one.likely_at_fault == Dissenter { source: "c", disagrees_with: ["a", "b"] }
 }
+
+fn three_by(method: Method) -> Config {
+  Config {
+    ..gauges([5, 5, 5]),
+    rows: [Row { min_independent: 3, method }, Row { method: :no_answer }],
+  }
+}
+
+test "a tie goes to the reading that's furthest from the median, whatever the row" {
+  high = vote_on(three_by(:highest), [100, 103, 112])
+  expect high.value == 112 and high.grade == :disputed
+  expect high.likely_at_fault == Dissenter { source: "c", disagrees_with: ["a"] }
+  expect vote_on(three_by(:no_answer), [100, 103, 112]).likely_at_fault == high.likely_at_fault
+  expect vote_on(three_by(:highest), [100, 108, 116]).likely_at_fault is none
+
+  low = vote_on(three_by(:lowest), [100, 109, 112])
+  expect low.value == 100 and low.likely_at_fault?.source == "a"
+}
+
+test "none is named in two groups even if one is split, but a source in a lone group can be" {
+  two = vote_on(Config { ..gauges([5, 5, 5]), common_causes: [["a", "b"]] }, [100, 111, 900])
+  expect two.value == 900 and two.grade == :disputed and two.likely_at_fault is none
+
+  one = vote_on(Config { ..gauges([5, 5, 5]), common_causes: [["a", "b", "c"]] }, [100, 111, 900])
+  expect one.value is none
+  expect one.likely_at_fault == Dissenter { source: "c", disagrees_with: ["a", "b"] }
+}
