@@ -150,27 +150,18 @@ pub proof fn the_last_two_are_accepted(voter: Voter, now: Moment, at: Size) {
   }
 }
 
-// Nor is either of the last two named as likely at fault. Nor is anyone in the last two groups,
-// however large, unless a group is split within itself.
+// Nor is either of the last two named as likely at fault, or anyone in the last two groups.
 pub proof fn the_last_two_are_not_named(voter: Voter, now: Moment) {
   spec decision = voter.decision(now)
 
   claim if decision.situation.healthy <= 2 { decision.likely_at_fault is none }
-  claim if decision.situation.independent <= 2 and decision.likely_at_fault is not none {
-    any a in decision.verdicts {
-      any b in decision.verdicts { a.group == b.group and are_accepted_and_disagree(a, b) }
-    }
-  }
+  claim if decision.situation.independent == 2 { decision.likely_at_fault is none }
+}
 
-  accepted = decisions.accepted_ballots(decision.verdicts)
-  if decision.situation.independent > 2 or decision.likely_at_fault is none { return }
-  prove any a in accepted {
-    any b in accepted { a.group == b.group and not a.agrees_with(b) }
-  }
-
-  prove every ballot in accepted {
-    any verdict in decision.verdicts { channels.accepted_ballot(verdict) == ballot }
-  }
+// Which source is at fault is a matter of the readings, so the table has no say in which is named.
+pub proof fn any_table_names_the_same_source(first: Voter, second: Voter, now: Moment) {
+  require first.channels == second.channels and first.rate == second.rate
+  claim first.decision(now).likely_at_fault == second.decision(now).likely_at_fault
 }
 
 // A source that's named as likely at fault is accepted. So is each source that it's said to
