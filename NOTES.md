@@ -1,7 +1,7 @@
 # Notes
 
 ## Open questions
-- **Should one of the last two ever be named as likely at fault?** Going by distance from the value, a `highest` row would name the lower of two that disagree, and a `lowest` row the higher, whichever is wrong. Rule 4 forbids that, so none is named. As in outvoting, that covers two sources, and two groups that each agree within themselves. If a group disagrees within itself, one of its sources can be named.
+None.
 
 ## Rules that must always hold
 1. A stale or excluded source affects neither the value nor the bounds.
@@ -22,12 +22,13 @@
 16. A value from a row with a limit is within that limit of the truth, whenever the truth is within the bounds.
 17. Once a vote has seen a reading and not dropped it, no older one is judged, and it never passes again. That ends if a vote finds the latest such reading more than `max_lead` ahead.
 18. No reading is used more than `max_age` after the first vote that saw it. As in rule 8, a copy of one that was dropped counts as a new reading, and so does any that's taken once rule 17 has ended.
+19. The table has no say in which source is named.
 
 ## Other rules
 - A fresh reading's margin is its source's tolerance, plus what the quantity could change between its timestamp and the vote, in either direction, rounded up. Two readings agree if they differ by no more than the sum of their margins.
 - In confirming a source, its previous reading is the last one before the held one, in the order that they came, that some vote saw and didn't drop. It stays that even if our clock is then set back past it. A correction doesn't make the reading that it replaces the previous one.
 - A vote that confirms a source in neither way puts its count back to 0, since a pause would let a faulty source back in more easily.
-- If the accepted readings disagree, the source that's named as likely at fault is the one that disagrees with accepted readings from the most groups, including its own. Of several, it's the one that's furthest from the value. If that's a tie too, or there's no value to break the tie, or rule 4 applies, none is named. Each vote names afresh.
+- If the accepted readings disagree, the source that's named as likely at fault is the one that disagrees with accepted readings from the most groups, including its own. Of several, it's the one that's furthest from what `median` would give, after rounding. If that's a tie too, or just two sources or exactly two groups are accepted, none is named. Each vote names afresh.
 - Only the printed decision says that a source is likely at fault. Its verdict, printed alone, says that it's accepted.
 - Any decision with an accepted reading has bounds. With k as half of the groups that have one, rounded up, they're the k-th lowest of the groups' lowest reaches, and the k-th highest of their highest. The value isn't moved to fit them.
 - A row with a limit on the bounds' width never fits without bounds, and can't be the last. The bounds that are stretched for it are those that are given, even if one stopped at the end of the range.

@@ -112,9 +112,9 @@ if decision.likely_at_fault is some(named) {
 That's a `Dissenter`, whose `disagrees_with` has every accepted source that it disagrees with, in the order that the sources were given.
 
 - It's the accepted source that disagrees with accepted readings from the most groups, counting its own group like any other.
-- Of several, it's the one whose reading is furthest from the value. So the row's method matters: under `highest`, the readings above would name a.
-- If that's a tie too, or there's no value to break the tie, none is named.
-- Nor is any when only two sources are accepted, or only two groups that each agree within themselves, since nothing says which of the two is wrong.
+- Of several, it's the one whose reading is furthest from what `median` would give, whatever the row, and even with no value.
+- If that's a tie too, none is named.
+- Nor is any when just two sources are accepted, or exactly two groups, even if one disagrees within itself, since nothing says which of the two is wrong.
 
 ## Choosing a rate
 Give the fastest that the quantity can really change, even in an upset, and not how fast it usually does. Take it from the physics if you can, such as a pump's top flow. Otherwise find the steepest slope in your fastest source's logs, and add some to spare. It's a whole amount in any length of time, so half a unit per second is `Rate { amount: 1, per: 2s }`.
@@ -177,7 +177,7 @@ These hold for any number of sources, and any values, tolerances, rates and time
 - A source is named exactly when "Which source to check" says so, and it comes with just the accepted sources that it disagrees with. Their order is only tested.
 - It's accepted, and disagrees with at least one other that's accepted. So none is named while every accepted reading is within its margin of the truth. Nothing promises that it's the one that's wrong.
 - A source that's left out has no say in which is named, or in who it's said to disagree with, in the same sense as for the value.
-- None is named when only two sources are accepted, or only two groups that each agree within themselves.
+- None is named when just two sources, or exactly two groups, are accepted. The table has no say in which is named.
 
 **Service and probation**
 - A report or a change of service reaches the source with exactly that name, and changes no other. It fails just when there's no such source, and then changes nothing. The reading that's kept is the one with the latest timestamp, until a vote drops it as future-dated or a return withdraws it.

@@ -185,7 +185,12 @@ pub proof fn the_named_is_accepted_and_contradicted(voter: Voter, now: Moment) {
     any verdict in decision.verdicts { channels.accepted_ballot(verdict) == ballot }
   }
 
-  ballot = dissenters.ballot_of(named, accepted, decision.value)
+  median = decisions.value_by(:median, decision) else {
+    prove false
+    return
+  }
+
+  ballot = dissenters.ballot_of(named, accepted, median)
   own = decision.verdicts.first_where(each => channels.accepted_ballot(each) == ballot) else {
     prove false
     return

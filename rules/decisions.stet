@@ -102,7 +102,14 @@ pub fn decide(rows: Table, take verdicts: List<Verdict>) -> Decision {
     situation.independent,
     accepted.size == verdicts.size,
   )
-  likely_at_fault = if situation.is_agreed { none } else { find_dissenter(accepted, groups, value) }
+
+  // The row's own value won't do here, since a faulty source may have given it.
+  likely_at_fault = if not situation.is_agreed and combine_groups(:median, values) is some(median) {
+    find_dissenter(accepted, groups, median)
+  } else {
+    none
+  }
+
   Decision { value, bounds: range, grade, row, method, situation, verdicts, likely_at_fault }
 }
 
@@ -166,7 +173,7 @@ spec fn is_fitting(row: Row, decision: Decision) -> Bool {
         }
 }
 
-spec fn value_by(method: Method, decision: Decision) -> Int? {
+pub spec fn value_by(method: Method, decision: Decision) -> Int? {
   combine_groups(method, values_of(grouped(accepted_ballots(decision.verdicts))))
 }
 
@@ -200,11 +207,8 @@ pub spec fn has_the_right_bounds(decision: Decision) -> Bool {
 }
 
 pub spec fn names_the_right_source(decision: Decision) -> Bool {
-  dissenters.is_the_dissenter(
-    decision.likely_at_fault,
-    accepted_ballots(decision.verdicts),
-    decision.value,
-  )
+  median = value_by(:median, decision) else return decision.likely_at_fault is none
+  dissenters.is_the_dissenter(decision.likely_at_fault, accepted_ballots(decision.verdicts), median)
 }
 
 pub spec fn counts_each_group_once(decision: Decision) -> Bool {

@@ -17,8 +17,8 @@ proof fn the_most_opposed_has_an_opponent(ballot: Ballot, accepted: [Ballot]) {
 }
 
 // Returns the ballot of the source that's named.
-pub spec fn ballot_of(named: Dissenter, accepted: [Ballot], value: Int?) -> Ballot {
-  require grouped(accepted) returns _ and is_the_dissenter(named, accepted, value)
+pub spec fn ballot_of(named: Dissenter, accepted: [Ballot], median: Int) -> Ballot {
+  require grouped(accepted) returns _ and is_the_dissenter(named, accepted, median)
   claim accepted.has(result) and result.source == named.source
   claim not named.disagrees_with.is_empty()
   claim every name in named.disagrees_with {

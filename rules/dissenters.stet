@@ -11,31 +11,24 @@ pub data Dissenter {
   disagrees_with: List<Text>,
 }
 
-// `groups` has the `accepted` ballots of each group, and `value` is what the vote gave.
-pub fn find_dissenter(accepted: [Ballot], groups: [List<Ballot>], value: Int?) -> Dissenter? {
+// `groups` has the `accepted` ballots of each group, and `median` is what that method would give.
+pub fn find_dissenter(accepted: [Ballot], groups: [List<Ballot>], median: Int) -> Dissenter? {
   proved require grouped(accepted) returns _ and groups == grouped(accepted)
   proved require not all_agree(accepted)
-  claim is_the_dissenter(result, accepted, value)
+  claim is_the_dissenter(result, accepted, median)
 
-  prove groups.all(group => all_agree(group)) == every a in accepted {
-    every b in accepted { a.group != b.group or a.agrees_with(b) }
-  }
+  // Nothing says which of the last two is wrong.
+  if accepted.size <= 2 or groups.size == 2 { return none }
 
-  // Nothing says which of the last two is wrong. Their distance from the value would only reflect
-  // the row's method.
-  if accepted.size <= 2 or (groups.size <= 2 and groups.all(group => all_agree(group))) {
-    return none
-  }
-
-  scores = accepted.map(ballot => (count_opponents(ballot, groups), distance(ballot, value)))
+  scores = accepted.map(ballot => (count_opponents(ballot, groups), distance(ballot, median)))
   prove every at, a in accepted {
-    every i, b in accepted { (scores[i] < scores[at]) == outranks(a, b, groups, value) }
+    every i, b in accepted { (scores[i] < scores[at]) == outranks(a, b, groups, median) }
   }
 
   best = try find_sole_highest(scores)
   named = accepted[best]
   proof the_most_opposed_has_an_opponent(named, accepted)
-  prove stands_out(best, accepted, value)
+  prove stands_out(best, accepted, median)
 
   others = accepted.filter(other => not named.agrees_with(other))
   Dissenter { source: named.source, disagrees_with: others.map(other => other.source) }
@@ -48,10 +41,8 @@ fn count_opponents(ballot: Ballot, groups: [List<Ballot>]) -> Size {
   groups.count(group => group.any(other => not ballot.agrees_with(other)))
 }
 
-// With no value, every ballot is as far as any other. Two Ints can be further apart than one holds.
-fn distance(ballot: Ballot, value: Int?) -> i128 {
-  if value is some(number) { (i128(ballot.value) - number).abs() } else { 0 }
-}
+// Two Ints can be further apart than one holds.
+fn distance(ballot: Ballot, median: Int) -> i128 { (i128(ballot.value) - median).abs() }
 
 fn find_sole_highest(scores: [(Size, i128)]) -> Size? {
   claim every at, score in scores {
@@ -66,12 +57,12 @@ fn find_sole_highest(scores: [(Size, i128)]) -> Size? {
 
 // A source is named just when it stands out and more than two remain, and it's given every source
 // that it disagrees with, in order.
-pub spec fn is_the_dissenter(found: Dissenter?, accepted: [Ballot], value: Int?) -> Bool {
+pub spec fn is_the_dissenter(found: Dissenter?, accepted: [Ballot], median: Int) -> Bool {
   match found {
     none => are_the_last_two(accepted)
-      or every at in 0..accepted.size { not stands_out(at, accepted, value) }
+      or every at in 0..accepted.size { not stands_out(at, accepted, median) }
     some(named) => not are_the_last_two(accepted) and any at, ballot in accepted {
-      stands_out(at, accepted, value)
+      stands_out(at, accepted, median)
         and named.source == ballot.source
         and named.disagrees_with
           == accepted.filter(other => not ballot.agrees_with(other)).map(other => other.source)
@@ -79,26 +70,22 @@ pub spec fn is_the_dissenter(found: Dissenter?, accepted: [Ballot], value: Int?)
   }
 }
 
-// Two sources, or two groups that each agree within themselves.
+// Two sources, or exactly two groups.
 spec fn are_the_last_two(accepted: [Ballot]) -> Bool {
-  accepted.size <= 2
-    or (grouped(accepted).size <= 2 and every a in accepted {
-      every b in accepted { a.group != b.group or a.agrees_with(b) }
-    })
+  accepted.size <= 2 or grouped(accepted).size == 2
 }
 
-spec fn stands_out(at: Int, accepted: [Ballot], value: Int?) -> Bool {
+spec fn stands_out(at: Int, accepted: [Ballot], median: Int) -> Bool {
   0 <= at < accepted.size
     and (any other in accepted { not accepted[at].agrees_with(other) })
     and every i, other in accepted {
-      i == at or outranks(accepted[at], other, grouped(accepted), value)
+      i == at or outranks(accepted[at], other, grouped(accepted), median)
     }
 }
 
-spec fn outranks(a: Ballot, b: Ballot, groups: [List<Ballot>], value: Int?) -> Bool {
+spec fn outranks(a: Ballot, b: Ballot, groups: [List<Ballot>], median: Int) -> Bool {
   lead = opposing_groups(a, groups) - opposing_groups(b, groups)
-  lead > 0
-    or (lead == 0 and value is some(number) and (a.value - number).abs() > (b.value - number).abs())
+  lead > 0 or (lead == 0 and (a.value - median).abs() > (b.value - median).abs())
 }
 
 spec fn opposing_groups(ballot: Ballot, groups: [List<Ballot>]) -> Int {

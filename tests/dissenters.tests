@@ -44,15 +44,16 @@ test "a gauge that drifts is named but still accepted, and each vote names afres
   expect settled.value == 103 and settled.grade == :full and settled.likely_at_fault is none
 }
 
-test "none is named when two are equally far from the value" {
+test "none is named when two are equally far from the median" {
   decision = vote_on(gauges([5, 5, 5]), [100, 108, 116])
   expect decision.value == 108 and decision.grade == :disputed and decision.likely_at_fault is none
   expect "{decision}".lines().size == 1
 }
 
-test "the row's method decides which of two is further from the value" {
-  decision = vote_on(Config { ..gauges([5, 5, 5]), rows: always_by(:highest) }, [100, 103, 112])
-  expect decision.likely_at_fault == Dissenter { source: "a", disagrees_with: ["c"] }
+test "the row's method has no say in which of two is named" {
+  config = Config { ..gauges([5, 5, 5]), rows: always_by(each(Method.all)) }
+  decision = vote_on(config, [100, 103, 112])
+  expect decision.likely_at_fault == Dissenter { source: "c", disagrees_with: ["a"] }
 }
 
 test "a source that's outvoted isn't named" {
@@ -70,7 +71,7 @@ test "the source that disagrees with the most groups is named, even if it gave t
   expect "{decision}".lines()[1] == "  e: read 900, likely at fault, disagrees with a, b, c"
 }
 
-test "with no value, a source can be named, but a tie isn't broken" {
+test "with no value, a source can be named, and a tie is still broken" {
   rows: List<Row> = [
     Row { min_independent: 2, agreement: :agreeing, method: :average },
     Row { method: :no_answer },
@@ -80,7 +81,7 @@ test "with no value, a source can be named, but a tie isn't broken" {
   expect wild.value is none and wild.grade == :unavailable and wild.likely_at_fault?.source == "e"
 
   tied = vote_on(Config { ..gauges([5, 5, 5]), rows }, [100, 103, 112])
-  expect tied.value is none and tied.likely_at_fault is none
+  expect tied.value is none and tied.likely_at_fault?.source == "c"
 }
 
 test "sources that share a cause count once against another" {
@@ -134,7 +135,11 @@ test "distances at the ends of the range are compared exactly" {
   expect decision.value == 0 and decision.grade == :disputed
   expect decision.likely_at_fault == Dissenter { source: "a", disagrees_with: ["c"] }
   expect vote_on(Config { ..config, rows: always_by(:lowest) }, values).likely_at_fault?.source
-    == "c"
+    == "a"
+
+  // No two of these agree, and a is further from the median than an Int can hold.
+  apart = vote_on(gauges([5, 5, 5]), [Int.min_value(), Int.max_value() - 20, Int.max_value()])
+  expect apart.likely_at_fault == Dissenter { source: "a", disagrees_with: ["b", "c"] }
 }
 
 test "neither of the last two sources is named, whatever the method" {
@@ -154,10 +159,10 @@ test "nor is a source in the last two groups, if each agrees within itself" {
   expect decision.likely_at_fault is none
 }
 
-test "a source that disagrees with its own group can be named, however few groups are left" {
+test "a source that disagrees with its own group can be named in one group, but not in two" {
   two = vote_on(Config { ..gauges([5, 5, 5]), common_causes: [["a", "b"]] }, [100, 112, 104])
   expect two.situation.independent == 2 and two.value == 112
-  expect two.likely_at_fault == Dissenter { source: "a", disagrees_with: ["b"] }
+  expect two.likely_at_fault is none
 
   config = Config {
     ..gauges([5, 5, 5]),

@@ -315,24 +315,15 @@ fn opponents(source: Plain, accepted: [Plain]) -> List<Plain> {
   accepted.filter(other => not agree(source, other))
 }
 
-// Two sources remain, or two groups whose only disagreements are with each other.
-fn are_the_last_two(accepted: [Plain]) -> Bool {
-  is_any_group_split =
-    accepted.any(a => opponents(a, accepted).any(b => a.plan.group == b.plan.group))
-
-  accepted.size == 2 or (group_count(accepted) == 2 and not is_any_group_split)
-}
-
 // Narrows the sources down one test at a time, and names one if it's all that's left.
-fn plain_dissenter(accepted: [Plain], value: Int?) -> Dissenter? {
-  if are_the_last_two(accepted) { return none }
+fn plain_dissenter(accepted: [Plain]) -> Dissenter? {
+  if accepted.size == 2 or group_count(accepted) == 2 { return none }
   var left = accepted.filter(source => opponents(source, accepted).size > 0)
   most = try left.map(source => group_count(opponents(source, accepted))).max()
   left.retain(source => group_count(opponents(source, accepted)) == most)
-  if value is some(number) {
-    furthest = left.map(source => (source.value - number).abs()).max()
-    left.retain(source => (source.value - number).abs() == furthest)
-  }
+  median = plain_value(:median, accepted)
+  furthest = left.map(source => (source.value - median).abs()).max()
+  left.retain(source => (source.value - median).abs() == furthest)
 
   [named] = left else return none
   Dissenter {
@@ -437,7 +428,7 @@ test "a Voter agrees with the plain version" (
     expect decision.verdicts.map(verdict => word_for(verdict.status)) == words
     expect decision.row == row and decision.value == value and decision.grade == grade
     expect decision.bounds == plain_bounds(accepted)
-    expect decision.likely_at_fault == plain_dissenter(accepted, value)
+    expect decision.likely_at_fault == plain_dissenter(accepted)
     for at, verdict in decision.verdicts {
       passed = verdict.probation?.passed else plans[at].probation
       expect plans[at].probation - passed == model[at].owes
@@ -467,8 +458,7 @@ test "a first vote names the same source as the plain version, and prints its li
 
   decision = voter.vote(second(0))
   (_, accepted) = plain_vote(edit model, 0, RatePlan { amount: 0, seconds: 1 })
-  (_, value, _) = plain_outcome(accepted, plans.size, rows)
-  expected = plain_dissenter(accepted, value)
+  expected = plain_dissenter(accepted)
   expect decision.likely_at_fault == expected
 
   lines = "{decision}".lines().filter(line => line.contains("likely at fault"))
