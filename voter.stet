@@ -251,6 +251,19 @@ fn Voter.decision(self, now: Moment) -> Decision {
     if channels.accepted_ballot(verdict) is some(ballot) { accepted.has(ballot) }
   }
 
+  prove every ballot in accepted { accepted_ballots(verdicts).has(ballot) }
+  prove every ballot in accepted_ballots(verdicts) { accepted.has(ballot) }
+  prove every at, channel in @channels {
+    channels.moves_probation(verdicts[at], channel, accepted_ballots(verdicts))
+  } by {
+    channels.the_same_ballots_move_it_alike(
+      verdicts[at],
+      channel,
+      accepted,
+      accepted_ballots(verdicts),
+    )
+  }
+
   decide(@table, verdicts)
 }
 

@@ -10,6 +10,15 @@ pub proof fn the_truth_is_within(low: Int, high: Int, groups: [List<Ballot>], tr
   claim low <= truth <= high
 }
 
+// They also hold any value that has a reading from half of the groups on each side, as a median
+// has.
+pub proof fn the_middle_is_within(low: Int, high: Int, groups: [List<Ballot>], value: Int) {
+  require are_the_bounds(low, high, groups)
+  require 2 * groups.count(group => any ballot in group { ballot.value <= value }) >= groups.size
+  require 2 * groups.count(group => any ballot in group { ballot.value >= value }) >= groups.size
+  claim low <= value <= high
+}
+
 proof fn ranks_give_the_bounds(low: Int, high: Int, groups: [List<Ballot>]) {
   spec half = groups.size.ceil_div(2)
 

@@ -440,6 +440,17 @@ pub spec fn moves_probation(verdict: Verdict, before: Channel, accepted: [Ballot
   }
 }
 
+pub proof fn the_same_ballots_move_it_alike(
+  verdict: Verdict,
+  before: Channel,
+  a: [Ballot],
+  b: [Ballot],
+) {
+  require every ballot in a { b.has(ballot) }
+  require every ballot in b { a.has(ballot) }
+  claim moves_probation(verdict, before, a) == moves_probation(verdict, before, b)
+}
+
 // Two other groups are accepted, it agrees with all of their readings, and one of those is later
 // than its previous one.
 spec fn Verdict.is_borne_out(self, accepted: [Ballot], previous: Moment) -> Bool {

@@ -78,6 +78,7 @@ pub fn decide(rows: Table, take verdicts: List<Verdict>) -> Decision {
   }
 
   values = values_of(groups)
+  proof the_median_is_within_the_bounds(groups)
   row = rows.choose(situation, Overshoot {
     average: overshoot_of(:average, rows, values, range),
     lowest: overshoot_of(:lowest, rows, values, range),
@@ -152,6 +153,29 @@ table grade_of(has_value: Bool, is_agreed: Bool, independent: Size, is_everyone:
   _     | _     | 0..=1 | _     => :unconfirmed
   _     | _     | _     | false => :degraded
   _     | _     | _     | true  => :full
+}
+
+proof fn the_median_is_within_the_bounds(groups: [List<Ballot>]) {
+  require every group in groups { not group.is_empty() }
+  claim if find_bounds(groups) is some(range)
+      and combine_groups(:median, values_of(groups)) is some(median) {
+    range.low <= median <= range.high
+  }
+
+  range = find_bounds(groups) else return
+  median = combine_groups(:median, values_of(groups)) else return
+  methods.a_median_is_in_the_middle(values_of(groups), median)
+  count_same(
+    groups,
+    group => (any ballot in group { ballot.value <= median }),
+    group => any low in group.map(ballot => ballot.value) { low <= median },
+  )
+  count_same(
+    groups,
+    group => (any ballot in group { ballot.value >= median }),
+    group => any high in group.map(ballot => ballot.value) { high >= median },
+  )
+  bounds.the_middle_is_within(range.low, range.high, groups, median)
 }
 
 // The first row that fits is used, and there's a value unless that row says otherwise.

@@ -115,3 +115,29 @@ proof fn ranks_of_sorted(sorted: [Int], at: Int) {
   require sorted.sorted((a, b) => a < b) and 0 <= at < sorted.size
   claim has_rank(sorted[at], at, sorted)
 }
+
+// A median has a value from half of the groups on each side of it.
+pub proof fn a_median_is_in_the_middle(groups: [List<Int>], value: Int) {
+  require every group in groups { not group.is_empty() }
+  require combine_groups(:median, groups) returns _ and combine_groups(:median, groups) == value
+  claim 2 * groups.count(group => any low in group { low <= value }) >= groups.size
+  claim 2 * groups.count(group => any high in group { high >= value }) >= groups.size
+
+  each_median_is_in_its_group(groups, value)
+}
+
+proof fn each_median_is_in_its_group(groups: [List<Int>], value: Int) {
+  spec medians = groups.filter_map(group => combine(:median, group))
+
+  require every group in groups { not group.is_empty() }
+
+  claim medians.size == groups.size
+  claim medians.count(each => each <= value)
+    <= groups.count(group => any low in group { low <= value })
+  claim medians.count(each => each >= value)
+    <= groups.count(group => any high in group { high >= value })
+
+  if groups.size > 0 {
+    each_median_is_in_its_group(groups[..groups.size - 1], value)
+  }
+}
