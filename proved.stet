@@ -3,7 +3,11 @@
 
 import ./rules/channels { Channel }
 import ./rules/ballots { Ballot }
-import ./voter { Probation, Reading, Source, Status, Verdict, Voter }
+import ./rules/decisions
+import ./voter {
+  Probation, Reading, Source, Status, Verdict, Voter, are_within_margins,
+  none_is_outvoted_while_all_are_right,
+}
 
 // A function that panicked would keep its claim without checking anything.
 must only panic explicitly
@@ -346,6 +350,136 @@ pub fn gets_back_in(
   }
 
   true
+}
+
+// A source that `first_vote` outvotes is back after exactly its probation, whatever is called and
+// whenever the votes come, if it stays in service and fresh. From its next reading on, all readings
+// have to be right, and each vote has to accept two other groups, with a reading later than its
+// previous one. Each call comes with the truth at its time.
+pub fn recovers_after_exactly_its_probation(
+  take voter: Voter,
+  at: Size,
+  source: Source,
+  first_vote: Moment,
+  calls: [(Call, Int)],
+) -> Bool {
+  proved require voter.channel(at)?.source == source
+  claim result
+
+  setback = voter.vote(first_vote).verdicts[at]
+  if setback.status is not :outvoted(_) { return true }
+  var current = setback.reading?.at else return false
+  var previous = current, readings = 0
+  for (call, truth) in calls {
+    invariant voter.channel(at) is some(channel)
+      and channel.source == source
+      and channel.is_in_service
+      and 0 <= readings <= source.probation_readings
+      and channel.probation is some(probation)
+      and probation.cause == :outvoted
+      and probation.passed == readings
+      and channel.latest is some(held)
+      and if channel.is_new() {
+        held.at > current and channel.previous_at == current
+      } else {
+        held.at == current and (readings == 0 or channel.previous_at == previous)
+      }
+
+    if call is :take_out(name) and name == source.name { return true }
+    now = make_unless_a_vote(edit voter, call) else continue
+    verdicts = verdicts_at(edit voter, now, truth)
+    verdict = verdicts[at]
+    reading = verdict.reading else return false
+    if verdict.status is :stale(_) | :future_dated(_) { return true }
+    prove if are_all_right(verdicts, truth) { verdict.status is :accepted | :on_probation }
+    if readings == source.probation_readings {
+      return verdict.status is :accepted or not are_all_right(verdicts, truth)
+    }
+
+    if reading.at != current {
+      previous = current
+      current = reading.at
+      readings += 1
+    }
+
+    if readings > 0
+        and not (are_all_right(verdicts, truth)
+          and has_two_groups_and_news(verdicts, verdict.group, previous)) {
+      return true
+    }
+
+    proof if readings > 0 { the_right_is_borne_out(verdicts, at, previous, truth) }
+    if verdict.status is :accepted or verdict.probation?.passed != readings { return false }
+  }
+
+  true
+}
+
+// Makes a vote, and tells the proof what its verdicts are like.
+fn verdicts_at(edit voter: Voter, now: Moment, truth: Int) -> List<Verdict> {
+  claim every verdict in result {
+    if verdict.status is :accepted | :on_probation {
+      verdict.reading is not none and verdict.margin is not none
+    }
+  }
+
+  claim if are_within_margins(result, truth) {
+    every verdict in result { verdict.status is not :outvoted(_) }
+  }
+
+  spec before = voter
+  verdicts = voter.vote(now).verdicts
+  proof none_is_outvoted_while_all_are_right(before, now, truth)
+  verdicts
+}
+
+proof fn the_right_is_borne_out(verdicts: [Verdict], at: Size, previous: Moment, truth: Int) {
+  require at < verdicts.size
+    and verdicts[at].reading is not none
+    and verdicts[at].margin is not none
+  require every verdict in verdicts {
+    if verdict.status is :accepted { verdict.reading is not none and verdict.margin is not none }
+  }
+
+  require are_within_margins(verdicts, truth)
+  require has_two_groups_and_news(verdicts, verdicts[at].group, previous)
+  claim channels.is_borne_out(verdicts[at], decisions.accepted_ballots(verdicts), previous)
+
+  accepted = decisions.accepted_ballots(verdicts)
+  prove every ballot in accepted {
+    any verdict in verdicts { channels.accepted_ballot(verdict) == ballot }
+  }
+
+  prove every ballot in accepted { ballots.is_right(ballot, truth) }
+  prove every verdict in verdicts {
+    if verdict.status is :accepted {
+      channels.accepted_ballot(verdict) is some(ballot)
+        and accepted.has(ballot)
+        and ballot.group == verdict.group
+        and ballot.at == verdict.reading?.at
+    }
+  }
+}
+
+// Every fresh reading is within its margin of the truth.
+fn are_all_right(verdicts: [Verdict], truth: Int) -> Bool {
+  claim result == are_within_margins(verdicts, truth)
+
+  verdicts.all(verdict => match (verdict.reading, verdict.margin) {
+    (some(reading), some(margin)) => (i128(reading.value) - truth).abs() <= margin
+    else => true
+  })
+}
+
+// Two groups other than `own` are accepted, and one has a reading that's later than `previous`.
+fn has_two_groups_and_news(verdicts: [Verdict], own: Int, previous: Moment) -> Bool {
+  verdicts.any(
+    a => a.status is :accepted
+      and a.group != own
+      and a.reading is some(reading)
+      and reading.at > previous
+      and verdicts.any(b => b.status is :accepted and b.group != own and b.group != a.group)
+  )
 }
 
 // A returned source gets back in after exactly its probation, whatever it held, however many votes

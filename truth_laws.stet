@@ -125,6 +125,42 @@ proof fn is_still_right(
   claim channel.latest is some(reading) and (reading.value - truth).abs() <= margin
 }
 
+// Nobody is outvoted while every fresh reading is within its margin of the truth.
+pub proof fn none_is_outvoted_while_all_are_right(voter: Voter, now: Moment, truth: Int) {
+  spec verdicts = voter.decision(now).verdicts
+
+  claim if are_within_margins(verdicts, truth) {
+    every verdict in verdicts { verdict.status is not :outvoted(_) }
+  }
+
+  if not are_within_margins(verdicts, truth) { return }
+  prove every ballot in voter.candidates(now) {
+    any channel in voter.channels { channel.candidate(now, voter.rate) == ballot }
+  }
+
+  prove every at, channel in voter.channels {
+    if channel.candidate(now, voter.rate) is some(ballot) {
+      verdicts[at].margin == ballot.margin and ballots.is_right(ballot, truth)
+    }
+  }
+
+  consensus = find_consensus(voter.candidates(now))
+  prove every member in consensus { ballots.is_right(member, truth) }
+  prove every at, channel in voter.channels {
+    channels.gives_the_first_reason(verdicts[at], channel, now, consensus)
+  }
+
+  if not consensus.is_empty() { prove ballots.is_right(consensus[0], truth) }
+}
+
+internal spec fn are_within_margins(verdicts: [Verdict], truth: Int) -> Bool {
+  every verdict in verdicts {
+    if verdict.reading is some(reading) and verdict.margin is some(margin) {
+      (reading.value - truth).abs() <= margin
+    }
+  }
+}
+
 // Nobody is sent to check a source while every accepted reading is within its margin of the truth.
 pub proof fn none_is_named_while_all_are_right(voter: Voter, now: Moment, truth: Int) {
   spec decision = voter.decision(now)

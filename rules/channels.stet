@@ -417,7 +417,7 @@ pub spec fn keeps_probation(verdict: Verdict, before: Channel) -> Bool {
 // Exactly where a vote that accepts these ballots leaves a probation.
 pub spec fn moves_probation(verdict: Verdict, before: Channel, accepted: [Ballot]) -> Bool {
   is_confirmed = (any other in accepted { verdict.has_as_witness(other) })
-    or (before.previous_at is some(previous) and verdict.is_borne_out(accepted, previous))
+    or (before.previous_at is some(previous) and is_borne_out(verdict, accepted, previous))
 
   needs_confirming = before.probation is some(earlier)
     and earlier.cause == :outvoted
@@ -453,14 +453,14 @@ pub proof fn the_same_ballots_move_it_alike(
 
 // Two other groups are accepted, it agrees with all of their readings, and one of those is later
 // than its previous one.
-spec fn Verdict.is_borne_out(self, accepted: [Ballot], previous: Moment) -> Bool {
+pub spec fn is_borne_out(verdict: Verdict, accepted: [Ballot], previous: Moment) -> Bool {
   (any a in accepted {
     any b in accepted {
-      a.group != @group and b.group != @group and a.group != b.group
+      a.group != verdict.group and b.group != verdict.group and a.group != b.group
     }
   })
-    and (every other in accepted { other.group == @group or @is_near(other) })
-    and any other in accepted { other.group != @group and other.at > previous }
+    and (every other in accepted { other.group == verdict.group or verdict.is_near(other) })
+    and any other in accepted { other.group != verdict.group and other.at > previous }
 }
 
 spec fn Verdict.has_as_witness(self, other: Ballot) -> Bool {
