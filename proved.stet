@@ -391,7 +391,6 @@ pub fn recovers_after_exactly_its_probation(
     verdict = verdicts[at]
     reading = verdict.reading else return false
     if verdict.status is :stale(_) | :future_dated(_) { return true }
-    prove if are_all_right(verdicts, truth) { verdict.status is :accepted | :on_probation }
     if readings == source.probation_readings {
       return verdict.status is :accepted or not are_all_right(verdicts, truth)
     }
@@ -446,11 +445,6 @@ proof fn the_right_is_borne_out(verdicts: [Verdict], at: Size, previous: Moment,
   claim channels.is_borne_out(verdicts[at], decisions.accepted_ballots(verdicts), previous)
 
   accepted = decisions.accepted_ballots(verdicts)
-  prove every ballot in accepted {
-    any verdict in verdicts { channels.accepted_ballot(verdict) == ballot }
-  }
-
-  prove every ballot in accepted { ballots.is_right(ballot, truth) }
   prove every verdict in verdicts {
     if verdict.status is :accepted {
       channels.accepted_ballot(verdict) is some(ballot)
