@@ -1,7 +1,7 @@
 # Notes
 
 ## Open questions
-None.
+- **Should a reading that was dropped keep its age if it's sent again?** Taken to the letter, rule 18 says so. But then a report that was wrongly dated 99, and dropped at 2, would make the real one at 99 stale on arrival, and every dropped date would have to be remembered. So the copy is a new reading, as rule 8 already has it.
 
 ## Rules that must always hold
 1. A stale or excluded source affects neither the value nor the bounds.
@@ -45,7 +45,7 @@ None.
 - A second reading with the same timestamp replaces the first, unless that was withdrawn, and neither counts again toward probation nor restarts its age.
 - A reading that's exactly `max_age` old, or exactly `max_lead` ahead, is fresh. A stale verdict gives the age that made it stale, which may count from the first vote that saw it.
 - A future-dated reading hides the source's other readings until the next vote, which drops it, or takes it as fresh if its time has come by then. A held reading is dropped too if the caller's clock jumps back past it. After a drop, the source's next reading is taken if it's later than any withdrawn one, and than the latest that a vote saw and didn't drop, even a vote while it was out of service. That next one can be corrected like any other.
-- Once a vote finds that latest reading itself ahead, no reading from before it takes its place in keeping reports out.
+- Once a vote finds that latest reading itself ahead, no reading from before it takes its place in keeping reports out. A withdrawn one still does so.
 - A future-dated test signal is dropped in the same way, whether that's after it was withdrawn or while the source was still out. If it's sent again after the return, it's taken, and with probation off it can become the value.
 - A withdrawn reading keeps out reports that are no later than it, even through another spell out of service, or after a later reading was dropped. That ends when a vote finds the withdrawn reading itself more than `max_lead` ahead, or another return withdraws a later one.
 - A new Voter trusts every source, so a first reading needs no probation.

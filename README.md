@@ -158,7 +158,8 @@ These hold for any number of sources, and any values, tolerances, rates and time
 **The value**
 - It's the row's method, applied to the accepted readings within each group and then across the groups. Each method gives exactly its number, and the value lies between the lowest and highest accepted reading.
 - A source that's left out, for any reason, has no say. Give it another number, silence it or take it out of service, and as long as it's still left out, that vote has the same value, bounds, row and grade. That goes for several at once, too.
-- The row is the first whose conditions all hold, including its limit, and there's a value unless it says `no_answer`. The grade is the one in the table above.
+- The row is the first whose conditions all hold, including its limit on the stretched bounds, and there's a value unless it says `no_answer`. The grade is the one in the table above.
+- A value from a row with a limit is within that limit of the truth, whenever the truth is within the bounds. A median is always within the bounds.
 
 **Margins and bounds**
 - A verdict has a margin just when its reading is fresh and its source is in service, and it's exactly as described above. With no rate, it's the tolerance.
@@ -167,6 +168,7 @@ These hold for any number of sources, and any values, tolerances, rates and time
 
 **Who is accepted**
 - An accepted source is in service, has a fresh reading, and owes no probation. Any other is given the first reason that applies.
+- No reading is accepted, or passes, more than `max_age` after the first vote that saw it, even if it's corrected or sent again. That lasts until a vote drops it, or your clock is set back past a later one that a vote kept. A copy that comes after that is a new reading.
 - A fresh source is outvoted exactly when step 2 says so. Its verdict names every source that's in a largest majority, and no others.
 - When step 1 leaves only two sources, both are accepted. So are all the sources of the last two groups, unless a group disagrees within itself.
 - When step 1 leaves three independent sources, one that disagrees with two that agree is outvoted.
@@ -181,17 +183,19 @@ These hold for any number of sources, and any values, tolerances, rates and time
 
 **Service and probation**
 - A report or a change of service reaches the source with exactly that name, and changes no other. It fails just when there's no such source, and then changes nothing. The reading that's kept is the one with the latest timestamp, until a vote drops it as future-dated or a return withdraws it.
+- Once a vote has seen a reading and not dropped it, no verdict is about an older one, and it never passes again. That lasts until a vote finds the latest such reading more than `max_lead` ahead.
 - A source that's taken out of service stays out, through any other calls, until it's returned.
 - After that or any other setback, it isn't accepted until `probation_readings` readings in a row have passed. Each has to be reported while the source is in service, be later than the last, and be seen by a vote. With `probation_readings` at 0 that promises nothing, and a later vote may accept a reading that was outvoted.
-- Each vote moves a probation exactly as described above, including when it needs a confirming source.
-- Probation ends. If each vote is at the time of a newer reading from the source, it's accepted in the vote after its last pass, unless it's outvoted or lacks a confirmation that it needs.
+- Each vote moves a probation exactly as described above, including both ways of confirming a source.
+- Probation ends. If each vote is at the time of a newer reading from the source, it's accepted in the vote after its last pass, unless it's outvoted, or it needs confirming and in some vote no one source confirms it.
+- An outvoted source is back after exactly its probation, whenever the votes come, if it stays in service and goes on giving fresh, newer readings, all fresh readings are within their margins of the truth, and each vote accepts two other groups, with a reading later than its previous one.
 
 **A return to service**
 - Every later verdict is about a reading that was reported after the return, or about none, even with probation off.
 - A report that's dated at or before the withdrawn reading is ignored. Until a later one comes, the source isn't judged, and its probation doesn't move. That lasts until a vote finds the withdrawn reading future-dated, or another return withdraws a later one.
-- The source needs no confirming, however many votes come before its next reading. If each vote from then on is at the time of a newer reading from it, and none outvotes it, it's on probation for exactly `probation_readings` votes, and then accepted.
+- The source needs no confirming, however many votes come before its next reading. If each vote from then on is at the time of a newer reading from it, later than any that it reported before, and none outvotes it, it's on probation for exactly `probation_readings` votes, and then accepted.
 
-So a test signal can still count as a new reading in two ways, and with probation off it can become the value. It may arrive after the return, dated later than the withdrawn reading. Or a vote may drop it as future-dated, before the return or after it, and then it's sent again, or an earlier one is.
+So a test signal can still count as a new reading in two ways, and with probation off it can become the value. It may arrive after the return, dated later than the withdrawn reading. Or a vote may drop it as future-dated, before the return or after it, and then it's sent again, or an earlier one is that's later than the last that a vote kept.
 
 **Setting up**
 - A configuration is refused exactly when it repeats a source's name, a cause names an unknown source, or the table has one of the faults in step 4. Every source starts in service, with no reading and no probation.
