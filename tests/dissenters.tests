@@ -1,6 +1,6 @@
 // Which source a decision names as likely at fault.
 
-import ../voter { Config, Decision, Dissenter, Method, Rate, Row, Source, Voter }
+import ../voter { Bounds, Config, Decision, Dissenter, Method, Rate, Row, Source, Voter }
 import ./helpers { round, second, statuses, triplex }
 
 const names: List<Text> = ["a", "b", "c", "d", "e"]
@@ -48,6 +48,13 @@ test "none is named when two are equally far from the median" {
   decision = vote_on(gauges([5, 5, 5]), [100, 108, 116])
   expect decision.value == 108 and decision.grade == :disputed and decision.likely_at_fault is none
   expect "{decision}".lines().size == 1
+}
+
+test "rounding the median can break a tie" {
+  decision = vote_on(gauges([5, 5, 5, 5]), [100, 105, 110, 115])
+  expect decision.value == 108 and decision.grade == :disputed
+  expect decision.bounds == Bounds { low: 100, high: 115 }
+  expect decision.likely_at_fault == Dissenter { source: "a", disagrees_with: ["d"] }
 }
 
 test "the row's method has no say in which of two is named" {

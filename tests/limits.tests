@@ -64,3 +64,21 @@ test "a value is within its row's limit of every point in the bounds" (
     expect (value - range.low).abs() <= limit and (value - range.high).abs() <= limit
   }
 }
+
+test "a limit is met exactly by bounds that are stretched downward, and they're given unstretched" {
+  var voter = Voter(Config {
+    ..triplex(),
+    rate: Rate { amount: 150, per: 1s },
+    rows: [
+      Row { min_independent: 2, max_width: 45, method: :lowest },
+      Row { min_independent: 2, max_width: 45, method: :median },
+      Row { method: :no_answer },
+    ],
+  })
+
+  (c, value, row) = each((60, 60, 0), (59, 100, 1))
+  voter.report("c", c, second(9))
+  decision = round(edit voter, 10, 100, 100, none)
+  expect decision.value == value and decision.row == row and decision.grade == :full
+  expect decision.bounds == Bounds { low: 95, high: 105 }
+}

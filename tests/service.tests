@@ -1,10 +1,10 @@
 // What becomes of the reading that a source holds when it's returned to service.
 
 import ../voter { Config, Decision, Probation, Row, Source, Voter }
-import ./helpers { round, second, statuses, triplex }
+import ./helpers { a_alone, gauges, has_passed, round, second, statuses, triplex, with_lead }
 
 // Sources a, b and c, under the table in README.md.
-fn gauges(probation_readings: Size) -> Voter {
+fn with_probation_of(probation_readings: Size) -> Voter {
   Voter(Config {
     sources: triplex().sources.map(source => Source { ..source, probation_readings }),
     rows: [
@@ -36,7 +36,7 @@ fn c_has_passed(decision: Decision, passed: Size) -> Bool {
 }
 
 test "with probation off, a test signal doesn't become the value" {
-  var voter = gauges(0)
+  var voter = with_probation_of(0)
   voter.report("a", 100, second(10))
   calibrate_c(edit voter, 10)
   before = voter.vote(second(11))
@@ -48,7 +48,7 @@ test "with probation off, a test signal doesn't become the value" {
 }
 
 test "a repaired source isn't outvoted for its test signal, so it needs no confirming" {
-  var voter = gauges(3)
+  var voter = with_probation_of(3)
   calibrate_c(edit voter, 10)
   decision = round(edit voter, 10, 100, 100, none)
   expect decision.value == 100 and decision.grade == :degraded and decision.row == 1
@@ -63,7 +63,7 @@ test "a repaired source isn't outvoted for its test signal, so it needs no confi
 }
 
 test "a report that's dated at or before the withdrawn reading is ignored" {
-  var voter = gauges(0)
+  var voter = with_probation_of(0)
   voter.report("a", 100, second(10))
   calibrate_c(edit voter, 10)
   voter.report("c", 900, second(10))
@@ -73,7 +73,7 @@ test "a report that's dated at or before the withdrawn reading is ignored" {
 }
 
 test "a reading from before the source was taken out is withdrawn too, and never goes stale" {
-  var voter = gauges(3)
+  var voter = with_probation_of(3)
   expect statuses(round(edit voter, 10, 100, 100, 900))[2] == :outvoted(["a", "b"])
   voter.take_out_of_service("c")
   voter.return_to_service("c")
@@ -82,14 +82,14 @@ test "a reading from before the source was taken out is withdrawn too, and never
 }
 
 test "a withdrawn reading from the future blocks the real ones only until a vote" {
-  var voter = gauges(3)
+  var voter = with_probation_of(3)
   calibrate_c(edit voter, 99)
   expect c_has_no_reading(voter.vote(second(10)))
   expect c_has_passed(round(edit voter, 11, none, none, 100), 1)
 }
 
 test "returning a source that was never out withdraws nothing" {
-  var voter = gauges(3)
+  var voter = with_probation_of(3)
   for name in ["a", "b", "c"] { voter.report(name, 100, second(10)) }
   voter.return_to_service("c")
   decision = voter.vote(second(10))
@@ -97,7 +97,7 @@ test "returning a source that was never out withdraws nothing" {
 }
 
 test "a withdrawn reading stays withdrawn through votes and a second spell out of service" {
-  var voter = gauges(each(0, 3))
+  var voter = with_probation_of(each(0, 3))
   calibrate_c(edit voter, 10)
   expect c_has_no_reading(voter.vote(second(10)))
   calibrate_c(edit voter, each(9, 10))
@@ -105,7 +105,7 @@ test "a withdrawn reading stays withdrawn through votes and a second spell out o
 }
 
 test "a withdrawn reading stays withdrawn when a later one is dropped as future-dated" {
-  var voter = gauges(0)
+  var voter = with_probation_of(0)
   calibrate_c(edit voter, 10)
   voter.report("c", 100, second(99))
   expect statuses(voter.vote(second(10)))[2] == :future_dated(89s)
@@ -124,11 +124,53 @@ test "a withdrawn reading is dropped only if it's more than max_lead ahead of a 
 }
 
 test "once a vote has dropped a test signal as future-dated, a second copy of it is taken" {
-  var voter = gauges(0)
+  var voter = with_probation_of(0)
   voter.take_out_of_service("c")
   voter.report("c", 900, second(11))
   if each(false, true) { voter.return_to_service("c") }
   _ = voter.vote(second(10))
   voter.return_to_service("c")
   expect round(edit voter, 11, 100, none, 900).value == 900
+}
+
+test "a reading that a vote saw while its source was out still keeps a second copy out" {
+  var voter = Voter(a_alone())
+  voter.take_out_of_service("a")
+  voter.report("a", 100, second(10))
+  was_seen = each(true, false)
+  if was_seen { _ = voter.vote(second(10)) }
+  voter.report("a", 100, second(99))
+  _ = voter.vote(second(10))
+  voter.return_to_service("a")
+
+  decision = round(edit voter, 10, 100, none, none)
+  expect if was_seen {
+    statuses(decision) == [:no_reading] and decision.verdicts[0].probation?.passed == 0
+  } else {
+    has_passed(decision, "a", :out_of_service, 1)
+  }
+}
+
+test "a return doesn't shorten the wait after a source's fast clock is corrected" {
+  var voter = Voter(with_lead(a_alone(), 60s))
+  voter.report("a", 100, second(70))
+  expect voter.vote(second(10)).value == 100
+
+  voter.take_out_of_service("a")
+  voter.return_to_service("a")
+  for time in [11, 70] {
+    expect statuses(round(edit voter, time, 500, none, none)) == [:no_reading]
+  }
+
+  expect has_passed(round(edit voter, 71, 500, none, none), "a", :out_of_service, 1)
+}
+
+test "a new Voter forgets who was out of service" {
+  var voter = Voter(gauges())
+  voter.take_out_of_service("c")
+  expect round(edit voter, 10, 100, none, 9999).value is none
+
+  var restarted = Voter(gauges())
+  decision = round(edit restarted, 10, 100, none, 9999)
+  expect decision.value == 9999 and decision.grade == :disputed and decision.row == 2
 }

@@ -1,7 +1,7 @@
 // Readings with a bad date, and what they do to the good ones.
 
 import ../voter { Config, Decision, Rate, Row, Source, Voter }
-import ./helpers { round, second, statuses, triplex }
+import ./helpers { a_alone, gauges, has_passed, round, second, statuses, triplex, with_lead }
 
 // A lone source whose 200, dated 2, was followed by a report with a bad date, which was dropped.
 fn after_a_drop() -> Voter {
@@ -105,4 +105,56 @@ test "a correction doesn't restart a reading's age, and its margin goes by its t
   corrected = voter.vote(second(12))
   expect corrected.value == 101 and corrected.verdicts[0].margin == 63
   expect statuses(voter.vote(second(12) + 1us))[0] == :stale(2s + 1us)
+}
+
+test "a tiny step back in our clock puts every source on probation, unless a lead is allowed" {
+  has_lead = each(false, true)
+  var voter = Voter(with_lead(gauges(), if has_lead { 1ms } else { 0s }))
+  first = round(edit voter, 10, 100, 100, 100)
+  expect first.value == 100 and first.grade == :full
+
+  back = voter.vote(second(10) - 1ms)
+  if has_lead {
+    expect back.value == 100 and back.grade == :full
+  } else {
+    expect back.value is none and statuses(back).all(status => status == :future_dated(1ms))
+  }
+
+  for time in 11..=14 {
+    next = round(edit voter, time, 100, 100, 100)
+    expect if has_lead or time == 14 {
+      next.value == 100 and next.grade == :full
+    } else {
+      next.value is none
+    }
+  }
+}
+
+test "a report that's sent twice undoes its correction" {
+  var voter = Voter(gauges(2))
+  voter.report("b", 900, second(10))
+  corrected = round(edit voter, 10, 100, 100, none)
+  expect corrected.value == 100 and corrected.grade == :full
+
+  undone = round(edit voter, 10, none, 900, none)
+  expect undone.value == 900 and undone.grade == :disputed
+}
+
+test "a reading that was dropped and is sent again is a new one" {
+  var voter = Voter(with_lead(a_alone(), 60s))
+  voter.report("a", 100, second(70))
+  expect voter.vote(second(10)).value == 100
+
+  is_dropped = each(true, false)
+  if is_dropped {
+    expect statuses(voter.vote(second(9))) == [:future_dated(61s)]
+  }
+
+  voter.report("a", 100, second(70))
+  decision = voter.vote(second(20))
+  expect if is_dropped {
+    has_passed(decision, "a", :future_dated, 1)
+  } else {
+    statuses(decision) == [:stale(10s)]
+  }
 }
