@@ -3,7 +3,7 @@
 
 import ./rules/channels { Channel }
 import ./rules/ballots { Ballot }
-import ./rules/decisions
+import ./rules/verdicts { accepted_ballot, accepted_ballots }
 import ./voter {
   Probation, Reading, Source, Status, Verdict, Voter, are_within_margins,
   none_is_outvoted_while_all_are_right,
@@ -442,12 +442,12 @@ proof fn the_right_is_borne_out(verdicts: [Verdict], at: Size, previous: Moment,
 
   require are_within_margins(verdicts, truth)
   require has_two_groups_and_news(verdicts, verdicts[at].group, previous)
-  claim channels.is_borne_out(verdicts[at], decisions.accepted_ballots(verdicts), previous)
+  claim channels.is_borne_out(verdicts[at], accepted_ballots(verdicts), previous)
 
-  accepted = decisions.accepted_ballots(verdicts)
+  accepted = accepted_ballots(verdicts)
   prove every verdict in verdicts {
     if verdict.status is :accepted {
-      channels.accepted_ballot(verdict) is some(ballot)
+      accepted_ballot(verdict) is some(ballot)
         and accepted.has(ballot)
         and ballot.group == verdict.group
         and ballot.at == verdict.reading?.at
@@ -553,7 +553,7 @@ fn is_confirmed(verdict: Verdict, reading: Reading, verdicts: [Verdict]) -> Bool
     margin: verdict.source.tolerance,
   }
 
-  verdicts.any(each => channels.accepted_ballot(each) is some(other) and other.confirms(own))
+  verdicts.any(each => accepted_ballot(each) is some(other) and other.confirms(own))
 }
 
 // One of the votes finds an earlier reading future-dated, or else every round's is newer.

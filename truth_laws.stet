@@ -7,7 +7,7 @@ part of voter
 // have one that's within its margin of the truth.
 pub proof fn the_bounds_hold_the_truth(voter: Voter, now: Moment, truth: Int) {
   spec decision = voter.decision(now)
-  spec groups = ballots.grouped(decisions.accepted_ballots(decision.verdicts))
+  spec groups = ballots.grouped(accepted_ballots(decision.verdicts))
 
   require Int.min_value() <= truth <= Int.max_value()
   require 2 * ballots.support(groups, truth) >= groups.size
@@ -165,9 +165,7 @@ internal spec fn are_within_margins(verdicts: [Verdict], truth: Int) -> Bool {
 pub proof fn none_is_named_while_all_are_right(voter: Voter, now: Moment, truth: Int) {
   spec decision = voter.decision(now)
 
-  require every ballot in decisions.accepted_ballots(decision.verdicts) {
-    ballots.is_right(ballot, truth)
-  }
+  require every ballot in accepted_ballots(decision.verdicts) { ballots.is_right(ballot, truth) }
 
   claim decision.likely_at_fault is none
 }

@@ -10,19 +10,21 @@ import ./rules/ballots { Ballot, find_consensus }
 import ./rules/bounds
 import ./rules/causes { assign_groups }
 import ./rules/channels { Channel }
-import ./rules/decisions { accepted_ballots, decide }
+import ./rules/decisions { decide }
 import ./rules/dissenters
 import ./rules/methods
 import ./rules/rates
 import ./rules/rows { Table }
+import ./rules/sources
+import ./rules/verdicts { accepted_ballot, accepted_ballots }
 
 must only panic explicitly
 
 part voter_laws, truth_laws
 
-pub type Source = channels.Source
+pub type Source = sources.Source
 pub type Tolerance = ballots.Tolerance
-pub type TimeLimit = channels.TimeLimit
+pub type TimeLimit = sources.TimeLimit
 pub type Rate = rates.Rate
 pub type Amount = rates.Amount
 pub type Period = rates.Period
@@ -38,11 +40,11 @@ pub type Bounds = bounds.Bounds
 pub type Dissenter = dissenters.Dissenter
 pub type Grade = decisions.Grade
 pub type Situation = rows.Situation
-pub type Verdict = channels.Verdict
-pub type Status = channels.Status
-pub type Reading = channels.Reading
-pub type Probation = channels.Probation
-pub type Setback = channels.Setback
+pub type Verdict = verdicts.Verdict
+pub type Status = verdicts.Status
+pub type Reading = sources.Reading
+pub type Probation = verdicts.Probation
+pub type Setback = verdicts.Setback
 
 pub data Config {
   sources: List<Source>,
@@ -239,7 +241,7 @@ fn Voter.decision(self, now: Moment) -> Decision {
   // The ballots that can confirm a source on probation are just those whose verdict is `accepted`.
   prove every at, channel in @channels {
     if channel.candidate(now, @rate) is some(ballot) and not ballot.is_outvoted_by(consensus) {
-      channels.accepted_ballot(verdicts[at]) == ballot
+      accepted_ballot(verdicts[at]) == ballot
     }
   }
 
@@ -248,7 +250,7 @@ fn Voter.decision(self, now: Moment) -> Decision {
   }
 
   prove every verdict in verdicts {
-    if channels.accepted_ballot(verdict) is some(ballot) { accepted.has(ballot) }
+    if accepted_ballot(verdict) is some(ballot) { accepted.has(ballot) }
   }
 
   prove every ballot in accepted { accepted_ballots(verdicts).has(ballot) }

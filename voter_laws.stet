@@ -18,7 +18,7 @@ pub proof fn only_the_accepted_matter(first: Voter, second: Voter, now: Moment) 
   claim a.bounds == b.bounds
   claim a.likely_at_fault == b.likely_at_fault
 
-  same_results(a.verdicts, b.verdicts, verdict => channels.accepted_ballot(verdict))
+  same_results(a.verdicts, b.verdicts, verdict => accepted_ballot(verdict))
 }
 
 // A source that's stale, future-dated, out of service or on probation has no say in who's accepted
@@ -40,7 +40,7 @@ pub proof fn sidelined_sources_have_no_say(first: Voter, second: Voter, now: Mom
   same_results(
     first.decision(now).verdicts,
     second.decision(now).verdicts,
-    verdict => channels.accepted_ballot(verdict),
+    verdict => accepted_ballot(verdict),
   )
 }
 
@@ -73,7 +73,7 @@ pub proof fn excluded_sources_have_no_say(first: Voter, second: Voter, now: Mome
     }
   }
 
-  same_results(a.verdicts, b.verdicts, verdict => channels.accepted_ballot(verdict))
+  same_results(a.verdicts, b.verdicts, verdict => accepted_ballot(verdict))
 }
 
 spec fn differs_only_in_the_excluded(
@@ -180,9 +180,9 @@ pub proof fn the_named_is_accepted_and_contradicted(voter: Voter, now: Moment) {
   }
 
   named = decision.likely_at_fault else return
-  accepted = decisions.accepted_ballots(decision.verdicts)
+  accepted = accepted_ballots(decision.verdicts)
   prove every ballot in accepted {
-    any verdict in decision.verdicts { channels.accepted_ballot(verdict) == ballot }
+    any verdict in decision.verdicts { accepted_ballot(verdict) == ballot }
   }
 
   median = decisions.value_by(:median, decision) else {
@@ -191,7 +191,7 @@ pub proof fn the_named_is_accepted_and_contradicted(voter: Voter, now: Moment) {
   }
 
   ballot = dissenters.ballot_of(named, accepted, median)
-  own = decision.verdicts.first_where(each => channels.accepted_ballot(each) == ballot) else {
+  own = decision.verdicts.first_where(each => accepted_ballot(each) == ballot) else {
     prove false
     return
   }

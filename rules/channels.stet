@@ -1,80 +1,9 @@
 // What's remembered about one source, and whether a vote may use its reading.
 
-import ./ballots { Ballot, Tolerance, confirm_together }
+import ./ballots { Ballot, confirm_together }
 import ./rates { Rate }
-
-part explanations
-
-pub type TimeLimit = Duration where it >= 0s
-
-pub data Source {
-  name: Text,
-  // How far a correct reading can be from the truth when it's taken, in either direction.
-  tolerance: Tolerance,
-  // A reading is stale once more than this has passed since its timestamp, or since the first vote
-  // that saw it.
-  max_age: TimeLimit,
-  // How far the source's clock may run ahead of the time of a vote.
-  max_lead: TimeLimit = 0s,
-
-  // How many good readings in a row it takes to get back in after dropping out.
-  probation_readings: Size = 3,
-}
-
-pub data Reading { value: Int, at: Moment }
-
-// Every case but the first is a reason for leaving a source out.
-pub type Status =
-  | accepted
-  | out_of_service
-  | no_reading
-  | stale(Duration)         // The reading is this old.
-  | future_dated(Duration)  // It's dated this long after the vote.
-  | outvoted(List<Text>)    // These sources are the majority that contradicts it.
-  | on_probation
-
-// Why a source dropped out, and how many good readings in a row it has given since.
-pub data Probation { cause: Setback, passed: Size = 0 }
-pub type Setback = outvoted | stale | future_dated | out_of_service
-
-// What one vote made of one source. Sources that share a cause of failure have the same `group`.
-pub data Verdict {
-  source: Source,
-  group: Int,
-  reading: Reading?,
-  // How far a correct reading can be from the truth at the time of the vote. It's given if the
-  // reading is fresh and the source is in service.
-  margin: Tolerance?,
-  status: Status,
-  // Where the source stands once this vote has been counted.
-  probation: Probation?,
-}
-
-pub fn accepted_ballot(verdict: Verdict) -> Ballot? {
-  claim (result is not none)
-    == (verdict.status is :accepted and verdict.reading is not none and verdict.margin is not none)
-
-  claim if result is some(ballot) {
-    speaks_for(ballot, verdict.source, verdict.group, verdict.reading)
-      and ballot.margin == verdict.margin
-  }
-
-  if verdict.status is not :accepted { return none }
-  verdict.source.ballot(verdict.group, try verdict.reading, try verdict.margin)
-}
-
-fn Source.ballot(self, group: Int, reading: Reading, margin: Tolerance) -> Ballot {
-  claim result.group == group and result.value == reading.value and result.tolerance == @tolerance
-
-  Ballot {
-    source: @name,
-    group,
-    value: reading.value,
-    at: reading.at,
-    tolerance: @tolerance,
-    margin,
-  }
-}
+import ./sources { Reading, Source, speaks_for }
+import ./verdicts { Probation, Setback, Status, Verdict }
 
 pub type Channel {
   pub readonly source: Source,
@@ -160,8 +89,6 @@ fn Channel.screen(self, now: Moment, rate: Rate) -> Screening {
   if @source.is_ahead(reading.at, now) { return :unusable(:future_dated(reading.at - now)) }
   :fresh(@source.ballot(@group, reading, rate.margin(@source.tolerance, reading.at, now)))
 }
-
-fn Source.is_ahead(self, at: Moment, now: Moment) -> Bool { at - now > @max_lead }
 
 // Returns the source's ballot, if it may take part in finding a majority.
 pub fn Channel.candidate(self, now: Moment, rate: Rate) -> Ballot? {
@@ -278,14 +205,6 @@ pub fn Channel.settle(edit self, now: Moment, verdict: Verdict) {
   if @withdrawn_at is some(at) and @source.is_ahead(at, now) { @withdrawn_at = none }
 }
 
-spec fn speaks_for(ballot: Ballot, source: Source, group: Int, reading: Reading?) -> Bool {
-  ballot.source == source.name
-    and ballot.tolerance == source.tolerance
-    and ballot.group == group
-    and ballot.value == reading?.value
-    and ballot.at == reading?.at
-}
-
 // A reading is later than the ones that are held, were kept and were withdrawn.
 pub spec fn Channel.is_news(self, reading: Reading) -> Bool {
   not (@latest is some(held) and reading.at <= held.at)
@@ -386,7 +305,8 @@ pub spec fn gives_the_first_reason(
   now: Moment,
   majority: [Ballot],
 ) -> Bool {
-  is_contradicted = majority.size > 0 and every member in majority { not verdict.is_near(member) }
+  is_contradicted = majority.size > 0
+    and every member in majority { not verdict.agrees_with(member) }
   match verdict.status {
     :out_of_service => true
     :no_reading | :stale(_) | :future_dated(_) => channel.is_in_service
@@ -394,12 +314,6 @@ pub spec fn gives_the_first_reason(
       channel.is_fresh(now) and is_contradicted and names == majority.map(member => member.source)
     :on_probation | :accepted => channel.is_fresh(now) and not is_contradicted
   }
-}
-
-spec fn Verdict.is_near(self, other: Ballot) -> Bool {
-  @reading is some(reading)
-    and @margin is some(margin)
-    and (reading.value - other.value).abs() <= margin + other.margin
 }
 
 // A setback starts the count again, and the only way to add to it is one new reading at a time.
@@ -459,13 +373,6 @@ pub spec fn is_borne_out(verdict: Verdict, accepted: [Ballot], previous: Moment)
       a.group != verdict.group and b.group != verdict.group and a.group != b.group
     }
   })
-    and (every other in accepted { other.group == verdict.group or verdict.is_near(other) })
+    and (every other in accepted { other.group == verdict.group or verdict.agrees_with(other) })
     and any other in accepted { other.group != verdict.group and other.at > previous }
-}
-
-spec fn Verdict.has_as_witness(self, other: Ballot) -> Bool {
-  other.group != @group
-    and @reading is some(reading)
-    and @margin is some(margin)
-    and (reading.value - other.value).abs() <= margin + other.tolerance
 }

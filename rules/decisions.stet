@@ -3,10 +3,10 @@
 
 import ./ballots { Ballot, all_agree, grouped }
 import ./bounds { Bounds, find_bounds }
-import ./channels { Verdict, accepted_ballot }
 import ./dissenters { Dissenter, find_dissenter }
 import ./methods { Method, combine_groups }
 import ./rows { Overshoot, Row, Situation, Table }
+import ./verdicts { Verdict, accepted_ballots }
 
 // From best to worst.
 pub type Grade =
@@ -112,21 +112,6 @@ pub fn decide(rows: Table, take verdicts: List<Verdict>) -> Decision {
   }
 
   Decision { value, bounds: range, grade, row, method, situation, verdicts, likely_at_fault }
-}
-
-pub fn accepted_ballots(verdicts: [Verdict]) -> List<Ballot> {
-  claim result.size == verdicts.count(verdict => accepted_ballot(verdict) is not none)
-  claim every verdict in verdicts {
-    if accepted_ballot(verdict) is some(ballot) { result.has(ballot) }
-  }
-
-  claim every ballot in result {
-    any verdict in verdicts {
-      verdict.status is :accepted and verdict.reading?.value == ballot.value
-    }
-  }
-
-  verdicts.filter_map(accepted_ballot)
 }
 
 fn values_of(groups: [List<Ballot>]) -> List<List<Int>> {

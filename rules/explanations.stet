@@ -1,6 +1,6 @@
 // Puts a verdict into words, for a log or an operator's screen.
 
-part of channels
+part of verdicts
 
 pub Verdict is Shown {
   fn text(self) -> Text { "{@source.name}: {@reason()}" }
