@@ -99,11 +99,11 @@ spec fn Watch.is_true_of(self, channel: Channel) -> Bool {
   channel.readings_owed() >= @owed
     and not (@is_out and channel.is_in_service)
     and (@is_out or channel.is_in_service or @owed == 0)
-    and (not (channel.is_in_service and channel.is_new())
-      or @is_a_new_reading(channel.latest)
-      or channel.latest is none)
+    and (not (channel.is_in_service and channel.inbox.is_new())
+      or @is_a_new_reading(channel.inbox.latest)
+      or channel.inbox.latest is none)
     and if @last_judged is some(last) {
-      channel.is_in_service and channel.latest is some(reading) and reading.at >= last
+      channel.is_in_service and channel.inbox.latest is some(reading) and reading.at >= last
     } else {
       true
     }
@@ -125,7 +125,7 @@ pub fn starts_afresh_on_its_return(take voter: Voter, at: Size, name: Str, calls
     invariant voter.channel(at) is some(channel)
       and channel.source.name == name
       and channel.is_in_service != is_out
-      and (if channel.latest is some(reading) { reported.has(reading) })
+      and (if channel.inbox.latest is some(reading) { reported.has(reading) })
       and if reported.is_empty() { channel.probation == Probation { cause: :out_of_service } }
 
     match call {
@@ -170,7 +170,7 @@ pub fn ignores_what_is_sent_again(
 ) -> Bool {
   proved require voter.channel(at) is some(channel)
     and channel.source == source
-    and channel.latest == held
+    and channel.inbox.latest == held
     and not channel.is_in_service
 
   claim result
@@ -181,8 +181,8 @@ pub fn ignores_what_is_sent_again(
     invariant voter.channel(at) is some(channel)
       and channel.source == source
       and channel.is_in_service != is_out
-      and channel.withdrawn_at == held.at
-      and (if channel.latest is some(reading) { has_moved_on and reading.at > held.at })
+      and channel.inbox.cutoffs.withdrawn == held.at
+      and (if channel.inbox.latest is some(reading) { has_moved_on and reading.at > held.at })
       and (has_moved_on or channel.probation == Probation { cause: :out_of_service })
 
     match call {
@@ -224,10 +224,10 @@ pub fn never_goes_back(take voter: Voter, at: Size, source: Source, calls: [Call
       and channel.source == source
       and passed >= 0
       and if kept_at is some(kept) {
-        channel.kept_at == kept
+        channel.inbox.cutoffs.kept == kept
           and (channel.probation?.passed else 0) <= passed
-          and if channel.latest is some(held) {
-            held.at > kept or (held.at == kept and not channel.is_new())
+          and if channel.inbox.latest is some(held) {
+            held.at > kept or (held.at == kept and not channel.inbox.is_new())
           }
       }
 
@@ -262,7 +262,7 @@ pub fn uses_no_reading_for_too_long(
 ) -> Bool {
   proved require voter.channel(at) is some(channel)
     and channel.source == source
-    and channel.is_news(reading)
+    and channel.inbox.is_news(reading)
 
   claim result
 
@@ -273,10 +273,11 @@ pub fn uses_no_reading_for_too_long(
     invariant voter.channel(at) is some(channel)
       and channel.source == source
       and if kept_at - last_vote <= source.max_lead {
-        channel.kept_at == kept_at
+        channel.inbox.cutoffs.kept == kept_at
           and kept_at >= reading.at
-          and if channel.latest is some(latest) {
-            latest.at >= kept_at and (latest.at > reading.at or channel.first_seen == first_vote)
+          and if channel.inbox.latest is some(latest) {
+            latest.at >= kept_at
+              and (latest.at > reading.at or channel.inbox.first_seen == first_vote)
           }
       }
 
@@ -324,7 +325,7 @@ pub fn gets_back_in(
     and channel.source == source
     and channel.is_in_service
     and (was_outvoted or not channel.is_suspect())
-    and every round in rounds { channel.is_news(round.reading) }
+    and every round in rounds { channel.inbox.is_news(round.reading) }
 
   proved require every i in 0..rounds.size {
     every j in 0..i { rounds[j].reading.at < rounds[i].reading.at }
@@ -338,7 +339,7 @@ pub fn gets_back_in(
       and channel.is_in_service
       and (was_outvoted or not channel.is_suspect())
       and channel.readings_owed() <= max(source.probation_readings - done, 0)
-      and every i in done..rounds.size { channel.is_news(rounds[i].reading) }
+      and every i in done..rounds.size { channel.inbox.is_news(rounds[i].reading) }
 
     report_others(edit voter, at, source.name, round.others)
     voter.report(source.name, round.reading.value, round.reading.at) catch _ { return false }
@@ -378,11 +379,11 @@ pub fn recovers_after_exactly_its_probation(
       and channel.probation is some(probation)
       and probation.cause == :outvoted
       and probation.passed == readings
-      and channel.latest is some(held)
-      and if channel.is_new() {
-        held.at > current and channel.previous_at == current
+      and channel.inbox.latest is some(held)
+      and if channel.inbox.is_new() {
+        held.at > current and channel.inbox.previous_at == current
       } else {
-        held.at == current and (readings == 0 or channel.previous_at == previous)
+        held.at == current and (readings == 0 or channel.inbox.previous_at == previous)
       }
 
     if call is :take_out(name) and name == source.name { return true }
@@ -490,8 +491,13 @@ pub fn returns_after_exactly_its_probation(
   proved require voter.channel(at) is some(channel)
     and channel.source == source
     and not channel.is_in_service
-    and blocks_none(channel.latest?.at else channel.withdrawn_at, source, early_votes, rounds)
-    and blocks_none(channel.kept_at, source, early_votes, rounds)
+    and blocks_none(
+      channel.inbox.latest?.at else channel.inbox.cutoffs.withdrawn,
+      source,
+      early_votes,
+      rounds,
+    )
+    and blocks_none(channel.inbox.cutoffs.kept, source, early_votes, rounds)
 
   proved require every i in 0..rounds.size {
     every j in 0..i { rounds[j].reading.at < rounds[i].reading.at }
@@ -504,10 +510,10 @@ pub fn returns_after_exactly_its_probation(
     invariant voter.channel(at) is some(channel)
       and channel.source == source
       and channel.is_in_service
-      and channel.latest is none
+      and channel.inbox.latest is none
       and channel.probation == Probation { cause: :out_of_service }
-      and blocks_none(channel.withdrawn_at, source, early_votes[done..], rounds)
-      and blocks_none(channel.kept_at, source, early_votes[done..], rounds)
+      and blocks_none(channel.inbox.cutoffs.withdrawn, source, early_votes[done..], rounds)
+      and blocks_none(channel.inbox.cutoffs.kept, source, early_votes[done..], rounds)
 
     _ = voter.vote(now)
   }
@@ -518,7 +524,7 @@ pub fn returns_after_exactly_its_probation(
       and channel.is_in_service
       and channel.readings_owed() == max(source.probation_readings - done, 0)
       and (channel.readings_owed() == 0 or channel.probation?.cause == :out_of_service)
-      and every i in done..rounds.size { channel.is_news(rounds[i].reading) }
+      and every i in done..rounds.size { channel.inbox.is_news(rounds[i].reading) }
 
     report_others(edit voter, at, source.name, round.others)
     voter.report(source.name, round.reading.value, round.reading.at) catch _ { return false }

@@ -77,7 +77,8 @@ pub proof fn the_right_when_taken_are_not_outvoted(
 
   // A source on probation has no ballot in the vote, but it's judged as if it had this one.
   channel = voter.channels[at]
-  if voter.decision(now).verdicts[at].margin is some(margin) and channel.latest is some(reading) {
+  if voter.decision(now).verdicts[at].margin is some(margin)
+      and channel.inbox.latest is some(reading) {
     is_still_right(voter.rate, channel, earlier[at], truth, now, margin)
     own = Ballot {
       source: "",
@@ -94,14 +95,15 @@ pub proof fn the_right_when_taken_are_not_outvoted(
 
 // If the reading is fresh, the quantity has kept to its rate since, and the margin isn't cut short.
 spec fn keeps_to(rate: Rate, channel: Channel, earlier: Int, truth: Int, now: Moment) -> Bool {
-  if channel.is_fresh(now) and channel.latest is some(reading) {
+  if channel.is_fresh(now) and channel.inbox.latest is some(reading) {
     rate.allows(earlier, truth, reading.at, now)
       and not rate.cuts_short(channel.source.tolerance, reading.at, now)
   }
 }
 
 spec fn was_right(channel: Channel, earlier: Int) -> Bool {
-  channel.latest is some(reading) and (reading.value - earlier).abs() <= channel.source.tolerance
+  channel.inbox.latest is some(reading)
+    and (reading.value - earlier).abs() <= channel.source.tolerance
 }
 
 // Every reading that this group has in the vote was right when it was taken.
@@ -122,7 +124,7 @@ proof fn is_still_right(
 ) {
   require channel.is_fresh(now) and channel.has_margin(margin, now, rate)
   require keeps_to(rate, channel, earlier, truth, now) and was_right(channel, earlier)
-  claim channel.latest is some(reading) and (reading.value - truth).abs() <= margin
+  claim channel.inbox.latest is some(reading) and (reading.value - truth).abs() <= margin
 }
 
 // Nobody is outvoted while every fresh reading is within its margin of the truth.

@@ -107,10 +107,10 @@ pub fn Voter.new(config: Config) -> Voter fails DuplicateSource | UnknownSource 
   claim if succeeds {
     every channel in result.channels {
       channel.is_in_service
-        and channel.latest is none
-        and channel.previous_at is none
-        and channel.kept_at is none
-        and channel.withdrawn_at is none
+        and channel.inbox.latest is none
+        and channel.inbox.previous_at is none
+        and channel.inbox.cutoffs.kept is none
+        and channel.inbox.cutoffs.withdrawn is none
         and channel.probation is none
     }
   }
@@ -202,7 +202,7 @@ pub fn Voter.vote(edit self, now: Moment) -> Decision {
   }
 
   claim every at, channel in @channels {
-    channel.probation == result.verdicts[at].probation and not channel.is_new()
+    channel.probation == result.verdicts[at].probation and not channel.inbox.is_new()
   }
 
   claim every at, channel in old @channels {

@@ -21,18 +21,18 @@ test "a reading is fresh up to and including both limits" {
 test "a late arrival doesn't replace a newer reading, but a correction does" {
   var channel = channel_with(7, 100s)
   channel.report(Reading { value: 8, at: at(99s) })
-  expect channel.latest?.value == 7
+  expect channel.inbox.latest?.value == 7
   channel.report(Reading { value: 9, at: at(100s) })
-  expect channel.latest?.value == 9
+  expect channel.inbox.latest?.value == 9
 }
 
 test "a reading from the far future doesn't block the real ones" {
   var channel = channel_with(7, 100_000h)
   if each(false, true) { channel.take_out_of_service() }
   channel.settle(at(100s), channel.judge(at(100s), rates.no_change, [], []))
-  expect channel.latest is none
+  expect channel.inbox.latest is none
   channel.report(Reading { value: 8, at: at(101s) })
-  expect channel.latest?.value == 8
+  expect channel.inbox.latest?.value == 8
 }
 
 test "a source that's out of service has no ballot" {
