@@ -21,31 +21,9 @@ pub proof fn only_the_accepted_matter(first: Voter, second: Voter, now: Moment) 
   same_results(a.verdicts, b.verdicts, verdict => accepted_ballot(verdict))
 }
 
-// A source that's stale, future-dated, out of service or on probation has no say in who's accepted
-// either. Replace it with any other such source, and the value, the bounds and the source that's
-// named are the same.
-pub proof fn sidelined_sources_have_no_say(first: Voter, second: Voter, now: Moment) {
-  require first.table.rows == second.table.rows and first.channels.size == second.channels.size
-  require first.rate == second.rate
-  require every at, channel in first.channels {
-    identical(channel, second.channels[at])
-      or not (channel.may_vote(now) or second.channels[at].may_vote(now))
-  }
-
-  claim first.decision(now).value == second.decision(now).value
-  claim first.decision(now).bounds == second.decision(now).bounds
-  claim first.decision(now).likely_at_fault == second.decision(now).likely_at_fault
-
-  same_results(first.channels, second.channels, channel => channel.candidate(now, first.rate))
-  same_results(
-    first.decision(now).verdicts,
-    second.decision(now).verdicts,
-    verdict => accepted_ballot(verdict),
-  )
-}
-
-// Nor has one that's outvoted, by its number or by being there. Two Voters can differ in any
-// sources that both leave out, for whatever reasons, and they give the same answer.
+// A source that's left out has no say in who's accepted either, by its number or by being there.
+// Two Voters can differ in any sources that both leave out, for whatever reasons, and they give the
+// same answer.
 pub proof fn excluded_sources_have_no_say(first: Voter, second: Voter, now: Moment) {
   spec a = first.decision(now)
   spec b = second.decision(now)
@@ -74,6 +52,23 @@ pub proof fn excluded_sources_have_no_say(first: Voter, second: Voter, now: Mome
   }
 
   same_results(a.verdicts, b.verdicts, verdict => accepted_ballot(verdict))
+}
+
+// This isn't a rule of its own, but the one above for sources that can't vote at all. It's only
+// here because it's public, so a user's proof may cite it.
+pub proof fn sidelined_sources_have_no_say(first: Voter, second: Voter, now: Moment) {
+  require first.table.rows == second.table.rows and first.channels.size == second.channels.size
+  require first.rate == second.rate
+  require every at, channel in first.channels {
+    identical(channel, second.channels[at])
+      or not (channel.may_vote(now) or second.channels[at].may_vote(now))
+  }
+
+  claim first.decision(now).value == second.decision(now).value
+  claim first.decision(now).bounds == second.decision(now).bounds
+  claim first.decision(now).likely_at_fault == second.decision(now).likely_at_fault
+
+  excluded_sources_have_no_say(first, second, now)
 }
 
 spec fn differs_only_in_the_excluded(
