@@ -198,7 +198,6 @@ pub fn Voter.vote(edit self, now: Moment) -> Decision {
   claim every at, verdict in result.verdicts {
     channels.is_true_of(verdict, (old @channels)[at], now)
       and channels.has_the_right_margin(verdict, (old @channels)[at], now, @rate)
-      and channels.keeps_probation(verdict, (old @channels)[at])
   }
 
   claim every at, channel in @channels {

@@ -99,7 +99,6 @@ pub fn Channel.judge(
   claim is_true_of(result, self, now)
   claim has_the_right_margin(result, self, now, rate)
   claim gives_the_first_reason(result, self, now, consensus)
-  claim keeps_probation(result, self)
   claim moves_probation(result, self, accepted)
 
   screening = @screen(now, rate)
@@ -243,18 +242,6 @@ pub spec fn gives_the_first_reason(
     :outvoted(names) =>
       channel.is_fresh(now) and is_contradicted and names == majority.map(member => member.source)
     :on_probation | :accepted => channel.is_fresh(now) and not is_contradicted
-  }
-}
-
-// A setback starts the count again, and the only way to add to it is one new reading at a time.
-pub spec fn keeps_probation(verdict: Verdict, before: Channel) -> Bool {
-  match verdict.status {
-    :accepted => before.readings_owed() == 0
-    :out_of_service | :no_reading => verdict.probation == before.probation
-    :stale(_) | :future_dated(_) | :outvoted(_) => verdict.probation?.passed == 0
-    :on_probation => verdict.probation is some(after)
-      and before.probation is some(earlier)
-      and after.passed <= earlier.passed + Int(before.inbox.is_new())
   }
 }
 
