@@ -218,8 +218,7 @@ pub fn Voter.vote(edit self, now: Moment) -> Decision {
   claim decisions.is_in_accepted_range(result)
   claim decisions.has_the_right_bounds(result)
   claim decisions.names_the_right_source(result)
-  claim decisions.counts_each_group_once(result)
-  claim decisions.is_graded_honestly(result)
+  claim decisions.has_the_right_situation(result)
   claim decisions.has_the_right_grade(result)
 
   decision = @decision(now)

@@ -54,8 +54,7 @@ pub fn decide(rows: Table, take verdicts: List<Verdict>) -> Decision {
   claim result.verdicts == old verdicts
   claim follows(result, rows) and result.situation.is_possible()
   claim is_in_accepted_range(result)
-  claim counts_each_group_once(result)
-  claim is_graded_honestly(result)
+  claim has_the_right_situation(result)
   claim has_the_right_grade(result)
   claim has_the_methods_value(result)
   claim has_the_right_bounds(result)
@@ -220,39 +219,36 @@ pub spec fn names_the_right_source(decision: Decision) -> Bool {
   dissenters.is_the_dissenter(decision.likely_at_fault, accepted_ballots(decision.verdicts), median)
 }
 
-pub spec fn counts_each_group_once(decision: Decision) -> Bool {
+// Sources that share a cause count once toward independence.
+pub spec fn has_the_right_situation(decision: Decision) -> Bool {
   accepted = accepted_ballots(decision.verdicts)
   decision.situation.healthy == accepted.size
     and decision.situation.independent == grouped(accepted).size
+    and decision.situation.is_agreed == are_agreed(accepted)
 }
 
+// The table of grades in README.md. No two of its lines can hold at once.
 pub spec fn has_the_right_grade(decision: Decision) -> Bool {
   accepted = accepted_ballots(decision.verdicts)
-  is_agreed = every a in accepted {
-    every b in accepted { a.agrees_with(b) }
+  has_value = decision.value is not none
+  is_agreed = are_agreed(accepted)
+  has_two_groups = any a in accepted {
+    any b in accepted { a.group != b.group }
   }
 
   is_everyone = accepted.size == decision.verdicts.size
-  decision.situation.is_agreed == is_agreed and match decision.grade {
-    :full => is_everyone
-    :degraded => not is_everyone
-    :unconfirmed => is_agreed and decision.situation.independent == 1
-    :disputed => not is_agreed
-    :unavailable => decision.value is none
+  match decision.grade {
+    :full => has_value and is_agreed and has_two_groups and is_everyone
+    :degraded => has_value and is_agreed and has_two_groups and not is_everyone
+    :unconfirmed =>
+      has_value and is_agreed and not has_two_groups and decision.situation.independent == 1
+    :disputed => has_value and not is_agreed
+    :unavailable => not has_value
   }
 }
 
-// The two best grades mean that independent sources confirm each other, and that none dissents.
-pub spec fn is_graded_honestly(decision: Decision) -> Bool {
-  accepted = accepted_ballots(decision.verdicts)
-  is_confirmed = decision.value is not none
-    and (any a in accepted {
-      any b in accepted { a.group != b.group }
-    })
-    and every a in accepted {
-      every b in accepted { a.agrees_with(b) }
-    }
-
-  (decision.grade is :full | :degraded) == is_confirmed
-    and (decision.grade is :unavailable) == (decision.value is none)
+spec fn are_agreed(accepted: [Ballot]) -> Bool {
+  every a in accepted {
+    every b in accepted { a.agrees_with(b) }
+  }
 }
