@@ -347,7 +347,9 @@ pub fn gets_back_in(
     verdict = verdicts[at]
     if verdict.status is :outvoted(_) { return true }
     if done >= source.probation_readings and verdict.status is not :accepted { return false }
-    if was_outvoted and not is_confirmed(verdict, round.reading, verdicts) { return true }
+    if was_outvoted and not is_confirmed_by_one_source(verdict, round.reading, verdicts) {
+      return true
+    }
   }
 
   true
@@ -408,7 +410,10 @@ pub fn recovers_after_exactly_its_probation(
       return true
     }
 
-    proof if readings > 0 { the_right_is_borne_out(verdicts, at, previous, truth) }
+    proof if readings > 0 {
+      all_others_confirm_a_right_reading(verdicts, at, previous, truth)
+    }
+
     if verdict.status is :accepted or verdict.probation?.passed != readings { return false }
   }
 
@@ -433,7 +438,12 @@ fn verdicts_at(edit voter: Voter, now: Moment, truth: Int) -> List<Verdict> {
   verdicts
 }
 
-proof fn the_right_is_borne_out(verdicts: [Verdict], at: Size, previous: Moment, truth: Int) {
+proof fn all_others_confirm_a_right_reading(
+  verdicts: [Verdict],
+  at: Size,
+  previous: Moment,
+  truth: Int,
+) {
   require at < verdicts.size
     and verdicts[at].reading is not none
     and verdicts[at].margin is not none
@@ -443,7 +453,7 @@ proof fn the_right_is_borne_out(verdicts: [Verdict], at: Size, previous: Moment,
 
   require are_within_margins(verdicts, truth)
   require has_two_groups_and_news(verdicts, verdicts[at].group, previous)
-  claim channels.is_borne_out(verdicts[at], accepted_ballots(verdicts), previous)
+  claim channels.is_confirmed_by_all_others(verdicts[at], accepted_ballots(verdicts), previous)
 
   accepted = accepted_ballots(verdicts)
   prove every verdict in verdicts {
@@ -548,7 +558,7 @@ fn report_others(edit voter: Voter, at: Size, watched: Str, reports: [(Text, Rea
   }
 }
 
-fn is_confirmed(verdict: Verdict, reading: Reading, verdicts: [Verdict]) -> Bool {
+fn is_confirmed_by_one_source(verdict: Verdict, reading: Reading, verdicts: [Verdict]) -> Bool {
   // The vote is at the time of this reading, so its margin is just its tolerance.
   own = Ballot {
     source: "",
@@ -559,7 +569,7 @@ fn is_confirmed(verdict: Verdict, reading: Reading, verdicts: [Verdict]) -> Bool
     margin: verdict.source.tolerance,
   }
 
-  verdicts.any(each => accepted_ballot(each) is some(other) and other.confirms(own))
+  own.is_confirmed_by_one_source(accepted_ballots(verdicts))
 }
 
 // One of the votes finds an earlier reading future-dated, or else every round's is newer.

@@ -27,20 +27,24 @@ pub fn Ballot.agrees_with(self, other: Ballot) -> Bool {
   @low() <= other.high() and other.low() <= @high()
 }
 
-// This ballot's own margin doesn't count, or it would vouch for anything once it was old enough.
-pub fn Ballot.confirms(self, suspect: Ballot) -> Bool {
-  @group != suspect.group
-    and (i128(@value) - suspect.value).abs() <= i128(@tolerance) + suspect.margin
+// The first of the two ways to confirm a source that was outvoted. The other source's own margin
+// doesn't count, or it would vouch for anything once it was old enough.
+pub fn Ballot.is_confirmed_by_one_source(self, accepted: [Ballot]) -> Bool {
+  accepted.any(
+    other => other.group != @group
+      and (i128(other.value) - @value).abs() <= i128(other.tolerance) + @margin
+  )
 }
 
-// Sources that report in turn are seldom that close while the quantity moves. Their margins count
-// if two other groups are there and none objects, and they aren't all as old as the suspect's
-// `previous` reading, so that the same old readings can't vouch for a whole probation.
-pub fn confirm_together(accepted: [Ballot], suspect: Ballot, previous: Moment) -> Bool {
-  first = accepted.first_where(other => other.group != suspect.group) else return false
-  accepted.any(other => other.group != suspect.group and other.group != first.group)
-    and accepted.all(other => other.group == suspect.group or other.agrees_with(suspect))
-    and accepted.any(other => other.group != suspect.group and other.at > previous)
+// The second way, since sources that report in turn are seldom that close while the quantity moves.
+// Their margins count if two other groups are there and none objects, and they aren't all as old as
+// this source's `previous` reading, so that the same old readings can't vouch for a whole
+// probation.
+pub fn Ballot.is_confirmed_by_all_others(self, accepted: [Ballot], previous: Moment) -> Bool {
+  first = accepted.first_where(other => other.group != @group) else return false
+  accepted.any(other => other.group != @group and other.group != first.group)
+    and accepted.all(other => other.group == @group or other.agrees_with(self))
+    and accepted.any(other => other.group != @group and other.at > previous)
 }
 
 pub fn all_agree(ballots: [Ballot]) -> Bool { ballots.all(a => ballots.all(b => a.agrees_with(b))) }

@@ -1,6 +1,6 @@
 // What's remembered about one source, and what each call does to that.
 
-import ./ballots { Ballot, confirm_together }
+import ./ballots { Ballot }
 import ./inboxes { Inbox }
 import ./rates { Rate }
 import ./sources { Reading, Source, speaks_for }

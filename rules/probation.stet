@@ -42,14 +42,16 @@ pub fn Channel.is_suspect(self) -> Bool { @readings_owed() > 0 and @probation?.c
 
 fn Channel.is_confirmed(self, screening: Screening, accepted: [Ballot]) -> Bool {
   :fresh(ballot) = screening else return false
-  accepted.any(other => other.confirms(ballot))
-    or (@inbox.previous_at is some(previous) and confirm_together(accepted, ballot, previous))
+  ballot.is_confirmed_by_one_source(accepted)
+    or (@inbox.previous_at is some(previous)
+      and ballot.is_confirmed_by_all_others(accepted, previous))
 }
 
 // Exactly where a vote that accepts these ballots leaves a probation.
 pub spec fn moves_probation(verdict: Verdict, before: Channel, accepted: [Ballot]) -> Bool {
-  is_confirmed = (any other in accepted { verdict.has_as_witness(other) })
-    or (before.inbox.previous_at is some(previous) and is_borne_out(verdict, accepted, previous))
+  is_confirmed = is_confirmed_by_one_source(verdict, accepted)
+    or (before.inbox.previous_at is some(previous)
+      and is_confirmed_by_all_others(verdict, accepted, previous))
 
   needs_confirming = before.probation is some(earlier)
     and earlier.cause == :outvoted
@@ -72,9 +74,23 @@ pub spec fn moves_probation(verdict: Verdict, before: Channel, accepted: [Ballot
   }
 }
 
+// An accepted reading from another group is within this one's margin plus its own tolerance.
+spec fn is_confirmed_by_one_source(verdict: Verdict, accepted: [Ballot]) -> Bool {
+  any other in accepted {
+    other.group != verdict.group
+      and verdict.reading is some(reading)
+      and verdict.margin is some(margin)
+      and (reading.value - other.value).abs() <= margin + other.tolerance
+  }
+}
+
 // Two other groups are accepted, it agrees with all of their readings, and one of those is later
 // than its previous one.
-pub spec fn is_borne_out(verdict: Verdict, accepted: [Ballot], previous: Moment) -> Bool {
+pub spec fn is_confirmed_by_all_others(
+  verdict: Verdict,
+  accepted: [Ballot],
+  previous: Moment,
+) -> Bool {
   (any a in accepted {
     any b in accepted {
       a.group != verdict.group and b.group != verdict.group and a.group != b.group

@@ -65,10 +65,3 @@ internal spec fn Verdict.agrees_with(self, other: Ballot) -> Bool {
     and @margin is some(margin)
     and (reading.value - other.value).abs() <= margin + other.margin
 }
-
-internal spec fn Verdict.has_as_witness(self, other: Ballot) -> Bool {
-  other.group != @group
-    and @reading is some(reading)
-    and @margin is some(margin)
-    and (reading.value - other.value).abs() <= margin + other.tolerance
-}
