@@ -11,9 +11,9 @@ pub data Bounds { low: Int, high: Int } where low <= high
 // The widest bounds are further apart than an Int can hold.
 pub fn Bounds.width(self) -> u64 { u64(i128(@high) - @low) }
 
-// How far the bounds would have to stretch to take in this value.
-internal fn Bounds.distance_to(self, value: Int) -> u64 {
-  u64(max(max(i128(@low) - value, i128(value) - @high), 0))
+// The narrowest bounds that take in both these and the value.
+internal fn Bounds.stretched_to(self, value: Int) -> Bounds {
+  Bounds { low: min(@low, value), high: max(@high, value) }
 }
 
 // Each bound is reached by half of the groups, so fewer than that can't move it out, and it's only

@@ -5,7 +5,7 @@ import ./ballots { Ballot, all_agree, grouped }
 import ./bounds { Bounds, find_bounds }
 import ./dissenters { Dissenter, find_dissenter }
 import ./methods { Method, combine_groups }
-import ./rows { Overshoot, Row, Situation, Table }
+import ./rows { Row, Situation, Table }
 import ./verdicts { Verdict, accepted_ballots }
 
 // From best to worst.
@@ -78,12 +78,7 @@ pub fn decide(rows: Table, take verdicts: List<Verdict>) -> Decision {
 
   values = values_of(groups)
   proof the_median_is_within_the_bounds(groups)
-  row = rows.choose(situation, Overshoot {
-    average: overshoot_of(:average, rows, values, range),
-    lowest: overshoot_of(:lowest, rows, values, range),
-    highest: overshoot_of(:highest, rows, values, range),
-  })
-
+  row = rows.choose(situation, method => stretched_width(range, method, values))
   method = rows.rows[row].method
   value = combine_groups(method, values)
   prove every group in values {
@@ -120,14 +115,13 @@ fn values_of(groups: [List<Ballot>]) -> List<List<Int>> {
   groups.map(group => group.map(ballot => ballot.value))
 }
 
-// It's only worked out if some row's limit depends on it.
-fn overshoot_of(method: Method, rows: Table, values: [List<Int>], range: Bounds?) -> u64 {
-  if rows.has_a_limit_on(method)
-      and range is some(known)
-      and combine_groups(method, values) is some(value) {
-    known.distance_to(value)
+// The width that a row's limit applies to, which takes in the value that its method would give.
+fn stretched_width(range: Bounds?, method: Method, values: [List<Int>]) -> u64? {
+  known = try range
+  if method.can_leave_the_bounds() and combine_groups(method, values) is some(value) {
+    known.stretched_to(value).width()
   } else {
-    0
+    known.width()
   }
 }
 

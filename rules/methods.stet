@@ -4,6 +4,9 @@
 // the lowest for fuel left, and the highest for a boiler's pressure.
 pub type Method = median | average | lowest | highest | no_answer
 
+// A median is always within the bounds, and `no_answer` has no value to be outside them.
+internal fn Method.can_leave_the_bounds(self) -> Bool { self is not :median | :no_answer }
+
 // Combines the values of each group, and then the groups, so that a group has the same weight
 // however many sources are in it.
 pub fn combine_groups(method: Method, groups: [List<Int>]) -> Int? {

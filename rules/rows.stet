@@ -7,18 +7,6 @@ import ./methods { Method }
 // minus the low, if there are bounds.
 pub data Situation { healthy: Size, independent: Size, is_agreed: Bool, width: u64? = none }
 
-// How far outside the bounds each method's value would be. A median never is.
-pub data Overshoot { average: u64 = 0, lowest: u64 = 0, highest: u64 = 0 }
-
-fn Overshoot.by(self, method: Method) -> u64 {
-  match method {
-    :average => @average
-    :lowest => @lowest
-    :highest => @highest
-    :median | :no_answer => 0
-  }
-}
-
 pub type Agreement = agreeing | disagreeing | either
 
 pub type WidthLimit = Int where it >= 0
@@ -45,8 +33,13 @@ pub fn Row.fits(self, situation: Situation) -> Bool {
       or (@max_width is not none and situation.width is none)
       or (@max_width is some(limit) and situation.width is some(width) and i128(width) > limit))
 
+  @suits(situation) and @allows_width(situation.width)
+}
+
+// Every condition but the limit.
+fn Row.suits(self, situation: Situation) -> Bool {
   has_enough = situation.independent >= @min_independent and situation.healthy >= @min_healthy
-  has_enough and @allows_width(situation.width) and match @agreement {
+  has_enough and match @agreement {
     :agreeing => situation.is_agreed
     :disagreeing => not situation.is_agreed
     :either => true
@@ -58,13 +51,6 @@ fn Row.allows_width(self, width: u64?) -> Bool {
   width is some(known) and known <= u64(limit)
 }
 
-internal fn Row.fits_stretched(self, situation: Situation, overshoot: Overshoot) -> Bool {
-  @fits(situation) and match (@max_width, situation.width) {
-    (some(limit), some(width)) => i128(width) + overshoot.by(@method) <= limit
-    else => true
-  }
-}
-
 // If the earlier rows leave this one no situation, returns the position by which they've taken all.
 fn Row.hidden_behind(self, earlier: [Row]) -> Size? {
   claim (result is none) == can_be_chosen(self, earlier)
@@ -73,27 +59,25 @@ fn Row.hidden_behind(self, earlier: [Row]) -> Size? {
   // need trying.
   agreed = @least_situation(true)
   disputed = @least_situation(false)
-  overshoot = @worst_for_other_methods()
+  proof the_worst_gaps_will_do(self, earlier, agreed)
+  proof the_worst_gaps_will_do(self, earlier, disputed)
   var behind = 0
-  if @fits_stretched(agreed, overshoot) {
-    behind = try earlier.find_where(row => row.fits_stretched(agreed, overshoot))
+  if @fits(agreed) {
+    behind = try earlier.find_where(row => row.covers(self, agreed))
   }
 
-  if @fits_stretched(disputed, overshoot) {
-    behind = max(behind, try earlier.find_where(row => row.fits_stretched(disputed, overshoot)))
+  if @fits(disputed) {
+    behind = max(behind, try earlier.find_where(row => row.covers(self, disputed)))
   }
 
   behind
 }
 
-// This row's value is within the bounds, and every other that can be is beyond any limit.
-fn Row.worst_for_other_methods(self) -> Overshoot {
-  far = u64.max_value()
-  Overshoot {
-    average: if @method == :average { 0 } else { far },
-    lowest: if @method == :lowest { 0 } else { far },
-    highest: if @method == :highest { 0 } else { far },
-  }
+// Whether this row fits wherever `later` fits with that width. Some other method's value could be
+// any distance away, and then no limit is large enough.
+fn Row.covers(self, later: Row, situation: Situation) -> Bool {
+  (@method == later.method or not @method.can_leave_the_bounds() or @max_width is none)
+    and @fits(situation)
 }
 
 // The fewest sources and groups that this row can be chosen for, which may be more than it asks
@@ -151,18 +135,32 @@ pub fn Table.new(rows: [Row]) -> Table fails TableError {
   Table { rows: copy rows }
 }
 
-pub fn Table.has_a_limit_on(self, method: Method) -> Bool {
-  @rows.any(row => row.method == method and row.max_width is not none)
-}
-
-// Returns the position of the first row that fits.
-pub fn Table.choose(self, situation: Situation, overshoot: Overshoot) -> Size {
+// Returns the position of the first row that fits. A row's limit is tried on what `stretched_width`
+// gives for the row's method, and not on the situation's own width.
+pub fn Table.choose(self, situation: Situation, stretched_width: pure fn(Method) -> u64?) -> Size {
   claim never panics
-  claim result < @rows.size and @rows[result].fits_stretched(situation, overshoot)
-  claim every row in @rows[..result] { not row.fits_stretched(situation, overshoot) }
+  claim result < @rows.size
+    and @rows[result].fits(Situation { ..situation, width: stretched_width(@rows[result].method) })
+  claim every row in @rows[..result] {
+    not row.fits(Situation { ..situation, width: stretched_width(row.method) })
+  }
 
-  @rows.find_where(row => row.fits_stretched(situation, overshoot))
-    else panic("the last row always fits")
+  // A width takes a pass over the readings, so it's only worked out when a limit needs it, and
+  // once.
+  var worked_out: [u64??; Method.all.size] = [none; Method.all.size]
+  for at, row in @rows {
+    invariant every method: Method {
+      if worked_out[Int(method)] is some(width) { width == stretched_width(method) }
+    }
+
+    if not row.suits(situation) { continue }
+    if row.max_width is none { return at }
+    width = worked_out[Int(row.method)] else stretched_width(row.method)
+    if row.allows_width(width) { return at }
+    worked_out[Int(row.method)] = some(width)
+  }
+
+  panic("the last row always fits")
 }
 
 // Each group has a source, each source has a group, it takes two to disagree, and it takes one to
@@ -174,14 +172,45 @@ pub spec fn Situation.is_possible(self) -> Bool {
     and (@width is none) == (@healthy == 0)
 }
 
+// Some vote would reach this row and use it. `gaps` has how far each method's value could be
+// outside the bounds.
 spec fn can_be_chosen(row: Row, earlier: [Row]) -> Bool {
   any situation: Situation {
-    any overshoot: Overshoot {
+    any gaps: Gaps {
       situation.is_possible()
-        and row.fits_stretched(situation, overshoot)
-        and every other in earlier { not other.fits_stretched(situation, overshoot) }
+        and row.fits_with(situation, gaps)
+        and every other in earlier { not other.fits_with(situation, gaps) }
     }
   }
+}
+
+type Gaps = [u64; Method.all.size]
+
+spec fn Row.fits_with(self, situation: Situation, gaps: Gaps) -> Bool {
+  gap = if @method is :median | :no_answer { 0 } else { gaps[Int(@method)] }
+  @fits(situation)
+    and if @max_width is some(limit) and situation.width is some(width) { width + gap <= limit }
+}
+
+// A row has its best chance when its own value is within the bounds, and every other is far
+// outside.
+proof fn the_worst_gaps_will_do(row: Row, earlier: [Row], situation: Situation) {
+  require situation.is_possible()
+  claim if row.fits(situation) and every other in earlier { not other.covers(row, situation) } {
+    can_be_chosen(row, earlier)
+  }
+
+  gaps = worst_gaps_for(row)
+  prove row.fits_with(situation, gaps) == row.fits(situation)
+  prove every other in earlier {
+    other.fits_with(situation, gaps) == other.covers(row, situation)
+  }
+}
+
+spec fn worst_gaps_for(row: Row) -> Gaps {
+  var gaps: Gaps = [u64.max_value(); Method.all.size]
+  gaps[Int(row.method)] = 0
+  gaps
 }
 
 // One last resort has to be there, whether or not the other rows leave it anything.

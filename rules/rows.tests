@@ -1,4 +1,7 @@
-const in_bounds = Overshoot {}
+// No method's value is outside the bounds.
+fn Table.choose_unstretched(self, situation: Situation) -> Size {
+  @choose(situation, _ => situation.width)
+}
 
 test "the first row that fits is chosen" {
   rows = Table([
@@ -8,12 +11,12 @@ test "the first row that fits is chosen" {
     last_resort,
   ])
 
-  expect rows.choose(Situation { healthy: 4, independent: 4, is_agreed: true }, in_bounds) == 0
-  expect rows.choose(Situation { healthy: 3, independent: 3, is_agreed: false }, in_bounds) == 0
-  expect rows.choose(Situation { healthy: 3, independent: 2, is_agreed: true }, in_bounds) == 1
-  expect rows.choose(Situation { healthy: 2, independent: 1, is_agreed: false }, in_bounds) == 2
-  expect rows.choose(Situation { healthy: 2, independent: 1, is_agreed: true }, in_bounds) == 3
-  expect rows.choose(nothing_left, in_bounds) == 3
+  expect rows.choose_unstretched(Situation { healthy: 4, independent: 4, is_agreed: true }) == 0
+  expect rows.choose_unstretched(Situation { healthy: 3, independent: 3, is_agreed: false }) == 0
+  expect rows.choose_unstretched(Situation { healthy: 3, independent: 2, is_agreed: true }) == 1
+  expect rows.choose_unstretched(Situation { healthy: 2, independent: 1, is_agreed: false }) == 2
+  expect rows.choose_unstretched(Situation { healthy: 2, independent: 1, is_agreed: true }) == 3
+  expect rows.choose_unstretched(nothing_left) == 3
 }
 
 test "a row with several conditions needs every one" {
@@ -82,17 +85,21 @@ test "a row with a limit fits up to that width, and never without bounds" {
   expect WidthLimit.of(-1) is none
 }
 
-test "a limit counts the overshoot of the row's own method, and nothing overflows" {
+test "a limit is tried on the width for its row's own method, and nothing overflows" {
   one = Situation { healthy: 1, independent: 1, is_agreed: true, width: 10 }
-  (method, limit) =
-    each((Method.average, 11), (:lowest, 12), (:highest, 13), (:median, 10), (:no_answer, 10))
-  overshoot = Overshoot { average: 1, lowest: 2, highest: 3 }
-  expect Row { max_width: limit, method }.fits_stretched(one, overshoot)
-  expect not Row { max_width: limit - 1, method }.fits_stretched(one, overshoot)
+  method = each(Method.all)
+  limit = WidthLimit(11 + Int(method))
+  rows =
+    Table([Row { max_width: limit - 1, method }, Row { max_width: limit, method }, last_resort])
+  expect rows.choose(one, asked => u64(11 + Int(asked))) == 1
 
-  far = Overshoot { highest: u64.max_value() }
-  expect not Row { max_width: Int.max_value(), method: :highest }.fits_stretched(one, far)
-  expect Row { method: :highest }.fits_stretched(one, far)
+  widest = Table([
+    Row { max_width: Int.max_value(), method: :highest },
+    Row { min_healthy: 1, method: :highest },
+    last_resort,
+  ])
+
+  expect widest.choose(one, _ => u64.max_value()) == 1
 }
 
 test "a row with a limit needn't ask for a source, and is hidden by a limit that's no smaller" {
@@ -128,12 +135,20 @@ test "the last row can't have a limit" {
   expect Table([Row { max_width: 50, method: :no_answer }]) fails :no_last_resort
 }
 
+fn fits_stretched(row: Row, situation: Situation, gaps: Gaps) -> Bool {
+  gap = if row.method is :median | :no_answer { 0 } else { gaps[Int(row.method)] }
+  row.fits(Situation {
+    ..situation,
+    width: situation.width.map(width => width.saturating_add(gap)),
+  })
+}
+
 test "a row is only called hidden if it could never be chosen" (
   earlier: List<Row>,
   later: Row,
   drawn: Situation,
   width: u64,
-  overshoot: Overshoot,
+  gaps: Gaps,
 ) {
   situation = Situation { ..drawn, width: if drawn.healthy > 0 { width } else { none } }
   can_happen = min(situation.healthy, 1) <= situation.independent <= situation.healthy
@@ -141,7 +156,7 @@ test "a row is only called hidden if it could never be chosen" (
 
   if can_happen
       and later.hidden_behind(earlier) is some(behind)
-      and later.fits_stretched(situation, overshoot) {
-    expect earlier[..behind + 1].any(row => row.fits_stretched(situation, overshoot))
+      and fits_stretched(later, situation, gaps) {
+    expect earlier[..behind + 1].any(row => fits_stretched(row, situation, gaps))
   }
 }
