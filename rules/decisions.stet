@@ -8,6 +8,8 @@ import ./methods { Method, combine_groups }
 import ./rows { Row, Situation, Table }
 import ./verdicts { Verdict, accepted_ballots }
 
+part decision_laws
+
 // From best to worst.
 pub type Grade =
   | full         // Independent sources agree, and none was left out.
@@ -50,9 +52,9 @@ pub Decision is Shown {
   }
 }
 
-pub fn decide(rows: Table, take verdicts: List<Verdict>) -> Decision {
+pub fn decide(table: Table, take verdicts: List<Verdict>) -> Decision {
   claim result.verdicts == old verdicts
-  claim follows(result, rows) and result.situation.is_possible()
+  claim follows(result, table) and result.situation.is_possible()
   claim is_in_accepted_range(result)
   claim has_the_right_situation(result)
   claim has_the_right_grade(result)
@@ -62,50 +64,31 @@ pub fn decide(rows: Table, take verdicts: List<Verdict>) -> Decision {
 
   accepted = accepted_ballots(verdicts)
   groups = grouped(accepted)
-  prove if groups.size >= 2 {
-    groups[0][0].group != groups[1][0].group
-      and accepted.has(groups[0][0])
-      and accepted.has(groups[1][0])
-  }
-
+  values = values_of(groups)
   range = find_bounds(groups)
-  situation = Situation {
+  situation = situation_of(accepted, groups, range)
+
+  proof the_median_is_within_the_bounds(groups)
+  row = table.choose(situation, method => stretched_width(range, method, values))
+  method = table.rows[row].method
+  value = combine_groups(method, values)
+  proof the_value_is_in_range(method, accepted)
+
+  proof two_lists_are_two_groups(accepted)
+  is_everyone = accepted.size == verdicts.size
+  grade = grade_of(value is not none, situation.is_agreed, situation.independent, is_everyone)
+
+  likely_at_fault = if situation.is_agreed { none } else { dissenter_of(accepted, groups, values) }
+  Decision { value, bounds: range, grade, row, method, situation, verdicts, likely_at_fault }
+}
+
+fn situation_of(accepted: [Ballot], groups: [List<Ballot>], range: Bounds?) -> Situation {
+  Situation {
     healthy: accepted.size,
     independent: groups.size,
     is_agreed: all_agree(accepted),
     width: range?.width(),
   }
-
-  values = values_of(groups)
-  proof the_median_is_within_the_bounds(groups)
-  row = rows.choose(situation, method => stretched_width(range, method, values))
-  method = rows.rows[row].method
-  value = combine_groups(method, values)
-  prove every group in values {
-    every each in group {
-      any ballot in accepted { ballot.value == each }
-    }
-  }
-
-  prove if value is some(number) {
-    (any low in accepted { low.value <= number }) and any high in accepted { number <= high.value }
-  }
-
-  grade = grade_of(
-    value is not none,
-    situation.is_agreed,
-    situation.independent,
-    accepted.size == verdicts.size,
-  )
-
-  // The row's own value won't do here, since a faulty source may have given it.
-  likely_at_fault = if not situation.is_agreed and combine_groups(:median, values) is some(median) {
-    find_dissenter(accepted, groups, median)
-  } else {
-    none
-  }
-
-  Decision { value, bounds: range, grade, row, method, situation, verdicts, likely_at_fault }
 }
 
 fn values_of(groups: [List<Ballot>]) -> List<List<Int>> {
@@ -133,35 +116,20 @@ table grade_of(has_value: Bool, is_agreed: Bool, independent: Size, is_everyone:
   _     | _     | _     | true  => :full
 }
 
-proof fn the_median_is_within_the_bounds(groups: [List<Ballot>]) {
-  require every group in groups { not group.is_empty() }
-  claim if find_bounds(groups) is some(range)
-      and combine_groups(:median, values_of(groups)) is some(median) {
-    range.low <= median <= range.high
-  }
+fn dissenter_of(accepted: [Ballot], groups: [List<Ballot>], values: [List<Int>]) -> Dissenter? {
+  proved require grouped(accepted) returns _ and groups == grouped(accepted)
+  proved require not all_agree(accepted)
 
-  range = find_bounds(groups) else return
-  median = combine_groups(:median, values_of(groups)) else return
-  methods.a_median_is_in_the_middle(values_of(groups), median)
-  count_same(
-    groups,
-    group => (any ballot in group { ballot.value <= median }),
-    group => any low in group.map(ballot => ballot.value) { low <= median },
-  )
-  count_same(
-    groups,
-    group => (any ballot in group { ballot.value >= median }),
-    group => any high in group.map(ballot => ballot.value) { high >= median },
-  )
-  bounds.the_middle_is_within(range.low, range.high, groups, median)
+  // The row's own value won't do here, since a faulty source may have given it.
+  find_dissenter(accepted, groups, try combine_groups(:median, values))
 }
 
 // The first row that fits is used, and there's a value unless that row says otherwise.
-pub spec fn follows(decision: Decision, rows: Table) -> Bool {
-  decision.row < rows.rows.size
-    and is_fitting(rows.rows[decision.row], decision)
-    and (every earlier in rows.rows[..decision.row] { not is_fitting(earlier, decision) })
-    and decision.method == rows.rows[decision.row].method
+pub spec fn follows(decision: Decision, table: Table) -> Bool {
+  decision.row < table.rows.size
+    and is_fitting(table.rows[decision.row], decision)
+    and (every earlier in table.rows[..decision.row] { not is_fitting(earlier, decision) })
+    and decision.method == table.rows[decision.row].method
     and (decision.value is none) == (decision.method == :no_answer)
 }
 
