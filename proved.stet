@@ -43,36 +43,34 @@ pub fn serves_its_whole_probation(
       and channel.source == source
       and watch.is_true_of(channel)
 
-    match call {
-      :report(name, reading) => {
-        voter.report(name, reading.value, reading.at) catch _ {}
-        if name == source.name { watch.has_reported = true }
-      }
-      :take_out(name) => {
-        voter.take_out_of_service(name) catch _ {}
-        if name == source.name {
-          watch = Watch { is_out: true, owed: source.probation_readings }
-        }
-      }
-      :put_back(name) => {
-        voter.return_to_service(name) catch _ {}
-        if name == source.name and watch.is_out {
-          watch = Watch { ..watch, is_out: false, has_reported: false }
-        }
-      }
-      :vote(now) => {
-        verdict = voter.vote(now).verdicts[at]
-        if watch.is_out and verdict.status is not :out_of_service { return false }
-        if watch.owed > 0 and verdict.status is :accepted { return false }
-        watch = watch.after(verdict)
-      }
-    }
+    watch = watch.after_call(call, source)
+    now = make_unless_a_vote(edit voter, call) else continue
+    verdict = voter.vote(now).verdicts[at]
+    if watch.is_out and verdict.status is not :out_of_service { return false }
+    if watch.owed > 0 and verdict.status is :accepted { return false }
+    watch = watch.after_verdict(verdict)
   }
 
   true
 }
 
-fn Watch.after(self, verdict: Verdict) -> Watch {
+fn Watch.after_call(self, call: Call, source: Source) -> Watch {
+  match call {
+    :report(name, _) if name == source.name => Watch { ..self, has_reported: true }
+    :take_out(name) if name == source.name => Watch {
+      is_out: true,
+      owed: source.probation_readings,
+    }
+    :put_back(name) if name == source.name and @is_out => Watch {
+      ..self,
+      is_out: false,
+      has_reported: false,
+    }
+    else => self
+  }
+}
+
+fn Watch.after_verdict(self, verdict: Verdict) -> Watch {
   match verdict.status {
     :stale(_) | :outvoted(_) => Watch {
       owed: verdict.source.probation_readings,
@@ -128,28 +126,24 @@ pub fn starts_afresh_on_its_return(take voter: Voter, at: Size, name: Str, calls
       and (if channel.inbox.latest is some(reading) { reported.has(reading) })
       and if reported.is_empty() { channel.probation == Probation { cause: :out_of_service } }
 
-    match call {
-      :report(source, reading) => {
-        voter.report(source, reading.value, reading.at) catch _ {}
-        if source == name { reported.push(reading) }
-      }
-      :take_out(source) => {
-        voter.take_out_of_service(source) catch _ {}
-        if source == name { is_out = true }
-      }
-      :put_back(source) => {
-        voter.return_to_service(source) catch _ {}
-        if source == name { is_out = false }
-      }
-      :vote(now) => {
-        verdict = voter.vote(now).verdicts[at]
-        if verdict.reading is some(reading) and not reported.has(reading) { return false }
-        if reported.is_empty() and not is_unjudged(verdict, is_out) { return false }
-      }
-    }
+    if call is :report(source, reading) and source == name { reported.push(reading) }
+    is_out = call.leaves_out(name, is_out)
+    now = make_unless_a_vote(edit voter, call) else continue
+    verdict = voter.vote(now).verdicts[at]
+    if verdict.reading is some(reading) and not reported.has(reading) { return false }
+    if reported.is_empty() and not is_unjudged(verdict, is_out) { return false }
   }
 
   true
+}
+
+// Whether the watched source is out of service after this call.
+fn Call.leaves_out(self, watched: Str, was_out: Bool) -> Bool {
+  match self {
+    :take_out(name) if name == watched => true
+    :put_back(name) if name == watched => false
+    else => was_out
+  }
 }
 
 fn is_unjudged(verdict: Verdict, is_out: Bool) -> Bool {
@@ -185,27 +179,17 @@ pub fn ignores_what_is_sent_again(
       and (if channel.inbox.latest is some(reading) { has_moved_on and reading.at > held.at })
       and (has_moved_on or channel.probation == Probation { cause: :out_of_service })
 
-    match call {
-      :report(name, reading) => {
-        voter.report(name, reading.value, reading.at) catch _ {}
-        if name == source.name and reading.at > held.at { has_moved_on = true }
-      }
-      :take_out(name) => {
-        voter.take_out_of_service(name) catch _ {}
-        if name == source.name { is_out = true }
-      }
-      :put_back(name) => {
-        if name == source.name and is_out and has_moved_on { return true }
-        voter.return_to_service(name) catch _ {}
-        if name == source.name { is_out = false }
-      }
-      :vote(now) => {
-        verdict = voter.vote(now).verdicts[at]
-        if verdict.reading is some(reading) and reading.at <= held.at { return false }
-        if not has_moved_on and not is_unjudged(verdict, is_out) { return false }
-        if held.at - now > source.max_lead { return true }
-      }
+    if call is :put_back(name) and name == source.name and is_out and has_moved_on { return true }
+    if call is :report(name, reading) and name == source.name and reading.at > held.at {
+      has_moved_on = true
     }
+
+    is_out = call.leaves_out(source.name, is_out)
+    now = make_unless_a_vote(edit voter, call) else continue
+    verdict = voter.vote(now).verdicts[at]
+    if verdict.reading is some(reading) and reading.at <= held.at { return false }
+    if not has_moved_on and not is_unjudged(verdict, is_out) { return false }
+    if held.at - now > source.max_lead { return true }
   }
 
   true
