@@ -1,12 +1,7 @@
 // How a source that was outvoted is confirmed when the sources report in turn.
 
-import ../voter { Bounds, Config, Decision, Probation, Rate, Row, Source, Voter }
-import ./helpers { second, statuses, triplex }
-
-fn has_passed(decision: Decision, at: Size, passed: Size) -> Bool {
-  verdict = decision.verdicts[at]
-  verdict.status == :on_probation and verdict.probation == Probation { cause: :outvoted, passed }
-}
+import ../voter { Bounds, Config, Decision, Rate, Row, Source, Voter }
+import ./helpers { has_passed, moving, second, statuses, with_c_outvoted }
 
 // The three clocks report in turn, and the vote is at `time`, as gps reports.
 fn hear_the_clocks(edit voter: Voter, time: Int, gps_error: Int = 0) -> Decision {
@@ -33,7 +28,7 @@ test "an exact clock gets back in after one spike, though its offset drifts" {
   expect hear_the_clocks(edit voter, 64).grade == :full
   expect statuses(hear_the_clocks(edit voter, 128, 1_000_000))[0] is :outvoted(_)
   for passed in 1..=3 {
-    expect has_passed(hear_the_clocks(edit voter, 128 + 64 * passed), 0, passed)
+    expect has_passed(hear_the_clocks(edit voter, 128 + 64 * passed), "gps", :outvoted, passed)
   }
 
   back = hear_the_clocks(edit voter, 384)
@@ -41,53 +36,40 @@ test "an exact clock gets back in after one spike, though its offset drifts" {
   expect back.bounds == Bounds { low: 47_340, high: 51_540 }
 }
 
-fn moving() -> Config { Config { ..triplex(), rate: Rate { amount: 100, per: 1s } } }
-
-// At 10 seconds, c reads 900 and the others 100.
-fn with_c_outvoted(config: Config = moving()) -> Voter {
-  var voter = Voter(config)
-  for source in config.sources {
-    voter.report(source.name, if source.name == "c" { 900 } else { 100 }, second(10))
-  }
-
-  if statuses(voter.vote(second(10)))[2] is not :outvoted(_) { panic("c should be outvoted") }
-  voter
-}
-
 type Lack = nothing | a_later_reading | agreement_with_all | two_groups
 
 test "agreeing by margins confirms a source, given two other groups and a later reading" {
-  var voter = with_c_outvoted()
+  var voter = with_c_outvoted(moving(), 10)
   lack = each(Lack.all)
   if lack != :a_later_reading { voter.report("b", 100, second(10) + 0.3s) }
   if lack == :agreement_with_all { voter.report("a", 100, second(11)) }
   if lack == :two_groups { voter.take_out_of_service("a") }
   voter.report("c", 170, second(11))
-  expect has_passed(voter.vote(second(11)), 2, if lack == :nothing { 1 } else { 0 })
+  expect has_passed(voter.vote(second(11)), "c", :outvoted, if lack == :nothing { 1 } else { 0 })
 }
 
 test "the previous reading is the last one that a vote saw, and a correction doesn't move it" {
-  var voter = with_c_outvoted()
+  var voter = with_c_outvoted(moving(), 10)
   voter.report("b", 100, second(10) + 0.3s)
   voter.report("c", 150, second(10) + 0.8s)
   voter.report("c", 170, second(11))
-  expect has_passed(voter.vote(second(11)), 2, 1)
+  expect has_passed(voter.vote(second(11)), "c", :outvoted, 1)
 
   voter.report("c", 171, second(11))
-  expect has_passed(voter.vote(second(11)), 2, 1)
+  expect has_passed(voter.vote(second(11)), "c", :outvoted, 1)
 
   // The others have said nothing since the reading that passed.
   voter.report("c", 175, second(11) + 0.1s)
-  expect has_passed(voter.vote(second(11) + 0.1s), 2, 0)
+  expect has_passed(voter.vote(second(11) + 0.1s), "c", :outvoted, 0)
 }
 
 test "a reading that's dropped as soon as it's seen isn't the previous one" {
-  var voter = with_c_outvoted()
+  var voter = with_c_outvoted(moving(), 10)
   voter.report("c", 100, second(99))
   _ = voter.vote(second(10))
   voter.report("b", 100, second(10) + 0.3s)
   voter.report("c", 170, second(11))
-  expect has_passed(voter.vote(second(11)), 2, 1)
+  expect has_passed(voter.vote(second(11)), "c", :outvoted, 1)
 }
 
 test "a reading is still the previous one after our clock is set back past it" {
@@ -100,26 +82,23 @@ test "a reading is still the previous one after our clock is set back past it" {
   later = each(0s, 1us)
   voter.report("b", 100, second(10) + later)
   voter.report("c", 170, second(11))
-  expect has_passed(voter.vote(second(11)), 2, if later > 0s { 1 } else { 0 })
+  expect has_passed(voter.vote(second(11)), "c", :outvoted, if later > 0s { 1 } else { 0 })
 }
 
 test "twins count as one of the two groups, and a source's own twin counts for nothing" {
-  d = Source { name: "d", tolerance: 5, max_age: 2s }
-  config = Config { ..moving(), sources: moving().sources + [d] }
-
-  var one_group = with_c_outvoted(Config { ..config, common_causes: [["a", "b"]] })
+  var one_group = with_c_outvoted(Config { ..moving(4), common_causes: [["a", "b"]] }, 10)
   one_group.take_out_of_service("d")
   one_group.report("b", 100, second(10) + 0.3s)
   one_group.report("c", 170, second(11))
-  expect has_passed(one_group.vote(second(11)), 2, 0)
+  expect has_passed(one_group.vote(second(11)), "c", :outvoted, 0)
 
   // d disagrees with c, and may be the only one with a later reading.
-  var twinned = with_c_outvoted(Config { ..config, common_causes: [["c", "d"]] })
+  var twinned = with_c_outvoted(Config { ..moving(4), common_causes: [["c", "d"]] }, 10)
   has_b_reported = each(false, true)
   if has_b_reported { twinned.report("b", 100, second(10) + 0.3s) }
   twinned.report("d", 100, second(11))
   twinned.report("c", 170, second(11))
-  expect has_passed(twinned.vote(second(11)), 2, Int(has_b_reported))
+  expect has_passed(twinned.vote(second(11)), "c", :outvoted, Int(has_b_reported))
 }
 
 type Percent = Int where -100 <= it <= 100
@@ -171,11 +150,20 @@ test "a good source is back after exactly its probation, in whatever turns the s
     plant.read(others[lap.first.0], lap.first.1)
     plant.read(sources[2], lap.own)
     own = plant.vote()
-    expect if done < length { has_passed(own, 2, done + 1) } else { own.grade == :full }
+    expect if done < length {
+      has_passed(own, "c", :outvoted, done + 1)
+    } else {
+      own.grade == :full
+    }
+
     for (other, turn) in lap.rest {
       plant.read(others[other], turn)
       later = plant.vote()
-      expect if done + 1 < length { has_passed(later, 2, done + 1) } else { later.grade == :full }
+      expect if done + 1 < length {
+        has_passed(later, "c", :outvoted, done + 1)
+      } else {
+        later.grade == :full
+      }
     }
   }
 }

@@ -1,35 +1,16 @@
 // Which source a decision names as likely at fault.
 
-import ../voter { Bounds, Config, Decision, Dissenter, Method, Rate, Row, Source, Voter }
-import ./helpers { round, second, statuses, triplex }
+import ../voter { Bounds, Config, Dissenter, Method, Row, Voter }
+import ./helpers { always_by, gauges, moving, round, second, statuses, vote_on }
 
-const names: List<Text> = ["a", "b", "c", "d", "e"]
-
-// A source for each tolerance, named from "a" on, under the table in README.md.
-fn gauges(tolerances: [Size]) -> Config {
-  Config {
-    sources: List.filled_by(tolerances.size, at => Source {
-      name: names[at],
-      tolerance: tolerances[at],
-      max_age: 2s,
-    }),
-    rows: triplex().rows[..3] + [Row { method: :no_answer }],
-  }
-}
-
-fn always_by(method: Method) -> List<Row> {
-  [Row { min_healthy: 1, method }, Row { method: :no_answer }]
-}
-
-// Reports the values to a new Voter, and votes, all at 10 seconds.
-fn vote_on(config: Config, values: [Int]) -> Decision {
-  var voter = Voter(config)
-  for at, value in values { voter.report(names[at], value, second(10)) }
-  voter.vote(second(10))
+fn with_tolerances(tolerances: [Size]) -> Config {
+  var config = gauges(tolerances.size)
+  for at, tolerance in tolerances { config.sources[at].tolerance = tolerance }
+  config
 }
 
 test "a gauge that drifts is named but still accepted, and each vote names afresh" {
-  var voter = Voter(gauges([5, 5, 5]))
+  var voter = Voter(gauges())
   drifting = round(edit voter, 10, 100, 103, 112)
   expect drifting.likely_at_fault == Dissenter { source: "c", disagrees_with: ["a"] }
   expect statuses(drifting)[2] == :accepted and drifting.verdicts[2].probation is none
@@ -45,32 +26,32 @@ test "a gauge that drifts is named but still accepted, and each vote names afres
 }
 
 test "none is named when two are equally far from the median" {
-  decision = vote_on(gauges([5, 5, 5]), [100, 108, 116])
+  decision = vote_on(gauges(), [100, 108, 116])
   expect decision.value == 108 and decision.grade == :disputed and decision.likely_at_fault is none
   expect "{decision}".lines().size == 1
 }
 
 test "rounding the median can break a tie" {
-  decision = vote_on(gauges([5, 5, 5, 5]), [100, 105, 110, 115])
+  decision = vote_on(gauges(4), [100, 105, 110, 115])
   expect decision.value == 108 and decision.grade == :disputed
   expect decision.bounds == Bounds { low: 100, high: 115 }
   expect decision.likely_at_fault == Dissenter { source: "a", disagrees_with: ["d"] }
 }
 
 test "the row's method has no say in which of two is named" {
-  config = Config { ..gauges([5, 5, 5]), rows: always_by(each(Method.all)) }
+  config = Config { ..gauges(), rows: always_by(each(Method.all)) }
   decision = vote_on(config, [100, 103, 112])
   expect decision.likely_at_fault == Dissenter { source: "c", disagrees_with: ["a"] }
 }
 
 test "a source that's outvoted isn't named" {
-  decision = vote_on(gauges([5, 5, 5]), [100, 103, 130])
+  decision = vote_on(gauges(), [100, 103, 130])
   expect statuses(decision)[2] == :outvoted(["a", "b"])
   expect decision.value == 102 and decision.grade == :degraded and decision.likely_at_fault is none
 }
 
 test "the source that disagrees with the most groups is named, even if it gave the value" {
-  var config = gauges([5, 5, 5, 1000, 5])
+  var config = with_tolerances([5, 5, 5, 1000, 5])
   config.rows[0].method = :highest
   decision = vote_on(config, [100, 100, 100, 100, 900])
   expect decision.value == 900 and decision.grade == :disputed
@@ -84,15 +65,15 @@ test "with no value, a source can be named, and a tie is still broken" {
     Row { method: :no_answer },
   ]
 
-  wild = vote_on(Config { ..gauges([5, 5, 5, 1000, 5]), rows }, [100, 100, 100, 100, 900])
+  wild = vote_on(Config { ..with_tolerances([5, 5, 5, 1000, 5]), rows }, [100, 100, 100, 100, 900])
   expect wild.value is none and wild.grade == :unavailable and wild.likely_at_fault?.source == "e"
 
-  tied = vote_on(Config { ..gauges([5, 5, 5]), rows }, [100, 103, 112])
+  tied = vote_on(Config { ..gauges(), rows }, [100, 103, 112])
   expect tied.value is none and tied.likely_at_fault?.source == "c"
 }
 
 test "sources that share a cause count once against another" {
-  config = Config { ..gauges([5, 5, 5, 15]), common_causes: [["a", "b"]] }
+  config = Config { ..with_tolerances([5, 5, 5, 15]), common_causes: [["a", "b"]] }
   decision = vote_on(config, [100, 101, 120, 112])
   expect decision.situation.healthy == 4 and decision.value == 112 and decision.grade == :disputed
   expect decision.likely_at_fault == Dissenter { source: "a", disagrees_with: ["c"] }
@@ -100,7 +81,7 @@ test "sources that share a cause count once against another" {
 
 test "a source's own group counts like any other" {
   config = Config {
-    ..gauges([5, 5, 5, 1000]),
+    ..with_tolerances([5, 5, 5, 1000]),
     common_causes: [["a", "b"]],
     rows: always_by(:highest),
   }
@@ -111,7 +92,7 @@ test "a source's own group counts like any other" {
 }
 
 test "a wild reading that an old one keeps in is named" {
-  var voter = Voter(Config { ..gauges([5, 5, 5]), rate: Rate { amount: 100, per: 1s } })
+  var voter = Voter(moving())
   voter.report("b", 102, second(9))
   decision = round(edit voter, 10, 100, none, 200)
   expect decision.value == 102 and decision.grade == :disputed
@@ -119,7 +100,7 @@ test "a wild reading that an old one keeps in is named" {
 }
 
 test "sources that are left out aren't named or listed, and every line is in its source's place" {
-  var voter = Voter(gauges([5, 5, 5, 5, 5]))
+  var voter = Voter(gauges(5))
   voter.take_out_of_service("a")
   voter.report("d", 100, second(10))
   voter.report("e", 700, second(7))
@@ -135,9 +116,9 @@ test "sources that are left out aren't named or listed, and every line is in its
 }
 
 test "distances at the ends of the range are compared exactly" {
-  var config = gauges([5, 5, 5])
+  var config = gauges()
   config.sources[1].tolerance = Int.max_value()
-  values = [Int.min_value(), 0, Int.max_value()]
+  values: List<Int?> = [Int.min_value(), 0, Int.max_value()]
   decision = vote_on(config, values)
   expect decision.value == 0 and decision.grade == :disputed
   expect decision.likely_at_fault == Dissenter { source: "a", disagrees_with: ["c"] }
@@ -145,12 +126,12 @@ test "distances at the ends of the range are compared exactly" {
     == "a"
 
   // No two of these agree, and a is further from the median than an Int can hold.
-  apart = vote_on(gauges([5, 5, 5]), [Int.min_value(), Int.max_value() - 20, Int.max_value()])
+  apart = vote_on(gauges(), [Int.min_value(), Int.max_value() - 20, Int.max_value()])
   expect apart.likely_at_fault == Dissenter { source: "a", disagrees_with: ["b", "c"] }
 }
 
 test "neither of the last two sources is named, whatever the method" {
-  var config = Config { ..gauges([5, 5, 5]), rows: always_by(each(Method.all)) }
+  var config = Config { ..gauges(), rows: always_by(each(Method.all)) }
   if each(false, true) { config.common_causes = [["a", "b"]] }
 
   // An average of these is rounded, so it's nearer to one of them too.
@@ -160,32 +141,25 @@ test "neither of the last two sources is named, whatever the method" {
 
 test "nor is a source in the last two groups, if each agrees within itself" {
   rows = always_by(each(Method.all))
-  config = Config { ..gauges([5, 5, 5]), common_causes: [["a", "b"]], rows }
+  config = Config { ..gauges(), common_causes: [["a", "b"]], rows }
   decision = vote_on(config, [100, 104, each(112, 501)])
   expect decision.situation.healthy == 3 and not decision.situation.is_agreed
   expect decision.likely_at_fault is none
 }
 
 test "a source that disagrees with its own group can be named in one group, but not in two" {
-  two = vote_on(Config { ..gauges([5, 5, 5]), common_causes: [["a", "b"]] }, [100, 112, 104])
+  two = vote_on(Config { ..gauges(), common_causes: [["a", "b"]] }, [100, 112, 104])
   expect two.situation.independent == 2 and two.value == 112
   expect two.likely_at_fault is none
 
-  config = Config {
-    ..gauges([5, 5, 5]),
-    common_causes: [["a", "b", "c"]],
-    rows: always_by(:median),
-  }
+  config = Config { ..gauges(), common_causes: [["a", "b", "c"]], rows: always_by(:median) }
 
   one = vote_on(config, [100, 101, 500])
   expect one.likely_at_fault == Dissenter { source: "c", disagrees_with: ["a", "b"] }
 }
 
 fn three_by(method: Method) -> Config {
-  Config {
-    ..gauges([5, 5, 5]),
-    rows: [Row { min_independent: 3, method }, Row { method: :no_answer }],
-  }
+  Config { ..gauges(), rows: [Row { min_independent: 3, method }, Row { method: :no_answer }] }
 }
 
 test "a tie goes to the reading that's furthest from the median, whatever the row" {
@@ -200,10 +174,10 @@ test "a tie goes to the reading that's furthest from the median, whatever the ro
 }
 
 test "none is named in two groups even if one is split, but a source in a lone group can be" {
-  two = vote_on(Config { ..gauges([5, 5, 5]), common_causes: [["a", "b"]] }, [100, 111, 900])
+  two = vote_on(Config { ..gauges(), common_causes: [["a", "b"]] }, [100, 111, 900])
   expect two.value == 900 and two.grade == :disputed and two.likely_at_fault is none
 
-  one = vote_on(Config { ..gauges([5, 5, 5]), common_causes: [["a", "b", "c"]] }, [100, 111, 900])
+  one = vote_on(Config { ..gauges(), common_causes: [["a", "b", "c"]] }, [100, 111, 900])
   expect one.value is none
   expect one.likely_at_fault == Dissenter { source: "c", disagrees_with: ["a", "b"] }
 }

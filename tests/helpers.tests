@@ -1,10 +1,11 @@
 import ../voter {
-  Config, Decision, Method, Probation, Row, Setback, Source, Status, TimeLimit, Voter,
+  Config, Decision, Method, Probation, Rate, Row, Setback, Source, Status, TimeLimit, Voter,
 }
 
 const names: List<Text> = ["a", "b", "c", "d", "e", "f", "g", "h"]
 
-pub fn second(n: Int) -> Moment { Moment.epoch() + n * 1s }
+pub fn moment(time: Duration) -> Moment { Moment.epoch() + time }
+pub fn second(n: Int) -> Moment { moment(n * 1s) }
 
 // This many sources, named from "a" on, under the table in README.md. Their readings agree if
 // they're within 10 of each other, and go stale after 2 seconds.
@@ -27,6 +28,11 @@ pub fn triplex() -> Config {
   config
 }
 
+// Gauges of a quantity that moves by up to 100 per second.
+pub fn moving(count: Size = 3) -> Config {
+  Config { ..gauges(count), rate: Rate { amount: 100, per: 1s } }
+}
+
 // A table that uses this method whenever any source is left.
 pub fn always_by(method: Method) -> List<Row> {
   [Row { min_healthy: 1, method }, Row { method: :no_answer }]
@@ -38,12 +44,56 @@ pub fn with_lead(config: Config, max_lead: TimeLimit) -> Config {
   Config { ..config, sources: config.sources.map(source => Source { ..source, max_lead }) }
 }
 
+pub fn with_probation(config: Config, probation_readings: Size) -> Config {
+  Config {
+    ..config,
+    sources: config.sources.map(source => Source { ..source, probation_readings }),
+  }
+}
+
+// A source, a value and its date.
+pub type Report = (Text, Int, Duration)
+
+// A report at this second from each source that has a value, from "a" on.
+pub fn reports_at(time: Int, values: [Int?]) -> List<Report> {
+  var reports = List<Report>()
+  for at, reading in values {
+    if reading is some(value) { reports.push((names[at], value, time * 1s)) }
+  }
+
+  reports
+}
+
+pub fn report_all(edit voter: Voter, reports: [Report]) {
+  for (name, value, time) in reports { voter.report(name, value, moment(time)) }
+}
+
 // Reports a value for each of a, b and c that has one, and then votes.
 pub fn round(edit voter: Voter, time: Int, a: Int?, b: Int?, c: Int?) -> Decision {
-  if a is some(value) { voter.report("a", value, second(time)) }
-  if b is some(value) { voter.report("b", value, second(time)) }
-  if c is some(value) { voter.report("c", value, second(time)) }
+  report_all(edit voter, reports_at(time, [a, b, c]))
   voter.vote(second(time))
+}
+
+// Makes the reports to a new Voter, and votes at 10 seconds.
+pub fn vote_on_reports(config: Config, reports: [Report]) -> Decision {
+  var voter = Voter(config)
+  report_all(edit voter, reports)
+  voter.vote(second(10))
+}
+
+pub fn vote_on(config: Config, values: [Int?]) -> Decision {
+  vote_on_reports(config, reports_at(10, values))
+}
+
+// A new Voter after one vote, in which c read 500 and the others 100.
+pub fn with_c_outvoted(config: Config, time: Int) -> Voter {
+  var voter = Voter(config)
+  for source in config.sources {
+    voter.report(source.name, if source.name == "c" { 500 } else { 100 }, second(time))
+  }
+
+  if statuses(voter.vote(second(time)))[2] is not :outvoted(_) { panic("c should be outvoted") }
+  voter
 }
 
 pub fn statuses(decision: Decision) -> List<Status> {

@@ -1,23 +1,13 @@
-import ../voter { Config, Decision, Probation, Setback, Source, Voter }
-import ./helpers { round, second, statuses, triplex }
-
-// Whether c is waiting, with this many readings passed.
-fn c_waits(decision: Decision, cause: Setback, passed: Size) -> Bool {
-  c = decision.verdicts[2]
-  c.status == :on_probation and c.probation == Probation { cause, passed }
-}
-
-fn with_c_outvoted(config: Config = triplex()) -> Voter {
-  var voter = Voter(config)
-  _ = round(edit voter, 0, 100, 100, 500)
-  voter
+import ../voter { Config, Probation, Setback, Voter }
+import ./helpers {
+  gauges, has_passed, round, second, statuses, triplex, with_c_outvoted, with_probation,
 }
 
 test "an outvoted source is used again after three good readings" {
-  var voter = with_c_outvoted()
+  var voter = with_c_outvoted(triplex(), 0)
   for time in 1..=3 {
     decision = round(edit voter, time, 100, 104, 104)
-    expect c_waits(decision, :outvoted, time) and decision.value == 102
+    expect has_passed(decision, "c", :outvoted, time) and decision.value == 102
   }
 
   back = round(edit voter, 4, 100, 104, 104)
@@ -26,8 +16,7 @@ test "an outvoted source is used again after three good readings" {
 
 test "a probation of any length ends after exactly that many readings" {
   length = each(1, 2, 4, 5, 300)
-  sources = triplex().sources.map(source => Source { ..source, probation_readings: length })
-  var voter = Voter(Config { ..triplex(), sources })
+  var voter = Voter(with_probation(triplex(), length))
   cause = each(Setback.all)
   match cause {
     :outvoted => voter.report("c", 500, second(0))
@@ -39,32 +28,32 @@ test "a probation of any length ends after exactly that many readings" {
   _ = round(edit voter, 0, 100, 100, none)
   voter.return_to_service("c")
   for time in 1..=length {
-    expect c_waits(round(edit voter, time, 100, 100, 100), cause, time)
+    expect has_passed(round(edit voter, time, 100, 100, 100), "c", cause, time)
   }
 
   expect round(edit voter, length + 1, 100, 100, 100).grade == :full
 }
 
 test "a bad reading starts the count again" {
-  var voter = with_c_outvoted()
+  var voter = with_c_outvoted(triplex(), 0)
   for time in 1..=2 { _ = round(edit voter, time, 100, 100, 100) }
   expect statuses(round(edit voter, 3, 100, 100, 500))[2] == :outvoted(["a", "b"])
-  expect c_waits(round(edit voter, 4, 100, 100, 100), :outvoted, 1)
+  expect has_passed(round(edit voter, 4, 100, 100, 100), "c", :outvoted, 1)
 }
 
 test "a reading counts once, however often it's reported or voted on" {
-  var voter = with_c_outvoted()
+  var voter = with_c_outvoted(triplex(), 0)
   for _ in 0..5 {
-    expect c_waits(round(edit voter, 1, 100, 100, 100), :outvoted, 1)
+    expect has_passed(round(edit voter, 1, 100, 100, 100), "c", :outvoted, 1)
   }
 
-  expect c_waits(voter.vote(second(2)), :outvoted, 1)
+  expect has_passed(voter.vote(second(2)), "c", :outvoted, 1)
 }
 
 test "an outvoted source can't get back in by outlasting the others" {
-  var voter = with_c_outvoted()
+  var voter = with_c_outvoted(triplex(), 0)
   for time in 3..10 {
-    expect c_waits(round(edit voter, time, 100, none, 500), :outvoted, 0)
+    expect has_passed(round(edit voter, time, 100, none, 500), "c", :outvoted, 0)
   }
 
   // Nor by going stale itself.
@@ -84,11 +73,16 @@ test "an outvoted source can't get back in by outlasting the others" {
 }
 
 test "an outvoted source can be confirmed by one independent source, but not by its twin" {
-  var voter = with_c_outvoted(Config { ..triplex(), common_causes: [["a", "c"]] })
-  expect c_waits(round(edit voter, 1, 100, 100, 100), :outvoted, 1)
+  var voter = with_c_outvoted(Config { ..triplex(), common_causes: [["a", "c"]] }, 0)
+  expect has_passed(round(edit voter, 1, 100, 100, 100), "c", :outvoted, 1)
   voter.take_out_of_service(each("a", "b"))
   decision = round(edit voter, 2, 100, 100, 100)
-  expect c_waits(decision, :outvoted, if statuses(decision)[1] == :accepted { 2 } else { 0 })
+  expect has_passed(
+    decision,
+    "c",
+    :outvoted,
+    if statuses(decision)[1] == :accepted { 2 } else { 0 },
+  )
 }
 
 test "every source recovers from a total outage" {
@@ -96,7 +90,7 @@ test "every source recovers from a total outage" {
   _ = round(edit voter, 0, 100, 100, 100)
   _ = voter.vote(second(10))
   for n in 1..=3 {
-    expect c_waits(round(edit voter, 10 + n, 100, 100, 100), :stale, n)
+    expect has_passed(round(edit voter, 10 + n, 100, 100, 100), "c", :stale, n)
   }
 
   expect round(edit voter, 14, 100, 100, 100).grade == :full
@@ -121,7 +115,7 @@ test "a source that returns to service starts from nothing" {
   voter.return_to_service("c")
   c = voter.vote(second(5)).verdicts[2]
   expect c.status == :no_reading and c.probation == Probation { cause: :out_of_service, passed: 0 }
-  expect c_waits(round(edit voter, 6, 100, 100, 100), :out_of_service, 1)
+  expect has_passed(round(edit voter, 6, 100, 100, 100), "c", :out_of_service, 1)
 }
 
 test "a source stays out of service through any reports and votes" {
@@ -137,36 +131,34 @@ test "a source stays out of service through any reports and votes" {
 }
 
 test "taking a source out again forgets the readings that it had passed" {
-  var voter = with_c_outvoted()
+  var voter = with_c_outvoted(triplex(), 0)
   for time in 1..=3 { _ = round(edit voter, time, 100, 100, 100) }
   voter.take_out_of_service("c")
   voter.return_to_service("c")
-  expect c_waits(round(edit voter, 4, 100, 100, 100), :out_of_service, 1)
+  expect has_passed(round(edit voter, 4, 100, 100, 100), "c", :out_of_service, 1)
 }
 
 test "returning a source that's in service changes nothing" {
-  var voter = with_c_outvoted()
+  var voter = with_c_outvoted(triplex(), 0)
   voter.report("c", 100, second(1))
   voter.return_to_service("c")
-  expect c_waits(voter.vote(second(1)), :outvoted, 1)
+  expect has_passed(voter.vote(second(1)), "c", :outvoted, 1)
 }
 
 test "a source with a wild timestamp serves a probation too" {
   var voter = Voter(triplex())
   voter.report("c", 100, second(1_000_000))
   expect statuses(round(edit voter, 0, 100, 100, 100))[2] == :future_dated(1_000_000s)
-  expect c_waits(round(edit voter, 1, 100, 100, 100), :future_dated, 1)
+  expect has_passed(round(edit voter, 1, 100, 100, 100), "c", :future_dated, 1)
 }
 
 test "probation can be turned off" {
-  sources = triplex().sources.map(source => Source { ..source, probation_readings: 0 })
-  var voter = with_c_outvoted(Config { ..triplex(), sources })
+  var voter = with_c_outvoted(with_probation(triplex(), 0), 0)
   expect round(edit voter, 1, 100, 100, 100).grade == :full
 }
 
 test "with probation off, each vote judges an outvoted reading afresh" {
-  sources = triplex().sources.map(source => Source { ..source, probation_readings: 0 })
-  var voter = with_c_outvoted(Config { ..triplex(), sources })
+  var voter = with_c_outvoted(with_probation(triplex(), 0), 0)
   voter.take_out_of_service("a")
   decision = voter.vote(second(1))
   expect decision.value == 500 and decision.grade == :disputed
@@ -178,12 +170,11 @@ test "a bad reading from before a source's return doesn't count against it" {
   voter.report("c", 500, second(0))
   voter.return_to_service("c")
   expect statuses(round(edit voter, 0, 100, 100, none))[2] == :no_reading
-  expect c_waits(round(edit voter, 1, 100, 100, 100), :out_of_service, 1)
+  expect has_passed(round(edit voter, 1, 100, 100, 100), "c", :out_of_service, 1)
 }
 
 test "with probation off, a reading from before a source's return isn't used" {
-  sources = triplex().sources.map(source => Source { ..source, probation_readings: 0 })
-  var voter = Voter(Config { ..triplex(), sources })
+  var voter = Voter(with_probation(triplex(), 0))
   voter.take_out_of_service("c")
   expect round(edit voter, 0, 100, none, 900).value == 100
   voter.return_to_service("c")
@@ -191,8 +182,7 @@ test "with probation off, a reading from before a source's return isn't used" {
 }
 
 test "sources on probation can't outvote two that are accepted, however many they are" {
-  sources = ["a", "b", "c", "d", "e"].map(name => Source { name, tolerance: 5, max_age: 2s })
-  var voter = Voter(Config { ..triplex(), sources })
+  var voter = Voter(Config { ..triplex(), sources: gauges(5).sources })
   for name in ["c", "d", "e"] {
     voter.take_out_of_service(name)
     voter.return_to_service(name)
@@ -207,8 +197,7 @@ test "sources on probation can't outvote two that are accepted, however many the
 }
 
 test "good sources that two stuck ones kept out get back in once they're taken out and returned" {
-  sources = ["a", "b", "c", "d", "e"].map(name => Source { name, tolerance: 5, max_age: 2s })
-  var voter = Voter(Config { ..triplex(), sources })
+  var voter = Voter(Config { ..triplex(), sources: gauges(5).sources })
   good: List<Text> = ["c", "d", "e"]
   for name in good { voter.report(name, 500, second(-3)) }
   _ = round(edit voter, 0, 100, 100, none)
@@ -234,8 +223,8 @@ test "good sources that two stuck ones kept out get back in once they're taken o
 }
 
 test "a reading that has passed can still fail a later vote" {
-  var voter = with_c_outvoted()
-  expect c_waits(round(edit voter, 1, 100, 100, 100), :outvoted, 1)
+  var voter = with_c_outvoted(triplex(), 0)
+  expect has_passed(round(edit voter, 1, 100, 100, 100), "c", :outvoted, 1)
   expect round(edit voter, 2, 200, 200, none).verdicts[2].probation
     == Probation { cause: :outvoted }
 }
@@ -247,5 +236,5 @@ test "once a future-dated reading is dropped, only a later one than before can p
   _ = voter.vote(second(0))
   voter.report("c", 100, second(-1))
   expect statuses(voter.vote(second(0)))[2] == :no_reading
-  expect c_waits(round(edit voter, 1, 100, 100, 100), :future_dated, 1)
+  expect has_passed(round(edit voter, 1, 100, 100, 100), "c", :future_dated, 1)
 }

@@ -1,19 +1,8 @@
 // What becomes of the reading that a source holds when it's returned to service.
 
-import ../voter { Config, Decision, Probation, Row, Source, Voter }
-import ./helpers { a_alone, gauges, has_passed, round, second, statuses, triplex, with_lead }
-
-// Sources a, b and c, under the table in README.md.
-fn with_probation_of(probation_readings: Size) -> Voter {
-  Voter(Config {
-    sources: triplex().sources.map(source => Source { ..source, probation_readings }),
-    rows: [
-      Row { min_independent: 3, method: :median },
-      Row { min_independent: 2, agreement: :agreeing, method: :average },
-      Row { min_independent: 2, agreement: :disagreeing, method: :highest },
-      Row { method: :no_answer },
-    ],
-  })
+import ../voter { Decision, Probation, Voter }
+import ./helpers {
+  a_alone, gauges, has_passed, round, second, statuses, triplex, with_lead, with_probation,
 }
 
 // Takes c out, has it report a test signal of 900, and returns it.
@@ -30,13 +19,8 @@ fn c_has_no_reading(decision: Decision) -> Bool {
     and c.probation == Probation { cause: :out_of_service, passed: 0 }
 }
 
-fn c_has_passed(decision: Decision, passed: Size) -> Bool {
-  c = decision.verdicts[2]
-  c.status == :on_probation and c.probation == Probation { cause: :out_of_service, passed }
-}
-
 test "with probation off, a test signal doesn't become the value" {
-  var voter = with_probation_of(0)
+  var voter = Voter(with_probation(gauges(), 0))
   voter.report("a", 100, second(10))
   calibrate_c(edit voter, 10)
   before = voter.vote(second(11))
@@ -48,7 +32,7 @@ test "with probation off, a test signal doesn't become the value" {
 }
 
 test "a repaired source isn't outvoted for its test signal, so it needs no confirming" {
-  var voter = with_probation_of(3)
+  var voter = Voter(gauges())
   calibrate_c(edit voter, 10)
   decision = round(edit voter, 10, 100, 100, none)
   expect decision.value == 100 and decision.grade == :degraded and decision.row == 1
@@ -56,14 +40,14 @@ test "a repaired source isn't outvoted for its test signal, so it needs no confi
 
   for name in ["a", "b"] { voter.take_out_of_service(name) }
   for n in 1..=3 {
-    expect c_has_passed(round(edit voter, 10 + n, none, none, 100), n)
+    expect has_passed(round(edit voter, 10 + n, none, none, 100), "c", :out_of_service, n)
   }
 
   expect statuses(round(edit voter, 14, none, none, 100))[2] == :accepted
 }
 
 test "a report that's dated at or before the withdrawn reading is ignored" {
-  var voter = with_probation_of(0)
+  var voter = Voter(with_probation(gauges(), 0))
   voter.report("a", 100, second(10))
   calibrate_c(edit voter, 10)
   voter.report("c", 900, second(10))
@@ -73,7 +57,7 @@ test "a report that's dated at or before the withdrawn reading is ignored" {
 }
 
 test "a reading from before the source was taken out is withdrawn too, and never goes stale" {
-  var voter = with_probation_of(3)
+  var voter = Voter(gauges())
   expect statuses(round(edit voter, 10, 100, 100, 900))[2] == :outvoted(["a", "b"])
   voter.take_out_of_service("c")
   voter.return_to_service("c")
@@ -82,14 +66,14 @@ test "a reading from before the source was taken out is withdrawn too, and never
 }
 
 test "a withdrawn reading from the future blocks the real ones only until a vote" {
-  var voter = with_probation_of(3)
+  var voter = Voter(gauges())
   calibrate_c(edit voter, 99)
   expect c_has_no_reading(voter.vote(second(10)))
-  expect c_has_passed(round(edit voter, 11, none, none, 100), 1)
+  expect has_passed(round(edit voter, 11, none, none, 100), "c", :out_of_service, 1)
 }
 
 test "returning a source that was never out withdraws nothing" {
-  var voter = with_probation_of(3)
+  var voter = Voter(gauges())
   for name in ["a", "b", "c"] { voter.report(name, 100, second(10)) }
   voter.return_to_service("c")
   decision = voter.vote(second(10))
@@ -97,7 +81,7 @@ test "returning a source that was never out withdraws nothing" {
 }
 
 test "a withdrawn reading stays withdrawn through votes and a second spell out of service" {
-  var voter = with_probation_of(each(0, 3))
+  var voter = Voter(with_probation(gauges(), each(0, 3)))
   calibrate_c(edit voter, 10)
   expect c_has_no_reading(voter.vote(second(10)))
   calibrate_c(edit voter, each(9, 10))
@@ -105,7 +89,7 @@ test "a withdrawn reading stays withdrawn through votes and a second spell out o
 }
 
 test "a withdrawn reading stays withdrawn when a later one is dropped as future-dated" {
-  var voter = with_probation_of(0)
+  var voter = Voter(with_probation(gauges(), 0))
   calibrate_c(edit voter, 10)
   voter.report("c", 100, second(99))
   expect statuses(voter.vote(second(10)))[2] == :future_dated(89s)
@@ -114,17 +98,16 @@ test "a withdrawn reading stays withdrawn when a later one is dropped as future-
 }
 
 test "a withdrawn reading is dropped only if it's more than max_lead ahead of a vote" {
-  sources = triplex().sources.map(source => Source { ..source, max_lead: 1s })
-  var voter = Voter(Config { ..triplex(), sources })
+  var voter = Voter(with_lead(triplex(), 1s))
   calibrate_c(edit voter, 11)
   expect c_has_no_reading(round(edit voter, 10, none, none, 100))
   expect c_has_no_reading(round(edit voter, 10, none, none, 100))
   expect c_has_no_reading(voter.vote(second(10) - 1us))
-  expect c_has_passed(round(edit voter, 10, none, none, 100), 1)
+  expect has_passed(round(edit voter, 10, none, none, 100), "c", :out_of_service, 1)
 }
 
 test "once a vote has dropped a test signal as future-dated, a second copy of it is taken" {
-  var voter = with_probation_of(0)
+  var voter = Voter(with_probation(gauges(), 0))
   voter.take_out_of_service("c")
   voter.report("c", 900, second(11))
   if each(false, true) { voter.return_to_service("c") }

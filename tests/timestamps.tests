@@ -1,13 +1,16 @@
 // Readings with a bad date, and what they do to the good ones.
 
-import ../voter { Config, Decision, Rate, Row, Source, Voter }
-import ./helpers { a_alone, gauges, has_passed, round, second, statuses, triplex, with_lead }
+import ../voter { Config, Decision, Rate, Source, Voter }
+import ./helpers {
+  a_alone, always_by, gauges, has_passed, report_all, reports_at, round, second, statuses, triplex,
+  with_lead,
+}
 
 // A lone source whose 200, dated 2, was followed by a report with a bad date, which was dropped.
 fn after_a_drop() -> Voter {
   var voter = Voter(Config {
     sources: [Source { name: "a", tolerance: 5, max_age: 5s, probation_readings: 1 }],
-    rows: [Row { min_healthy: 1, method: :median }, Row { method: :no_answer }],
+    rows: always_by(:median),
   })
 
   voter.report("a", 100, second(1))
@@ -66,23 +69,14 @@ test "a withdrawn reading still keeps reports out when our clock is set back pas
   expect passed(round(edit voter, 4, 210, none, none)) == 1
 }
 
-fn with_a_minutes_lead(rate: Rate = triplex().rate) -> Voter {
-  sources = triplex().sources.map(source => Source { ..source, max_lead: 60s })
-  Voter(Config { ..triplex(), sources, rate })
-}
-
-fn report_all(edit voter: Voter, value: Int, time: Int) {
-  for name in ["a", "b", "c"] { voter.report(name, value, second(time)) }
-}
-
 test "a reading from a fast clock goes stale max_age after the first vote that saw it" {
-  var voter = with_a_minutes_lead()
-  report_all(edit voter, 100, 70)
+  var voter = Voter(with_lead(triplex(), 60s))
+  report_all(edit voter, reports_at(70, [100, 100, 100]))
   first = voter.vote(second(10))
   expect first.value == 100 and first.grade == :full
 
   // The sources' clock is corrected.
-  report_all(edit voter, 500, 11)
+  report_all(edit voter, reports_at(11, [500, 500, 500]))
   last = voter.vote(second(12))
   expect last.value == 100 and last.grade == :full
 
@@ -97,11 +91,11 @@ test "a reading from a fast clock goes stale max_age after the first vote that s
 }
 
 test "a correction doesn't restart a reading's age, and its margin goes by its timestamp" {
-  var voter = with_a_minutes_lead(Rate { amount: 1, per: 1s })
-  report_all(edit voter, 100, 70)
+  var voter = Voter(Config { ..with_lead(triplex(), 60s), rate: Rate { amount: 1, per: 1s } })
+  report_all(edit voter, reports_at(70, [100, 100, 100]))
   expect voter.vote(second(10)).verdicts[0].margin == 65
 
-  report_all(edit voter, 101, 70)
+  report_all(edit voter, reports_at(70, [101, 101, 101]))
   corrected = voter.vote(second(12))
   expect corrected.value == 101 and corrected.verdicts[0].margin == 63
   expect statuses(voter.vote(second(12) + 1us))[0] == :stale(2s + 1us)

@@ -1,8 +1,7 @@
 import ../voter {
-  Agreement, Config, Decision, DuplicateSource, HiddenRow, Row, Source, TableError, UnknownSource,
-  Voter,
+  Agreement, Config, DuplicateSource, HiddenRow, Row, Source, TableError, UnknownSource, Voter,
 }
-import ./helpers { round, second, statuses, triplex }
+import ./helpers { gauges, report_all, reports_at, round, second, statuses, triplex, vote_on }
 
 test "the method changes as sources drop out" {
   var voter = Voter(triplex())
@@ -37,10 +36,8 @@ test "an outvoted reading doesn't affect the value" {
 }
 
 test "several outvoted numbers don't affect the value, in that vote or the next" {
-  names: List<Text> = ["a", "b", "c", "d", "e", "f", "g"]
-  sources = names.map(name => Source { name, tolerance: 5, max_age: 2s })
-  var voter = Voter(Config { ..triplex(), sources })
-  for at, value in [100, 101, 103, 104, 108] { voter.report(names[at], value, second(0)) }
+  var voter = Voter(Config { ..triplex(), sources: gauges(7).sources })
+  report_all(edit voter, reports_at(0, [100, 101, 103, 104, 108]))
   expect voter.vote(second(0)).value == 103
 
   voter.report("f", each(119, 89, Int.max_value()), second(1))
@@ -51,39 +48,25 @@ test "several outvoted numbers don't affect the value, in that vote or the next"
   expect voter.vote(second(3)).value is none
 }
 
-// Votes once, on sources that are named from "a" on. Those that have no value stay silent.
-fn vote_on(values: [Int?], common_causes: List<List<Text>> = []) -> Decision {
-  names: List<Text> = ["a", "b", "c", "d", "e", "f", "g", "h"]
-  sources = names[..values.size].map(name => Source { name, tolerance: 5, max_age: 2s })
-  var voter = Voter(Config { ..triplex(), sources, common_causes })
-  for at, reading in values {
-    if reading is some(value) { voter.report(names[at], value, second(0)) }
-  }
-
-  voter.vote(second(0))
-}
-
 test "the value is the same whether a wild source is outvoted or silent" {
-  wild = vote_on([100, 100, 102, 104, 106, 112, 120, 900])
-  silent = vote_on([100, 100, 102, 104, 106, 112, 120, none])
+  wild = vote_on(gauges(8), [100, 100, 102, 104, 106, 112, 120, 900])
+  silent = vote_on(gauges(8), [100, 100, 102, 104, 106, 112, 120, none])
   expect statuses(wild)[7] is :outvoted(_)
   expect wild.value == 103 and silent.value == 103
 }
 
 test "a wild source doesn't decide which side of a split group is believed" {
-  causes: List<List<Text>> = [["b", "c"], ["d", "e"]]
-  wild = vote_on([100, 100, 500, 100, 500, 900], causes)
-  silent = vote_on([100, 100, 500, 100, 500, none], causes)
+  config = Config { ..gauges(6), common_causes: [["b", "c"], ["d", "e"]] }
+  wild = vote_on(config, [100, 100, 500, 100, 500, 900])
+  silent = vote_on(config, [100, 100, 500, 100, 500, none])
   expect statuses(wild)[5] is :outvoted(_)
   expect wild.value == 100 and silent.value == 100
   expect wild.grade == :degraded and silent.grade == :degraded
 }
 
 test "an outvoted source is told its whole majority, and nobody else" {
-  names: List<Text> = ["a", "b", "c", "d", "e", "f", "g"]
-  sources = names.map(name => Source { name, tolerance: 5, max_age: 2s })
-  var voter = Voter(Config { ..triplex(), sources })
-  for at, value in [100, 500, 100, 117, 100, 108, 100] { voter.report(names[at], value, second(0)) }
+  var voter = Voter(Config { ..triplex(), sources: gauges(7).sources })
+  report_all(edit voter, reports_at(0, [100, 500, 100, 117, 100, 108, 100]))
 
   // d is accepted because it agrees with f, but it's in no majority itself.
   decision = voter.vote(second(0))
@@ -93,7 +76,7 @@ test "an outvoted source is told its whole majority, and nobody else" {
 }
 
 test "a coarse source in the majority keeps a wild reading in, and the grade says so" {
-  var sources = ["a", "b", "c", "d"].map(name => Source { name, tolerance: 5, max_age: 2s })
+  var sources = gauges(4).sources
   sources.push(Source { name: "coarse", tolerance: 1000, max_age: 2s })
   var voter = Voter(Config { ..triplex(), sources })
   voter.report("coarse", 100, second(0))
@@ -103,7 +86,7 @@ test "a coarse source in the majority keeps a wild reading in, and the grade say
 }
 
 test "a row that asks for agreement doesn't average in what a coarse source kept" {
-  var sources = ["a", "b", "c", "d"].map(name => Source { name, tolerance: 5, max_age: 2s })
+  var sources = gauges(4).sources
   sources.push(Source { name: "coarse", tolerance: 1000, max_age: 2s })
   agreement: Agreement = each(:either, :agreeing)
   var voter = Voter(Config {
