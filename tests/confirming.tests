@@ -1,7 +1,73 @@
-// How a source that was outvoted is confirmed when the sources report in turn.
+// How a source that was outvoted is confirmed, by one source or by all of the others.
 
 import ../voter { Bounds, Config, Decision, Rate, Row, Source, Voter }
-import ./helpers { has_passed, moving, second, statuses, with_c_outvoted }
+import ./helpers {
+  has_passed, margins, moment, moving, report_all, round, second, statuses, triplex,
+  with_c_outvoted,
+}
+
+test "an outvoted source can't get back in by outlasting the others" {
+  var voter = with_c_outvoted(triplex(), 0)
+  for time in 3..10 {
+    expect has_passed(round(edit voter, time, 100, none, 500), "c", :outvoted, 0)
+  }
+
+  // Nor by going stale itself.
+  _ = voter.vote(second(20))
+  for time in 21..30 {
+    expect round(edit voter, time, none, none, 500).value is none
+  }
+
+  // Someone has to vouch for it by taking it out of service, and then returning it.
+  voter.take_out_of_service("c")
+  voter.return_to_service("c")
+  for time in 30..33 {
+    expect round(edit voter, time, none, none, 500).value is none
+  }
+
+  expect round(edit voter, 33, none, none, 500).value == 500
+}
+
+test "an outvoted source can be confirmed by one independent source, but not by its twin" {
+  var voter = with_c_outvoted(Config { ..triplex(), common_causes: [["a", "c"]] }, 0)
+  expect has_passed(round(edit voter, 1, 100, 100, 100), "c", :outvoted, 1)
+  voter.take_out_of_service(each("a", "b"))
+  decision = round(edit voter, 2, 100, 100, 100)
+  expect has_passed(
+    decision,
+    "c",
+    :outvoted,
+    if statuses(decision)[1] == :accepted { 2 } else { 0 },
+  )
+}
+
+test "an old reading doesn't vouch for a source that was outvoted" {
+  var voter = with_c_outvoted(moving(), 10)
+  report_all(edit voter, [("a", 100, 11s), ("c", 200, 11s)])
+  first = voter.vote(moment(11s))
+  expect margins(first) == [5, 105, 5] and has_passed(first, "c", :outvoted, 0)
+  expect first.value == 100 and first.grade == :degraded and first.row == 1
+  expect first.bounds == Bounds { low: -5, high: 205 }
+
+  report_all(edit voter, [("a", 100, 12s), ("c", 130, 11.8s)])
+  next = voter.vote(moment(12s))
+  expect margins(next) == [5, 205, 25] and has_passed(next, "c", :outvoted, 1)
+}
+
+test "one source confirms another within that one's margin plus its own tolerance, and no further" {
+  var voter = with_c_outvoted(moving(), 10)
+  voter.take_out_of_service("b")
+  c = each(69, 70, 130, 131)
+  report_all(edit voter, [("a", 100, 11s), ("c", c, 11.8s)])
+  expect has_passed(voter.vote(moment(12s)), "c", :outvoted, if c is 70 | 130 { 1 } else { 0 })
+}
+
+test "all of the others confirm a source within both margins, so a small fault can hide there" {
+  var voter = with_c_outvoted(moving(), 10)
+  c = each(-31, -30, 69, 131, 230, 231)
+  report_all(edit voter, [("a", 100, 11s), ("c", c, 11.8s)])
+  expect has_passed(voter.vote(moment(12s)), "c", :outvoted, if c is -31 | 231 { 0 } else { 1 })
+}
 
 // The three clocks report in turn, and the vote is at `time`, as gps reports.
 fn hear_the_clocks(edit voter: Voter, time: Int, gps_error: Int = 0) -> Decision {
@@ -99,6 +165,41 @@ test "twins count as one of the two groups, and a source's own twin counts for n
   twinned.report("d", 100, second(11))
   twinned.report("c", 170, second(11))
   expect has_passed(twinned.vote(second(11)), "c", :outvoted, Int(has_b_reported))
+}
+
+test "a fast gauge that was outvoted isn't confirmed by slow ones until the pressure settles" {
+  var voter = with_c_outvoted(moving(), 10)
+  for n in 0..30 {
+    now = 11s + n * 100ms
+    if n % 5 == 0 {
+      report_all(edit voter, [("a", 100 + 10 * n, now), ("b", 100 + 10 * n, now)])
+    }
+
+    voter.report("c", 100 + 10 * n, moment(now))
+    expect has_passed(
+      voter.vote(moment(now)),
+      "c",
+      :outvoted,
+      if n % 5 < 2 { n % 5 + 1 } else { 0 },
+    )
+  }
+
+  report_all(edit voter, [("a", 400, 14s), ("b", 400, 14s)])
+  for n in 0..=3 {
+    voter.report("c", 400, moment(14s + n * 100ms))
+    expect (voter.vote(moment(14s + n * 100ms)).grade == :full) == (n == 3)
+  }
+}
+
+test "a fast gauge that's taken out and returned gets back in while the pressure moves" {
+  var voter = with_c_outvoted(moving(), 10)
+  voter.take_out_of_service("c")
+  voter.return_to_service("c")
+  report_all(edit voter, [("a", 100, 11s), ("b", 100, 11s)])
+  for n in 0..=3 {
+    voter.report("c", 100 + 10 * n, moment(11s + n * 100ms))
+    expect (voter.vote(moment(11s + n * 100ms)).grade == :full) == (n == 3)
+  }
 }
 
 type Percent = Int where -100 <= it <= 100

@@ -108,3 +108,7 @@ pub fn has_passed(decision: Decision, name: Str, cause: Setback, passed: Size) -
       and verdict.probation == Probation { cause, passed }
   )
 }
+
+pub fn margins(decision: Decision) -> List<Int?> {
+  decision.verdicts.map(verdict => verdict.margin)
+}

@@ -1,7 +1,31 @@
 // What a row's limit promises about its value.
 
 import ../voter { Bounds, Config, HiddenRow, Method, Rate, Row, TableError, Voter }
-import ./helpers { round, second, triplex }
+import ./helpers { margins, moment, moving, report_all, round, second, triplex }
+
+test "a row stops fitting once the bounds are wider than its limit" {
+  var voter = Voter(Config {
+    ..moving(),
+    rows: [
+      Row { min_independent: 2, max_width: 50, method: :median },
+      Row { min_independent: 2, method: :highest },
+      Row { method: :no_answer },
+    ],
+  })
+
+  report_all(edit voter, [("a", 100, 10s), ("b", 102, 10s), ("c", 104, 10s)])
+  narrow = voter.vote(moment(10.2s))
+  expect narrow.value == 102 and narrow.row == 0 and narrow.grade == :full
+  expect narrow.bounds == Bounds { low: 77, high: 127 }
+
+  wide = voter.vote(moment(10.201s))
+  expect wide.value == 104 and wide.row == 1 and wide.grade == :full
+  expect wide.bounds == Bounds { low: 76, high: 128 }
+
+  stale = voter.vote(moment(13s))
+  expect stale.bounds is none and margins(stale) == [none, none, none]
+  expect "{stale}".lines()[0] == "no answer, unavailable (row 2: 0 healthy, 0 independent)"
+}
 
 test "a row with a limit doesn't follow an old reading to beyond it" {
   var voter = Voter(Config {
@@ -19,6 +43,24 @@ test "a row with a limit doesn't follow an old reading to beyond it" {
   decision = round(edit voter, 10, 100, 100, none)
   expect decision.value == value and decision.row == row and decision.grade == :full
   expect decision.bounds == Bounds { low: 95, high: 105 } and decision.situation.width == 10
+}
+
+test "a limit is met exactly by bounds that are stretched downward, and they're given unstretched" {
+  var voter = Voter(Config {
+    ..triplex(),
+    rate: Rate { amount: 150, per: 1s },
+    rows: [
+      Row { min_independent: 2, max_width: 45, method: :lowest },
+      Row { min_independent: 2, max_width: 45, method: :median },
+      Row { method: :no_answer },
+    ],
+  })
+
+  (c, value, row) = each((60, 60, 0), (59, 100, 1))
+  voter.report("c", c, second(9))
+  decision = round(edit voter, 10, 100, 100, none)
+  expect decision.value == value and decision.row == row and decision.grade == :full
+  expect decision.bounds == Bounds { low: 95, high: 105 }
 }
 
 fn within_80_then_50(first: Method, next: Method) -> Config {
@@ -63,22 +105,4 @@ test "a value is within its row's limit of every point in the bounds" (
   if decision.value is some(value) and decision.bounds is some(range) {
     expect (value - range.low).abs() <= limit and (value - range.high).abs() <= limit
   }
-}
-
-test "a limit is met exactly by bounds that are stretched downward, and they're given unstretched" {
-  var voter = Voter(Config {
-    ..triplex(),
-    rate: Rate { amount: 150, per: 1s },
-    rows: [
-      Row { min_independent: 2, max_width: 45, method: :lowest },
-      Row { min_independent: 2, max_width: 45, method: :median },
-      Row { method: :no_answer },
-    ],
-  })
-
-  (c, value, row) = each((60, 60, 0), (59, 100, 1))
-  voter.report("c", c, second(9))
-  decision = round(edit voter, 10, 100, 100, none)
-  expect decision.value == value and decision.row == row and decision.grade == :full
-  expect decision.bounds == Bounds { low: 95, high: 105 }
 }

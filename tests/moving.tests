@@ -1,12 +1,10 @@
 // Readings of different ages, of a quantity that moves.
 
-import ../voter { Bounds, Config, Decision, Rate, Row, Voter }
+import ../voter { Bounds, Config, Decision, Rate, Voter }
 import ./helpers {
-  Report, always_by, gauges, has_passed, moment, moving, report_all, statuses, vote_on_reports,
-  with_c_outvoted, with_probation,
+  Report, always_by, gauges, margins, moment, moving, report_all, statuses, vote_on_reports,
+  with_probation,
 }
-
-fn margins(decision: Decision) -> List<Int?> { decision.verdicts.map(verdict => verdict.margin) }
 
 const lagging: List<Report> = [("a", 1000, 10s), ("b", 992, 9.9s), ("c", 907, 9.1s)]
 
@@ -32,34 +30,6 @@ test "a slow rate adds 1 to the margin of a reading that's a little old, or date
   expect decision.grade == if c == 111 { :full } else if c == 112 { :disputed } else { :degraded }
   expect statuses(decision)
     == [:accepted, :accepted, if c == 113 { :outvoted(["a", "b"]) } else { :accepted }]
-}
-
-test "an old reading doesn't vouch for a source that was outvoted" {
-  var voter = with_c_outvoted(moving(), 10)
-  report_all(edit voter, [("a", 100, 11s), ("c", 200, 11s)])
-  first = voter.vote(moment(11s))
-  expect margins(first) == [5, 105, 5] and has_passed(first, "c", :outvoted, 0)
-  expect first.value == 100 and first.grade == :degraded and first.row == 1
-  expect first.bounds == Bounds { low: -5, high: 205 }
-
-  report_all(edit voter, [("a", 100, 12s), ("c", 130, 11.8s)])
-  next = voter.vote(moment(12s))
-  expect margins(next) == [5, 205, 25] and has_passed(next, "c", :outvoted, 1)
-}
-
-test "one source confirms another within that one's margin plus its own tolerance, and no further" {
-  var voter = with_c_outvoted(moving(), 10)
-  voter.take_out_of_service("b")
-  c = each(69, 70, 130, 131)
-  report_all(edit voter, [("a", 100, 11s), ("c", c, 11.8s)])
-  expect has_passed(voter.vote(moment(12s)), "c", :outvoted, if c is 70 | 130 { 1 } else { 0 })
-}
-
-test "all of the others confirm a source within both margins, so a small fault can hide there" {
-  var voter = with_c_outvoted(moving(), 10)
-  c = each(-31, -30, 69, 131, 230, 231)
-  report_all(edit voter, [("a", 100, 11s), ("c", c, 11.8s)])
-  expect has_passed(voter.vote(moment(12s)), "c", :outvoted, if c is -31 | 231 { 0 } else { 1 })
 }
 
 test "two readings that their margins don't reconcile are both accepted, and disputed" {
@@ -119,30 +89,6 @@ test "the value isn't moved to fit the bounds" {
   expect decision.value == 907 and decision.bounds == Bounds { low: 977, high: 1005 }
 }
 
-test "a row stops fitting once the bounds are wider than its limit" {
-  var voter = Voter(Config {
-    ..moving(),
-    rows: [
-      Row { min_independent: 2, max_width: 50, method: :median },
-      Row { min_independent: 2, method: :highest },
-      Row { method: :no_answer },
-    ],
-  })
-
-  report_all(edit voter, [("a", 100, 10s), ("b", 102, 10s), ("c", 104, 10s)])
-  narrow = voter.vote(moment(10.2s))
-  expect narrow.value == 102 and narrow.row == 0 and narrow.grade == :full
-  expect narrow.bounds == Bounds { low: 77, high: 127 }
-
-  wide = voter.vote(moment(10.201s))
-  expect wide.value == 104 and wide.row == 1 and wide.grade == :full
-  expect wide.bounds == Bounds { low: 76, high: 128 }
-
-  stale = voter.vote(moment(13s))
-  expect stale.bounds is none and margins(stale) == [none, none, none]
-  expect "{stale}".lines()[0] == "no answer, unavailable (row 2: 0 healthy, 0 independent)"
-}
-
 type Slope = Int where -15 <= it <= 15
 type Noise = Int where -5 <= it <= 5
 
@@ -185,30 +131,6 @@ test "a slow gauge that reads 120 high is kept out while the pressure moves" (ti
   }
 }
 
-test "a fast gauge that was outvoted isn't confirmed by slow ones until the pressure settles" {
-  var voter = with_c_outvoted(moving(), 10)
-  for n in 0..30 {
-    now = 11s + n * 100ms
-    if n % 5 == 0 {
-      report_all(edit voter, [("a", 100 + 10 * n, now), ("b", 100 + 10 * n, now)])
-    }
-
-    voter.report("c", 100 + 10 * n, moment(now))
-    expect has_passed(
-      voter.vote(moment(now)),
-      "c",
-      :outvoted,
-      if n % 5 < 2 { n % 5 + 1 } else { 0 },
-    )
-  }
-
-  report_all(edit voter, [("a", 400, 14s), ("b", 400, 14s)])
-  for n in 0..=3 {
-    voter.report("c", 400, moment(14s + n * 100ms))
-    expect (voter.vote(moment(14s + n * 100ms)).grade == :full) == (n == 3)
-  }
-}
-
 test "an old reading can keep a wild one in, and the grade and the bounds say so" {
   decision = vote_on_reports(moving(), [("a", 100, 10s), ("b", 100, 9s), ("c", 200, 10s)])
   expect decision.situation.healthy == 3 and decision.grade == :disputed
@@ -220,15 +142,4 @@ test "with probation off, an outvoted reading is accepted once the margins have 
   report_all(edit voter, [("a", 100, 10s), ("b", 100, 10s), ("c", 200, 10s)])
   expect statuses(voter.vote(moment(10.44s)))[2] == :outvoted(["a", "b"])
   expect statuses(voter.vote(moment(10.45s)))[2] == :accepted
-}
-
-test "a fast gauge that's taken out and returned gets back in while the pressure moves" {
-  var voter = with_c_outvoted(moving(), 10)
-  voter.take_out_of_service("c")
-  voter.return_to_service("c")
-  report_all(edit voter, [("a", 100, 11s), ("b", 100, 11s)])
-  for n in 0..=3 {
-    voter.report("c", 100 + 10 * n, moment(11s + n * 100ms))
-    expect (voter.vote(moment(11s + n * 100ms)).grade == :full) == (n == 3)
-  }
 }

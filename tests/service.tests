@@ -1,8 +1,9 @@
-// What becomes of the reading that a source holds when it's returned to service.
+// Taking a source out of service and returning it, and what becomes of the reading that it holds.
 
 import ../voter { Decision, Probation, Voter }
 import ./helpers {
-  a_alone, gauges, has_passed, round, second, statuses, triplex, with_lead, with_probation,
+  a_alone, gauges, has_passed, round, second, statuses, triplex, with_c_outvoted, with_lead,
+  with_probation,
 }
 
 // Takes c out, has it report a test signal of 900, and returns it.
@@ -17,6 +18,37 @@ fn c_has_no_reading(decision: Decision) -> Bool {
   c.status == :no_reading
     and c.reading is none
     and c.probation == Probation { cause: :out_of_service, passed: 0 }
+}
+
+test "a source stays out of service through any reports and votes" {
+  var voter = Voter(triplex())
+  voter.take_out_of_service("c")
+  lead = each(-9, 0, 9)
+  for time in 0..20 {
+    voter.report("c", 100, second(time + lead))
+    voter.take_out_of_service("a")
+    voter.return_to_service("a")
+    expect statuses(round(edit voter, time, 100, 100, none))[2] == :out_of_service
+  }
+}
+
+test "a source that returns to service starts from nothing" {
+  var voter = Voter(triplex())
+  voter.take_out_of_service("c")
+  for time in 0..5 { _ = round(edit voter, time, 100, 100, 100) }
+  voter.report("c", 100, second(5))
+  voter.return_to_service("c")
+  c = voter.vote(second(5)).verdicts[2]
+  expect c.status == :no_reading and c.probation == Probation { cause: :out_of_service, passed: 0 }
+  expect has_passed(round(edit voter, 6, 100, 100, 100), "c", :out_of_service, 1)
+}
+
+test "taking a source out again forgets the readings that it had passed" {
+  var voter = with_c_outvoted(triplex(), 0)
+  for time in 1..=3 { _ = round(edit voter, time, 100, 100, 100) }
+  voter.take_out_of_service("c")
+  voter.return_to_service("c")
+  expect has_passed(round(edit voter, 4, 100, 100, 100), "c", :out_of_service, 1)
 }
 
 test "with probation off, a test signal doesn't become the value" {
@@ -44,6 +76,23 @@ test "a repaired source isn't outvoted for its test signal, so it needs no confi
   }
 
   expect statuses(round(edit voter, 14, none, none, 100))[2] == :accepted
+}
+
+test "a bad reading from before a source's return doesn't count against it" {
+  var voter = Voter(triplex())
+  voter.take_out_of_service("c")
+  voter.report("c", 500, second(0))
+  voter.return_to_service("c")
+  expect statuses(round(edit voter, 0, 100, 100, none))[2] == :no_reading
+  expect has_passed(round(edit voter, 1, 100, 100, 100), "c", :out_of_service, 1)
+}
+
+test "with probation off, a reading from before a source's return isn't used" {
+  var voter = Voter(with_probation(triplex(), 0))
+  voter.take_out_of_service("c")
+  expect round(edit voter, 0, 100, none, 900).value == 100
+  voter.return_to_service("c")
+  expect voter.vote(second(1)).value == 100
 }
 
 test "a report that's dated at or before the withdrawn reading is ignored" {
@@ -78,6 +127,13 @@ test "returning a source that was never out withdraws nothing" {
   voter.return_to_service("c")
   decision = voter.vote(second(10))
   expect decision.value == 100 and decision.grade == :full and decision.row == 0
+}
+
+test "returning a source that's in service changes nothing" {
+  var voter = with_c_outvoted(triplex(), 0)
+  voter.report("c", 100, second(1))
+  voter.return_to_service("c")
+  expect has_passed(voter.vote(second(1)), "c", :outvoted, 1)
 }
 
 test "a withdrawn reading stays withdrawn through votes and a second spell out of service" {

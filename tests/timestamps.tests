@@ -22,6 +22,23 @@ fn after_a_drop() -> Voter {
 
 fn passed(decision: Decision) -> Int? { decision.verdicts[0].probation?.passed }
 
+test "a source with a wild timestamp serves a probation too" {
+  var voter = Voter(triplex())
+  voter.report("c", 100, second(1_000_000))
+  expect statuses(round(edit voter, 0, 100, 100, 100))[2] == :future_dated(1_000_000s)
+  expect has_passed(round(edit voter, 1, 100, 100, 100), "c", :future_dated, 1)
+}
+
+test "once a future-dated reading is dropped, only a later one than before can pass" {
+  var voter = Voter(triplex())
+  _ = round(edit voter, 0, 100, 100, 100)
+  voter.report("c", 100, second(99))
+  _ = voter.vote(second(0))
+  voter.report("c", 100, second(-1))
+  expect statuses(voter.vote(second(0)))[2] == :no_reading
+  expect has_passed(round(edit voter, 1, 100, 100, 100), "c", :future_dated, 1)
+}
+
 test "after a drop, an old reading that's sent again neither passes nor becomes the value" {
   var voter = after_a_drop()
   (value, time) = each((100, 1), (200, 2))
