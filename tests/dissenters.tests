@@ -29,6 +29,9 @@ test "none is named when two are equally far from the median" {
   decision = vote_on(gauges(), [100, 108, 116])
   expect decision.value == 108 and decision.grade == :disputed and decision.likely_at_fault is none
   expect "{decision}".lines().size == 1
+
+  config = Config { ..gauges(), rows: always_by(each(Method.all)) }
+  expect vote_on(config, [100, 108, 116]).likely_at_fault is none
 }
 
 test "rounding the median can break a tie" {
@@ -38,10 +41,16 @@ test "rounding the median can break a tie" {
   expect decision.likely_at_fault == Dissenter { source: "a", disagrees_with: ["d"] }
 }
 
-test "the row's method has no say in which of two is named" {
-  config = Config { ..gauges(), rows: always_by(each(Method.all)) }
-  decision = vote_on(config, [100, 103, 112])
-  expect decision.likely_at_fault == Dissenter { source: "c", disagrees_with: ["a"] }
+test "a tie goes to the reading that's furthest from the median, whatever the row's method" {
+  method = each(Method.all)
+  config = Config { ..gauges(), rows: always_by(method) }
+  high = vote_on(config, [100, 103, 112])
+  expect high.likely_at_fault == Dissenter { source: "c", disagrees_with: ["a"] }
+  if method == :highest { expect high.value == 112 and high.grade == :disputed }
+
+  low = vote_on(config, [100, 109, 112])
+  expect low.likely_at_fault?.source == "a"
+  if method == :lowest { expect low.value == 100 }
 }
 
 test "a source that's outvoted isn't named" {
@@ -148,36 +157,15 @@ test "nor is a source in the last two groups, if each agrees within itself" {
 }
 
 test "a source that disagrees with its own group can be named in one group, but not in two" {
-  two = vote_on(Config { ..gauges(), common_causes: [["a", "b"]] }, [100, 112, 104])
-  expect two.situation.independent == 2 and two.value == 112
+  (b, c, highest) = each((112, 104, 112), (111, 900, 900))
+  two = vote_on(Config { ..gauges(), common_causes: [["a", "b"]] }, [100, b, c])
+  expect two.situation.independent == 2 and two.value == highest and two.grade == :disputed
   expect two.likely_at_fault is none
 
-  config = Config { ..gauges(), common_causes: [["a", "b", "c"]], rows: always_by(:median) }
+  lone = Config { ..gauges(), common_causes: [["a", "b", "c"]] }
+  answered = vote_on(Config { ..lone, rows: always_by(:median) }, [100, 101, 500])
+  expect answered.likely_at_fault == Dissenter { source: "c", disagrees_with: ["a", "b"] }
 
-  one = vote_on(config, [100, 101, 500])
-  expect one.likely_at_fault == Dissenter { source: "c", disagrees_with: ["a", "b"] }
-}
-
-fn three_by(method: Method) -> Config {
-  Config { ..gauges(), rows: [Row { min_independent: 3, method }, Row { method: :no_answer }] }
-}
-
-test "a tie goes to the reading that's furthest from the median, whatever the row" {
-  high = vote_on(three_by(:highest), [100, 103, 112])
-  expect high.value == 112 and high.grade == :disputed
-  expect high.likely_at_fault == Dissenter { source: "c", disagrees_with: ["a"] }
-  expect vote_on(three_by(:no_answer), [100, 103, 112]).likely_at_fault == high.likely_at_fault
-  expect vote_on(three_by(:highest), [100, 108, 116]).likely_at_fault is none
-
-  low = vote_on(three_by(:lowest), [100, 109, 112])
-  expect low.value == 100 and low.likely_at_fault?.source == "a"
-}
-
-test "none is named in two groups even if one is split, but a source in a lone group can be" {
-  two = vote_on(Config { ..gauges(), common_causes: [["a", "b"]] }, [100, 111, 900])
-  expect two.value == 900 and two.grade == :disputed and two.likely_at_fault is none
-
-  one = vote_on(Config { ..gauges(), common_causes: [["a", "b", "c"]] }, [100, 111, 900])
-  expect one.value is none
-  expect one.likely_at_fault == Dissenter { source: "c", disagrees_with: ["a", "b"] }
+  unanswered = vote_on(lone, [100, 111, 900])
+  expect unanswered.value is none and unanswered.likely_at_fault == answered.likely_at_fault
 }

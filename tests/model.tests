@@ -192,7 +192,7 @@ fn plain_combine(method: Method, values: [Int]) -> Int {
     :average => F64(sorted.sum()) / F64(sorted.size)
     :median if sorted.size % 2 == 1 => F64(sorted[half])
     :median => F64(sorted[half - 1] + sorted[half]) / 2.0
-    :no_answer => panic("the model's rows all answer")
+    :no_answer => panic("no value is asked of a row that gives no answer")
   }
 
   (exact + 0.5).floor().to_int() else panic("the values are small")
