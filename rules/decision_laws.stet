@@ -17,6 +17,8 @@ proof fn two_lists_are_two_groups(accepted: [Ballot]) {
 proof fn the_value_is_in_range(method: Method, accepted: [Ballot]) {
   spec values = values_of(grouped(accepted))
 
+  require grouped(accepted) returns _
+
   claim if combine_groups(method, values) is some(number) {
     (any low in accepted { low.value <= number }) and any high in accepted { number <= high.value }
   }

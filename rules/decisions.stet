@@ -78,7 +78,13 @@ pub fn decide(table: Table, take verdicts: List<Verdict>) -> Decision {
   is_everyone = accepted.size == verdicts.size
   grade = grade_of(value is not none, situation.is_agreed, situation.independent, is_everyone)
 
-  likely_at_fault = if situation.is_agreed { none } else { dissenter_of(accepted, groups, values) }
+  // The row's own value won't do here, since a faulty source may have given it.
+  likely_at_fault = if not situation.is_agreed and combine_groups(:median, values) is some(median) {
+    find_dissenter(accepted, groups, median)
+  } else {
+    none
+  }
+
   Decision { value, bounds: range, grade, row, method, situation, verdicts, likely_at_fault }
 }
 
@@ -114,14 +120,6 @@ table grade_of(has_value: Bool, is_agreed: Bool, independent: Size, is_everyone:
   _     | _     | 0..=1 | _     => :unconfirmed
   _     | _     | _     | false => :degraded
   _     | _     | _     | true  => :full
-}
-
-fn dissenter_of(accepted: [Ballot], groups: [List<Ballot>], values: [List<Int>]) -> Dissenter? {
-  proved require grouped(accepted) returns _ and groups == grouped(accepted)
-  proved require not all_agree(accepted)
-
-  // The row's own value won't do here, since a faulty source may have given it.
-  find_dissenter(accepted, groups, try combine_groups(:median, values))
 }
 
 // The first row that fits is used, and there's a value unless that row says otherwise.
