@@ -21,9 +21,7 @@
 ## Other rules
 - A reading that's exactly `max_age` old, or exactly `max_lead` ahead, is fresh. A stale verdict gives the age that made it stale, which may count from the first vote that saw it.
 - A vote sees only each source's latest reading, even while the source is out of service. One that's replaced before a vote is never judged, and a gap that no vote falls in isn't noticed.
-- A second reading with the same timestamp replaces the first, unless that was withdrawn, and doesn't count again toward probation.
-- A future-dated reading hides the source's other readings until the next vote, which drops it, or takes it as fresh if its time has come by then. A vote also drops a reading that's ahead because the caller's clock went back, or whose source is out of service.
-- A withdrawn reading goes on keeping reports out through another spell out of service, after a later reading is dropped, and after rule 12 has ended.
+- A future-dated reading hides the source's other readings until the next vote, which drops it, or takes it as fresh if its time has come by then. It's dropped even if its source is out of service.
 - If several reasons for leaving a source out apply, the first of these is given: out of service, no reading, stale, future-dated, outvoted, on probation.
 - Every vote judges the latest reading again, so one that has passed can still restart a probation if the others move away from it.
 - With probation off, an outvoted reading is accepted once the majority has gone, or the margins have grown enough for it to agree.
