@@ -348,16 +348,6 @@ proof fn all_others_confirm_a_right_reading(
   require are_within_margins(verdicts, truth)
   require has_two_groups_and_news(verdicts, verdicts[at].group, previous)
   claim channels.is_confirmed_by_all_others(verdicts[at], accepted_ballots(verdicts), previous)
-
-  accepted = accepted_ballots(verdicts)
-  prove every verdict in verdicts {
-    if verdict.status is :accepted {
-      accepted_ballot(verdict) is some(ballot)
-        and accepted.has(ballot)
-        and ballot.group == verdict.group
-        and ballot.at == verdict.reading?.at
-    }
-  }
 }
 
 // One of the votes finds an earlier reading future-dated, or else every round's is newer.

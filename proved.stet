@@ -4,7 +4,7 @@
 
 import ./rules/channels { Channel }
 import ./rules/ballots { Ballot }
-import ./rules/verdicts { accepted_ballot, accepted_ballots }
+import ./rules/verdicts { accepted_ballots }
 import ./voter {
   Probation, Reading, Source, Status, Verdict, Voter, are_within_margins,
   none_is_outvoted_while_all_are_right,

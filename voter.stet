@@ -251,8 +251,6 @@ fn Voter.decision(self, now: Moment) -> Decision {
     if accepted_ballot(verdict) is some(ballot) { accepted.has(ballot) }
   }
 
-  prove every ballot in accepted { accepted_ballots(verdicts).has(ballot) }
-  prove every ballot in accepted_ballots(verdicts) { accepted.has(ballot) }
   prove every at, channel in @channels {
     channels.moves_probation(verdicts[at], channel, accepted_ballots(verdicts))
   } by {

@@ -59,8 +59,11 @@ fn Row.hidden_behind(self, earlier: [Row]) -> Size? {
   // need trying.
   agreed = @least_situation(true)
   disputed = @least_situation(false)
+
+  // Either situation is a witness, if the row fits it and no earlier row covers it.
   proof the_worst_gaps_will_do(self, earlier, agreed)
   proof the_worst_gaps_will_do(self, earlier, disputed)
+
   var behind = 0
   if @fits(agreed) {
     behind = try earlier.find_where(row => row.covers(self, agreed))
@@ -200,6 +203,7 @@ proof fn the_worst_gaps_will_do(row: Row, earlier: [Row], situation: Situation) 
     can_be_chosen(row, earlier)
   }
 
+  // With those gaps, fitting is just what `fits` and `covers` test.
   gaps = worst_gaps_for(row)
   prove row.fits_with(situation, gaps) == row.fits(situation)
   prove every other in earlier {
